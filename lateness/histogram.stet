@@ -1,0 +1,61 @@
+// A histogram of lateness in which old items fade. It counts lateness in whole steps.
+
+import ../config { max_memory }
+
+// Weights are integers, so that every machine chooses the same delays.
+const new_weight = 1 << 24
+const million = 1_000_000
+
+type Weight = Int where 0 <= it <= new_weight * max_memory
+pub type Memory = Int where 1 <= it <= max_memory
+pub type Millionths = Int where 0 <= it <= million
+
+pub type Histogram {
+  // later_than[n] is the weight of the items that a delay of n steps would have lost.
+  pub readonly later_than: List<Weight>,
+  pub readonly total: Weight,
+  memory: Memory,
+  target_loss: Millionths,
+}
+
+pub fn Histogram.new(steps: Size, memory: Memory, target_loss: Millionths) -> Histogram {
+  Histogram { later_than: List.filled(steps, 0), total: 0, memory, target_loss }
+}
+
+// The shortest delay that meets the target loss, or the histogram's size if none does.
+pub fn Histogram.steps_needed(self) -> Size {
+  claim result <= @later_than.size
+  claim if result < @later_than.size { @later_than[result] * 1_000_000 <= @total * @target_loss }
+  claim every shorter in 0..result { @later_than[shorter] * 1_000_000 > @total * @target_loss }
+
+  @later_than.find_where(lost => lost * million <= @total * @target_loss) else @later_than.size
+}
+
+// Fades the earlier items, and adds one that was this many steps late.
+pub fn Histogram.record(edit self, steps: Int) {
+  claim @later_than.size == old @later_than.size
+
+  for delay in 0..@later_than.size {
+    @later_than[delay] = faded(@later_than[delay], @memory)
+      + if steps > delay { new_weight } else { 0 }
+  }
+
+  @total = faded(@total, @memory) + new_weight
+}
+
+// Makes every item less late, because the baseline that they were measured from has risen.
+pub fn Histogram.shift_down(edit self, steps: Int) {
+  require steps >= 0
+  claim @later_than.size == old @later_than.size
+
+  size = @later_than.size
+  @later_than.remove_range(0, min(steps, size))
+  @later_than.grow_to(size, 0)
+}
+
+// This rounds down, so that every item is forgotten in the end, even with a target loss of zero.
+fn faded(weight: Weight, memory: Memory) -> Weight {
+  claim result + new_weight <= new_weight * max_memory
+
+  weight * (memory - 1) / memory
+}
