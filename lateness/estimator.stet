@@ -1,0 +1,52 @@
+// Turns the items' trip times into the lasting delay.
+
+import ../config { ValidSettings }
+import ./baseline { Baseline }
+import ./histogram { Histogram }
+
+pub type Estimator {
+  pub readonly settings: ValidSettings,
+  baseline: Baseline,
+  histogram: Histogram,
+}
+
+pub fn Estimator.new(settings: ValidSettings) -> Estimator {
+  claim identical(result.settings, settings)
+
+  target_loss = (settings.target_loss * 1e6).round().to_int(0, 1_000_000)
+    else panic("a valid target loss is from 0 to 1")
+  var histogram = Histogram(steps_in(settings.max_delay, settings), settings.memory, target_loss)
+
+  // This one made-up item holds the delay up until it's a smaller share than the target loss, which
+  // is just when there are enough real items to judge by.
+  histogram.record(steps_in(settings.initial_lateness, settings))
+  Estimator { settings, baseline: Baseline(settings.memory), histogram }
+}
+
+pub fn Estimator.lasting_delay(self) -> Duration {
+  claim @settings.min_delay <= result <= @settings.max_delay
+
+  needed = @settings.resolution * @histogram.steps_needed()
+  needed.clamp(@settings.min_delay, @settings.max_delay)
+}
+
+// Takes in an item's times, and returns its lateness.
+pub fn Estimator.observe(edit self, created: Duration, arrived: Duration) -> Duration {
+  claim result >= 0s and identical(@settings, old @settings)
+
+  lateness = @baseline.measure(arrived - created)
+  @learn(lateness)
+  lateness
+}
+
+fn Estimator.learn(edit self, lateness: Duration) {
+  @histogram.record(steps_in(lateness, @settings))
+
+  // Without the shift, a slower route would be paid for twice: in the baseline and in the delay.
+  rise = @baseline.advance()
+  if rise > 0s { @histogram.shift_down(rise / @settings.resolution) }
+}
+
+fn steps_in(lateness: Duration, settings: ValidSettings) -> Int {
+  lateness.micros().ceil_div(settings.resolution.micros())
+}
