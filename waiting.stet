@@ -1,0 +1,130 @@
+// Keeps items in order and counts what becomes of them. It knows nothing of when they should play,
+// so no mistake in the pacing can reorder, repeat or miscount one.
+
+import sorted { SortedMap }
+
+pub data Item<T: Owned> {
+  // This goes up by one for each item that's made, and never wraps around.
+  sequence: Int,
+
+  // When the item was made, on the sender's clock, counted from any fixed start.
+  created: Duration,
+  value: T,
+}
+
+// An item's delay is the time since `earliest`, when it would have arrived with no lateness.
+pub data Held<T: Owned> { item: Item<T>, earliest: Duration }
+
+pub type Receipt = waiting | late | skipped | duplicate
+
+pub data Counts {
+  received: Int = 0,
+  played: Int = 0,
+  waiting: Int = 0,
+  late: Int = 0,
+  skipped: Int = 0,
+  duplicate: Int = 0,
+}
+
+pub type Queue<T: Owned> {
+  capacity: Int,
+  pub readonly items: SortedMap<Int, Held<T>>,
+
+  // The highest sequence numbers that have arrived, which tell a duplicate from a late item.
+  seen: SortedMap<Int, ()>,
+
+  // The sequence number of the last item that was played or skipped.
+  pub readonly position: Int? = none,
+  pub readonly counts: Counts = Counts {},
+}
+  claim @items.is_valid() and @counts.waiting == @items.size
+  claim every entry in @items.entries() {
+    entry.key == entry.value.item.sequence and is_after(entry.key, @position)
+  }
+  claim @counts.received
+    == @counts.played + @counts.waiting + @counts.late + @counts.skipped + @counts.duplicate
+
+pub fn Queue.new(capacity: Int) -> Queue<T> {
+  claim result.counts == Counts {} and result.position is none
+
+  Queue { capacity, items: SortedMap.new(), seen: SortedMap.new() }
+}
+
+pub fn Queue.has_seen(self, sequence: Int) -> Bool { @items.has(sequence) or @seen.has(sequence) }
+
+pub fn Queue.first(self) -> read Held<T>? { (try @items.first()).value }
+
+pub fn Queue.add(edit self, take held: Held<T>, is_overdue: Bool) -> Receipt {
+  claim is_counted(result, old @counts, @counts) and @position == old @position
+  claim (result is :duplicate) == (old self).has_seen(old held.item.sequence)
+
+  sequence = held.item.sequence
+  is_duplicate = @has_seen(sequence)
+  @counts.received += 1
+  if is_duplicate {
+    @counts.duplicate += 1
+    return :duplicate
+  }
+
+  _ = @seen.put(sequence, ())
+  if @seen.size > @capacity { _ = @seen.pop_first() }
+
+  if is_overdue or (@position is some(position) and sequence <= position) {
+    @counts.late += 1
+    :late
+  } else if @items.size >= @capacity {
+    @counts.skipped += 1
+    :skipped
+  } else {
+    _ = @items.put(sequence, held)
+    @counts.waiting += 1
+    :waiting
+  }
+}
+
+pub type Fate = played | skipped
+
+// Takes out the first item.
+pub fn Queue.release(edit self, fate: Fate) -> Item<T> {
+  require @items.size > 0
+  claim (old self).first() is some(held) and identical(result, held.item)
+  claim is_after(result.sequence, old @position) and @position == result.sequence
+  claim match fate {
+    :played => is_released(1, 0, old @counts, @counts)
+    :skipped => is_released(0, 1, old @counts, @counts)
+  }
+
+  entry = @items.pop_first() else panic("a map that isn't empty has a first entry")
+  @position = entry.key
+  @counts.waiting -= 1
+  match fate {
+    :played => @counts.played += 1
+    :skipped => @counts.skipped += 1
+  }
+
+  entry.value.item
+}
+
+pub spec fn is_after(sequence: Int, position: Int?) -> Bool {
+  if position is some(last) { sequence > last } else { true }
+}
+
+// One more item was received, and counted as its receipt says.
+pub spec fn is_counted(receipt: Receipt, before: Counts, after: Counts) -> Bool {
+  after.received == before.received + 1
+    and after.played == before.played
+    and after.waiting == before.waiting + Int(receipt is :waiting)
+    and after.late == before.late + Int(receipt is :late)
+    and after.skipped == before.skipped + Int(receipt is :skipped)
+    and after.duplicate == before.duplicate + Int(receipt is :duplicate)
+}
+
+// This many waiting items became played and skipped ones, and no other count changed.
+pub spec fn is_released(played: Int, skipped: Int, before: Counts, after: Counts) -> Bool {
+  after.received == before.received
+    and after.played == before.played + played
+    and after.waiting == before.waiting - played - skipped
+    and after.late == before.late
+    and after.skipped == before.skipped + skipped
+    and after.duplicate == before.duplicate
+}
