@@ -1,10 +1,100 @@
 // Holds unevenly arriving items just long enough for them to play at a steady pace.
+//
+// It reads no clock. Each time is a Duration since some fixed start: the sender's for when an item
+// was created, and the receiver's for arrivals and ticks. The two clocks needn't agree, but the
+// receiver's mustn't go backward.
 
 pub module
 
 must only panic explicitly
 
 import ./config
+import ./lateness/estimator { Estimator }
+import ./pacing { Outlook, Pacer, Timing }
+import ./waiting { Held, Queue }
 
 pub type Settings = config.Settings
 pub type InvalidSettings = config.InvalidSettings
+pub type Item<T: Owned> = waiting.Item<T>
+pub type Receipt = waiting.Receipt
+pub type Counts = waiting.Counts
+
+// What to do for the length of one tick.
+pub type Action<T: Owned> =
+  | play(Item<T>)
+  // Make the last item last one more tick. Nothing is lost, and the delay grows.
+  | stretch
+  // Leave out the listed items, and play the one after them, or cover the tick if there's none.
+  | skip(List<Item<T>>, Item<T>?)
+  // There's nothing to play.
+  | cover
+
+// One stream's items, whose values are of type T.
+pub type Buffer<T: Owned> { estimator: Estimator, queue: Queue<T>, pacer: Pacer }
+
+pub fn Buffer.new(settings: Settings = Settings {}) -> Buffer<T> fails InvalidSettings {
+  valid = config.validate(settings)
+  Buffer { estimator: Estimator(valid), queue: Queue.new(valid.capacity), pacer: Pacer() }
+}
+
+// Takes in an item, and says how it was counted. It's only skipped here if the buffer is full.
+pub fn Buffer.receive(edit self, take item: Item<T>, arrived: Duration) -> ignorable Receipt {
+  // Only the first copy says how long the item took.
+  if @queue.has_seen(item.sequence) { return @queue.add(Held { item, earliest: arrived }, false) }
+
+  lateness = @estimator.observe(item.created, arrived)
+  arrival = Timing { sequence: item.sequence, created: item.created, delay: lateness }
+  @queue.add(Held { item, earliest: arrived - lateness }, @is_overdue(arrival))
+}
+
+// Says what to do now. Call it once in each interval, in pauses too.
+pub fn Buffer.tick(edit self, now: Duration) -> Action<T> {
+  skipped = @skip_expired(now)
+  outlook = Outlook {
+    first: @queue.first().map(held => timing(held, now)),
+    lasting_delay: @lasting_delay(),
+  }
+
+  match @pacer.tick(outlook, @settings()) {
+    :play => {
+      item = @queue.release(:played)
+      if skipped.is_empty() { :play(item) } else { :skip(skipped, item) }
+    }
+    _ if not skipped.is_empty() => :skip(skipped, none)
+    :stretch => :stretch
+    :cover => :cover
+  }
+}
+
+// The shortest delay that meets the target loss, or the nearest bound to it.
+pub fn Buffer.lasting_delay(self) -> Duration { @estimator.lasting_delay() }
+
+// The delay with which the last item played, or none before the first.
+pub fn Buffer.delay(self) -> Duration? { @pacer.last_played?.delay }
+
+pub fn Buffer.counts(self) -> Counts { @queue.counts }
+
+pub fn Buffer.settings(self) -> Settings { @estimator.settings }
+
+fn Buffer.is_overdue(self, arrival: Timing) -> Bool {
+  if arrival.delay > @settings().max_delay { return true }
+  if @queue.first() is some(first) and first.item.sequence < arrival.sequence { return false }
+
+  // If the delay has to grow this far anyway, the covered ticks have served to stretch it.
+  @pacer.has_passed(arrival) and arrival.delay > @lasting_delay()
+}
+
+fn Buffer.skip_expired(edit self, now: Duration) -> List<Item<T>> {
+  var expired = List<Item<T>>()
+  while @queue.first() is some(first) and now - first.earliest > @settings().max_delay {
+    decreases @queue.items.size
+
+    expired.push(@queue.release(:skipped))
+  }
+
+  expired
+}
+
+fn timing<T: Owned>(held: Held<T>, now: Duration) -> Timing {
+  Timing { sequence: held.item.sequence, created: held.item.created, delay: now - held.earliest }
+}
