@@ -18,6 +18,7 @@ pub type InvalidSettings = config.InvalidSettings
 pub type Item<T: Owned> = waiting.Item<T>
 pub type Receipt = waiting.Receipt
 pub type Counts = waiting.Counts
+pub type Gap = pacing.Gap
 
 // What to do for the length of one tick.
 pub type Action<T: Owned> =
@@ -26,8 +27,8 @@ pub type Action<T: Owned> =
   | stretch
   // Leave out the listed items, and play the one after them, or cover the tick if there's none.
   | skip(List<Item<T>>, Item<T>?)
-  // There's nothing to play.
-  | cover
+  // There's nothing to play. Rest for a `:pause`, and conceal an item that's `:missing`.
+  | cover(Gap)
 
 // One stream's items, whose values are of type T.
 pub type Buffer<T: Owned> { estimator: Estimator, queue: Queue<T>, pacer: Pacer }
@@ -47,6 +48,9 @@ pub fn Buffer.receive(edit self, take item: Item<T>, arrived: Duration) -> ignor
   @queue.add(Held { item, earliest: arrived - lateness }, @is_overdue(arrival))
 }
 
+// Says that the sender pauses after this sequence number, whether or not that item has arrived.
+pub fn Buffer.mark_pause(edit self, after: Int) { @pacer.mark_pause(after, @settings()) }
+
 // Says what to do now. Call it once in each interval, in pauses too.
 pub fn Buffer.tick(edit self, now: Duration) -> Action<T> {
   skipped = @skip_expired(now)
@@ -62,7 +66,7 @@ pub fn Buffer.tick(edit self, now: Duration) -> Action<T> {
     }
     _ if not skipped.is_empty() => :skip(skipped, none)
     :stretch => :stretch
-    :cover => :cover
+    :cover(gap) => :cover(gap)
   }
 }
 
@@ -81,7 +85,7 @@ fn Buffer.is_overdue(self, arrival: Timing) -> Bool {
   if @queue.first() is some(first) and first.item.sequence < arrival.sequence { return false }
 
   // If the delay has to grow this far anyway, the covered ticks have served to stretch it.
-  @pacer.has_passed(arrival) and arrival.delay > @lasting_delay()
+  @pacer.has_passed(arrival, @settings()) and arrival.delay > @lasting_delay()
 }
 
 fn Buffer.skip_expired(edit self, now: Duration) -> List<Item<T>> {

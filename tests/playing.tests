@@ -6,48 +6,48 @@ expect Buffer<Int>.new(Settings { interval: 0s }) fails :interval
 test "uneven and reordered items play steadily, in order" {
   var script = Script(spurt([0, 55, 5, 40, 0]))
   expect script.buffer.delay() is none
-  expect script.ticks(8) == "? ? ? 0 1 2 3 4"
+  expect script.ticks(8) == ". . . 0 1 2 3 4"
   expect script.buffer.delay() == 60ms
   expect script.buffer.counts() == Counts { received: 5, played: 5 }
 }
 
 test "the first item to arrive needn't be the first to play" {
   var script = Script(spurt([30, 0, 0]))
-  expect script.ticks(6) == "? ? ? 0 1 2"
+  expect script.ticks(6) == ". . . 0 1 2"
 }
 
 test "lost items are covered, and the rest keep their turns" {
   var script = Script(spurt([0, none, none, 0, 0]))
-  expect script.ticks(8) == "? ? ? 0 ? ? 3 4"
+  expect script.ticks(8) == ". . . 0 ? ? 3 4"
 }
 
 test "an item is in time at its tick, and late just after" {
   (trip, said, late) = each((60, "0 1 2", 0), (61, "0 ? 2", 1))
   var script = Script(spurt([0, trip, 0]), Settings { min_delay: 60ms, target_loss: 0.5 })
-  expect script.ticks(6) == "? ? ? {said}"
+  expect script.ticks(6) == ". . . {said}"
   expect script.buffer.counts().late == late
 }
 
 test "an item whose turn was covered still plays if the lasting delay rises to meet it" {
   var script = Script(spurt([0, 70, 0]))
-  expect script.ticks(7) == "? ? ? 0 ? 1 2"
+  expect script.ticks(7) == ". . . 0 ? 1 2"
 }
 
 test "copies don't play, and don't raise the delay" {
   var script = Script(spurt([0, 0, 0]) + spurt([100, 0, 10]))
-  expect script.ticks(6) == "? ? ? 0 1 2"
+  expect script.ticks(6) == ". . . 0 1 2"
   expect script.buffer.counts() == Counts { received: 6, played: 3, duplicate: 3 }
   expect script.buffer.lasting_delay() == 60ms
 }
 
 test "a jump in the numbers alone leaves no gap" {
   var script = Script(spurt([0], Int.min_value()) + spurt([0], Int.max_value(), 20))
-  expect script.ticks(5) == "? ? ? {Int.min_value()} {Int.max_value()}"
+  expect script.ticks(5) == ". . . {Int.min_value()} {Int.max_value()}"
 }
 
 test "a full buffer skips new items" {
   var script = Script(spurt([0, 0, 0, 0]), Settings { capacity: 2 })
-  expect script.ticks(4) == "? ? ? 0"
+  expect script.ticks(4) == ". . . 0"
   expect script.buffer.counts() == Counts { received: 4, played: 1, waiting: 1, skipped: 2 }
 }
 
@@ -60,7 +60,7 @@ test "items that pass the maximum delay while the player is stalled are skipped"
 
 test "a tick that would play under the minimum delay stretches" {
   var script = Script(spurt([0, 0]), Settings { min_delay: 60ms })
-  expect script.ticks(4) == "? ? ? 0"
+  expect script.ticks(4) == ". . . 0"
   script.now -= 1
   expect script.ticks(2) == "~ 1"
 }

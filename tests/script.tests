@@ -39,7 +39,8 @@ pub fn Script.tick(edit self) -> Action<Int> {
   action
 }
 
-// A word for each tick: "7" plays, "~" stretches, "[5, 6]7" skips and "?" covers.
+// A word for each tick: "7" plays, "~" stretches, "[5, 6]7" skips, "?" covers for a missing item
+// and "." covers a pause.
 pub fn Script.ticks(edit self, count: Size) -> Text {
   List.filled_by(count, _ => word(@tick())).join(" ")
 }
@@ -50,6 +51,7 @@ fn word(action: Action<Int>) -> Text {
     :stretch => "~"
     :skip(items, some(next)) => "{items.map(item => item.value)}{next.value}"
     :skip(items, none) => "{items.map(item => item.value)}?"
-    :cover => "?"
+    :cover(:missing) => "?"
+    :cover(:pause) => "."
   }
 }

@@ -1,0 +1,62 @@
+import playout { Settings }
+import ./script { Script, spurt }
+
+test "a marked pause is covered as one, and keeps its length" {
+  var script = Script(spurt([0, 0]) + spurt([0, 0], 2, 160))
+  script.buffer.mark_pause(after: 1)
+  expect script.ticks(13) == ". . . 0 1 . . . . . . 2 3"
+}
+
+test "a pause whose mark was lost shows when the next item arrives, and costs no item" {
+  var script = Script(spurt([0, 0]) + spurt([0, 0], 2, 160))
+  expect script.ticks(13) == ". . . 0 1 ? ? ? . . . 2 3"
+}
+
+test "a lost item just before a pause is concealed first" {
+  var script = Script(spurt([0, none]) + spurt([0, 0], 2, 160))
+  script.buffer.mark_pause(after: 1)
+  expect script.ticks(13) == ". . . 0 ? . . . . . . 2 3"
+}
+
+test "the numbers may run on through a pause" {
+  var script = Script(spurt([0, 0, none, none, 0, none, 0]))
+  script.buffer.mark_pause(after: 1)
+  expect script.ticks(10) == ". . . 0 1 . . 4 ? 6"
+}
+
+test "the delay shrinks in a pause, and not before" {
+  var script = Script(spurt([0; 8]) + spurt([0, 0], 8, 260), Settings { target_loss: 0.15 })
+  script.buffer.mark_pause(after: 7)
+  expect script.ticks(11) == ". . . 0 1 2 3 4 5 6 7"
+  expect script.buffer.lasting_delay() == 0ms and script.buffer.delay() == 60ms
+  expect script.ticks(4) == ". . 8 9"
+  expect script.buffer.delay() == 0ms
+}
+
+test "the delay grows at a mark, even if the pause has no length" {
+  // Item 1 is too late to play, which raises the lasting delay.
+  var script = Script(spurt([0, 100, 0, 0, 0, 0, 0]))
+  script.buffer.mark_pause(after: 4)
+  expect script.ticks(12) == ". . . 0 ? 2 3 4 . . 5 6"
+  expect script.buffer.delay() == 100ms
+}
+
+test "a slow item after a pause makes the pause longer" {
+  var script =
+    Script(spurt([0, 0]) + spurt([80, 60], 2, 80), Settings { min_delay: 60ms, target_loss: 0.5 })
+  script.buffer.mark_pause(after: 1)
+  expect script.ticks(10) == ". . . 0 1 . . . 2 3"
+}
+
+test "a mark that comes after its pause changes nothing" {
+  var script = Script(spurt([0, 0, none, 0]))
+  expect script.ticks(5) == ". . . 0 1"
+  script.buffer.mark_pause(after: 0)
+  expect script.ticks(2) == "? 3"
+}
+
+test "of too many marks, the nearest are kept" {
+  var script = Script(spurt([0]), Settings { capacity: 2 })
+  for after in [50, 60, 0, 70] { script.buffer.mark_pause(after) }
+  expect script.ticks(5) == ". . . 0 ."
+}
