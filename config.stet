@@ -25,6 +25,11 @@ pub data Settings {
   // An item's weight in the histogram fades to about a third after this many more have arrived.
   memory: Int = 500,
 
+  // How long a delay that's too short or too long waits for a pause. After that, a tick stretches
+  // or skips, and then at most one more does in each `correction_spacing`.
+  patience: Duration = 2s,
+  correction_spacing: Duration = 200ms,
+
   // The most items that may wait. It also bounds each list that the buffer remembers.
   capacity: Int = 1000,
 }
@@ -36,6 +41,8 @@ pub table InvalidSettings | message: Str {
   target_loss             | "target_loss must be at least 0 and below 1"
   resolution              | "resolution must be above zero, and at least max_delay / 100,000"
   memory                  | "memory must be from 1 to 100,000 items"
+  patience                | "patience can't be negative"
+  correction_spacing      | "correction_spacing can't be negative"
   capacity                | "capacity must be at least 1"
 }
 
@@ -61,6 +68,8 @@ fn Settings.problem(self) -> InvalidSettings? {
   if not (0.0 <= @target_loss < 1.0) { return :target_loss }
   if @resolution <= 0s or @max_delay / @resolution > max_steps { return :resolution }
   if not (1 <= @memory <= max_memory) { return :memory }
+  if @patience < 0s { return :patience }
+  if @correction_spacing < 0s { return :correction_spacing }
   if @capacity < 1 { return :capacity }
   none
 }

@@ -6,13 +6,14 @@ import ./config { ValidSettings }
 // An item, with the delay that it has at some tick.
 pub data Timing { sequence: Int, created: Duration, delay: Duration }
 
-// What a tick has to go on.
-pub data Outlook { first: Timing?, lasting_delay: Duration }
+// What a tick has to go on, which includes the first two items that are waiting.
+pub data Outlook { now: Duration, first: Timing?, second: Timing?, lasting_delay: Duration }
 
 // Why there's nothing to play. The time before the first item is a pause too.
 pub type Gap = pause | missing
 
-pub type Choice = play | stretch | cover(Gap)
+// A skip leaves out the first item, and plays the second.
+pub type Choice = play | stretch | skip | cover(Gap)
 
 pub type Pacer {
   pub readonly last_played: Timing? = none,
@@ -22,6 +23,9 @@ pub type Pacer {
 
   // The sequence numbers that a pause follows, from the last one played onward.
   pauses: SortedMap<Int, ()>,
+
+  // Until this time, only the bounds can make a tick stretch or skip.
+  next_correction: Duration? = none,
 }
 
 pub fn Pacer.new() -> Pacer { Pacer { pauses: SortedMap.new() } }
@@ -35,30 +39,60 @@ pub fn Pacer.mark_pause(edit self, after: Int, settings: ValidSettings) {
 // Chooses what a tick does, and takes it as done.
 pub fn Pacer.tick(edit self, outlook: Outlook, settings: ValidSettings) -> Choice {
   choice = @choose(outlook, settings)
-  match choice {
-    :play => @note_played(outlook.first else panic("only an item can be played"))
-    :stretch => {}
-    :cover(_) => @covered += 1
+  if choice is :cover(_) { @covered += 1 }
+  if choice is :stretch | :skip {
+    @put_off_correction(outlook.now + settings.correction_spacing)
   }
 
+  if outlook.played_by(choice) is some(played) { @note_played(played, outlook, settings) }
   choice
 }
 
-fn Pacer.note_played(edit self, played: Timing) {
+pub fn Outlook.played_by(self, choice: Choice) -> Timing? {
+  match choice {
+    :play => @first
+    :skip => @second
+    :stretch | :cover(_) => none
+  }
+}
+
+fn Pacer.note_played(edit self, played: Timing, outlook: Outlook, settings: ValidSettings) {
+  follows_pause = if @last_played is some(last) { @has_pause(last, played, settings) } else { true }
+  if follows_pause or fit(played, outlook, settings) is :right {
+    @put_off_correction(outlook.now + settings.patience)
+  }
+
   @last_played = played
   @covered = 0
   @pauses.remove_range(Int.min_value(), played.sequence)
 }
 
+fn Pacer.put_off_correction(edit self, until: Duration) {
+  @next_correction = max(@next_correction else until, until)
+}
+
 fn Pacer.choose(self, outlook: Outlook, settings: ValidSettings) -> Choice {
   first = outlook.first else return :cover(@gap(none, settings))
+  first_fit = fit(first, outlook, settings)
 
   // Once the flow is broken, changing the delay costs nothing more.
   if not @flows_into(first, settings) {
-    return if first.delay >= aim(outlook, settings) { :play } else { :cover(@gap(first, settings)) }
+    return if first_fit is :short { :cover(@gap(first, settings)) } else { :play }
   }
 
-  if first.delay < settings.min_delay { :stretch } else { :play }
+  if first.delay < settings.min_delay { return :stretch }
+  if @next_correction is some(time) and outlook.now < time { return :play }
+  match first_fit {
+    :short => :stretch
+    :right => :play
+    :long => if @can_skip(first, outlook, settings) { :skip } else { :play }
+  }
+}
+
+// A skip only helps if the next item can take the tick. Before a pause, it would be a waste.
+fn Pacer.can_skip(self, first: Timing, outlook: Outlook, settings: ValidSettings) -> Bool {
+  second = outlook.second else return false
+  @are_adjacent(first, second, settings) and fit(second, outlook, settings) is not :short
 }
 
 fn Pacer.flows_into(self, next: Timing, settings: ValidSettings) -> Bool {
@@ -96,10 +130,16 @@ pub fn Pacer.has_passed(self, arrival: Timing, settings: ValidSettings) -> Bool 
   @covered > 0 and arrival.delay > last.delay and not @has_pause(last, arrival, settings)
 }
 
-// The delay at which an item is due. It plays on the next tick, which can be up to an interval
-// later, and has to be within the maximum even then.
-fn aim(outlook: Outlook, settings: ValidSettings) -> Duration {
-  min(outlook.lasting_delay, settings.max_delay - settings.interval)
+// How an item's delay compares with the one that's wanted.
+type Fit = short | right | long
+
+fn fit(item: Timing, outlook: Outlook, settings: ValidSettings) -> Fit {
+  // An item plays up to an interval after it's due, and has to be within the maximum even then.
+  due = min(outlook.lasting_delay, settings.max_delay - settings.interval)
+  if item.delay < due { return :short }
+
+  // The spare half interval keeps a small rise in the lasting delay from undoing a skip.
+  if item.delay - due >= settings.interval + settings.interval / 2 { :long } else { :right }
 }
 
 fn distance(from: Int, to: Int) -> i128 { i128(to) - from }

@@ -53,14 +53,11 @@ pub fn Buffer.mark_pause(edit self, after: Int) { @pacer.mark_pause(after, @sett
 
 // Says what to do now. Call it once in each interval, in pauses too.
 pub fn Buffer.tick(edit self, now: Duration) -> Action<T> {
-  skipped = @skip_expired(now)
-  outlook = Outlook {
-    first: @queue.first().map(held => timing(held, now)),
-    lasting_delay: @lasting_delay(),
-  }
-
-  match @pacer.tick(outlook, @settings()) {
-    :play => {
+  var skipped = @skip_expired(now)
+  choice = @pacer.tick(@outlook(now), @settings())
+  if choice is :skip { skipped.push(@queue.release(:skipped)) }
+  match choice {
+    :play | :skip => {
       item = @queue.release(:played)
       if skipped.is_empty() { :play(item) } else { :skip(skipped, item) }
     }
@@ -97,6 +94,15 @@ fn Buffer.skip_expired(edit self, now: Duration) -> List<Item<T>> {
   }
 
   expired
+}
+
+fn Buffer.outlook(self, now: Duration) -> Outlook {
+  Outlook {
+    now,
+    first: @queue.first().map(held => timing(held, now)),
+    second: @queue.second().map(held => timing(held, now)),
+    lasting_delay: @lasting_delay(),
+  }
 }
 
 fn timing<T: Owned>(held: Held<T>, now: Duration) -> Timing {

@@ -54,6 +54,12 @@ pub fn Queue.has_seen(self, sequence: Int) -> Bool { @items.has(sequence) or @se
 
 pub fn Queue.first(self) -> read Held<T>? { (try @items.first()).value }
 
+pub fn Queue.second(self) -> read Held<T>? {
+  var entries = @items.iter()
+  _ = entries.next()
+  (try entries.next()).value
+}
+
 pub fn Queue.add(edit self, take held: Held<T>, is_overdue: Bool) -> Receipt {
   claim is_counted(result, old @counts, @counts) and @position == old @position
   claim (result is :duplicate) == (old self).has_seen(old held.item.sequence)

@@ -1,0 +1,39 @@
+// With no pause to change it in, the delay has to be corrected while items flow.
+
+import playout { Settings }
+import ./script { Script, spurt }
+
+const eager = Settings { patience: 100ms, correction_spacing: 60ms }
+
+// The lasting delay is 60 ms when the first item plays, and 0 from the seventh arrival on.
+const shrinking = Settings { ..eager, target_loss: 0.13 }
+
+test "a delay that's too long waits for a pause, and then skips now and then" {
+  var script = Script(spurt([0; 20]), shrinking)
+  expect script.ticks(18) == ". . . 0 1 2 3 4 5 6 [7]8 9 10 [11]12 13 14 15 16"
+  expect script.buffer.delay() == 20ms and script.buffer.counts().skipped == 2
+}
+
+test "a delay that's too short waits for a pause, and then stretches now and then" {
+  var script = Script(spurt([0, 100]) + spurt([0; 12], 2, 40), eager)
+  expect script.ticks(18) == ". . . 0 ? 2 3 4 5 6 ~ 7 8 ~ 9 10 11 12"
+  expect script.buffer.delay() == 100ms and script.buffer.counts().skipped == 0
+}
+
+test "the last item before a pause isn't skipped" {
+  var script = Script(spurt([0; 20]), shrinking)
+  script.buffer.mark_pause(after: 7)
+  expect script.ticks(17) == ". . . 0 1 2 3 4 5 6 7 8 9 10 11 12 [13]14"
+}
+
+test "a lost item shortens the delay in place of a skip" {
+  var script = Script(spurt([0; 8]) + spurt([0; 8], 9, 180), shrinking)
+  expect script.ticks(12) == ". . . 0 1 2 3 4 5 6 7 9"
+  expect script.buffer.delay() == 40ms and script.buffer.counts().skipped == 0
+}
+
+test "with endless patience, the flow is left alone" {
+  var script = Script(spurt([0; 500]), Settings { patience: Duration.from_ms(Int.max_value()) })
+  _ = script.ticks(503)
+  expect script.buffer.counts().played == 500 and script.buffer.delay() == 60ms
+}
