@@ -25,6 +25,14 @@ pub data Settings {
   // An item's weight in the histogram fades to about a third after this many more have arrived.
   memory: Int = 500,
 
+  // A spike begins when an item is later than the lasting delay by more than `spike_threshold`. It
+  // takes in what arrives from `spike_onset` before that item to `spike_length` after it. It's
+  // isolated if no other item that late arrives within `spike_spacing` of its own.
+  spike_threshold: Duration = 60ms,
+  spike_onset: Duration = 200ms,
+  spike_length: Duration = 1s,
+  spike_spacing: Duration = 10s,
+
   // How long a delay that's too short or too long waits for a pause. After that, a tick stretches
   // or skips, and then at most one more does in each `correction_spacing`.
   patience: Duration = 2s,
@@ -41,6 +49,7 @@ pub table InvalidSettings | message: Str {
   target_loss             | "target_loss must be at least 0 and below 1"
   resolution              | "resolution must be above zero, and at least max_delay / 100,000"
   memory                  | "memory must be from 1 to 100,000 items"
+  spike                   | "the spike settings can't be negative"
   patience                | "patience can't be negative"
   correction_spacing      | "correction_spacing can't be negative"
   capacity                | "capacity must be at least 1"
@@ -68,6 +77,10 @@ fn Settings.problem(self) -> InvalidSettings? {
   if not (0.0 <= @target_loss < 1.0) { return :target_loss }
   if @resolution <= 0s or @max_delay / @resolution > max_steps { return :resolution }
   if not (1 <= @memory <= max_memory) { return :memory }
+  if [@spike_threshold, @spike_onset, @spike_length, @spike_spacing].any(time => time < 0s) {
+    return :spike
+  }
+
   if @patience < 0s { return :patience }
   if @correction_spacing < 0s { return :correction_spacing }
   if @capacity < 1 { return :capacity }

@@ -8,6 +8,10 @@ test "each bad setting is refused by name" {
   expect validate(Settings { target_loss: each(-0.1, 1.0, 0.0 / 0.0) }) fails :target_loss
   expect validate(Settings { resolution: each(0s, 4us) }) fails :resolution
   expect validate(Settings { memory: each(0, 100_001) }) fails :memory
+  expect validate(Settings { spike_threshold: -1us }) fails :spike
+  expect validate(Settings { spike_onset: -1us }) fails :spike
+  expect validate(Settings { spike_length: -1us }) fails :spike
+  expect validate(Settings { spike_spacing: -1us }) fails :spike
   expect validate(Settings { patience: -1us }) fails :patience
   expect validate(Settings { correction_spacing: -1us }) fails :correction_spacing
   expect validate(Settings { capacity: 0 }) fails :capacity

@@ -43,7 +43,7 @@ pub fn Buffer.receive(edit self, take item: Item<T>, arrived: Duration) -> ignor
   // Only the first copy says how long the item took.
   if @queue.has_seen(item.sequence) { return @queue.add(Held { item, earliest: arrived }, false) }
 
-  lateness = @estimator.observe(item.created, arrived)
+  lateness = @estimator.observe(item.created, arrived).lateness
   arrival = Timing { sequence: item.sequence, created: item.created, delay: lateness }
   @queue.add(Held { item, earliest: arrived - lateness }, @is_overdue(arrival))
 }

@@ -3,12 +3,16 @@
 import ../config { ValidSettings }
 import ./baseline { Baseline }
 import ./histogram { Histogram }
+import ./spikes { Sample, SpikeFilter }
 
 pub type Estimator {
   pub readonly settings: ValidSettings,
   baseline: Baseline,
   histogram: Histogram,
+  filter: SpikeFilter,
 }
+
+pub data Reading { lateness: Duration, is_outlier: Bool }
 
 pub fn Estimator.new(settings: ValidSettings) -> Estimator {
   claim identical(result.settings, settings)
@@ -20,7 +24,7 @@ pub fn Estimator.new(settings: ValidSettings) -> Estimator {
   // This one made-up item holds the delay up until it's a smaller share than the target loss, which
   // is just when there are enough real items to judge by.
   histogram.record(steps_in(settings.initial_lateness, settings))
-  Estimator { settings, baseline: Baseline(settings.memory), histogram }
+  Estimator { settings, baseline: Baseline(settings.memory), histogram, filter: SpikeFilter() }
 }
 
 pub fn Estimator.lasting_delay(self) -> Duration {
@@ -30,18 +34,24 @@ pub fn Estimator.lasting_delay(self) -> Duration {
   needed.clamp(@settings.min_delay, @settings.max_delay)
 }
 
-// Takes in an item's times, and returns its lateness.
-pub fn Estimator.observe(edit self, created: Duration, arrived: Duration) -> Duration {
-  claim result >= 0s and identical(@settings, old @settings)
+pub fn Estimator.is_in_spike(self, now: Duration) -> Bool { @filter.is_in_spike(now, @settings) }
+
+// Takes in an item's times, and says how late it was.
+pub fn Estimator.observe(edit self, created: Duration, arrived: Duration) -> Reading {
+  claim result.lateness >= 0s and identical(@settings, old @settings)
 
   lateness = @baseline.measure(arrived - created)
-  @learn(lateness)
-  lateness
+  lasting_delay = @lasting_delay()
+  for lesson in @filter.sift(Sample { lateness, arrived }, lasting_delay, @settings) {
+    @histogram.record(steps_in(lesson, @settings))
+  }
+
+  // A spike mustn't raise the baseline either, since every item would be held that much longer.
+  if not @is_in_spike(arrived) { @advance_baseline() }
+  Reading { lateness, is_outlier: spikes.is_outlier(lateness, lasting_delay, @settings) }
 }
 
-fn Estimator.learn(edit self, lateness: Duration) {
-  @histogram.record(steps_in(lateness, @settings))
-
+fn Estimator.advance_baseline(edit self) {
   // Without the shift, a slower route would be paid for twice: in the baseline and in the delay.
   rise = @baseline.advance()
   if rise > 0s { @histogram.shift_down(rise / @settings.resolution) }

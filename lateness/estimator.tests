@@ -44,7 +44,7 @@ test "the delay keeps to its bounds" {
 test "the delay rises quickly with the jitter, and falls as that fades" {
   var link = Link()
   link.send(20s, [0ms, 10ms])
-  link.send(500ms, [0ms, 50ms])
+  link.send(500ms + Settings {}.spike_onset, [0ms, 50ms])
   expect link.delay() == 50ms
   link.send(10s, [0ms, 10ms])
   expect link.delay() == 10ms
@@ -57,4 +57,68 @@ test "a slower route moves into the baseline, and out of the delay" {
   expect link.delay() == 210ms
   link.send(10s, [200ms, 210ms])
   expect link.delay() == 10ms and link.estimator.baseline.fastest == 200ms
+}
+
+// Nothing arrives for this long, and then everything does at once.
+fn Link.stall(edit self, length: Duration) {
+  @send(length, List.filled_by(length / 20ms, n => length - 20ms * n))
+}
+
+// With a target loss of zero, learning from a single late item would show.
+fn strict_link() -> Link {
+  var link = Link(Settings { target_loss: 0.0, initial_lateness: 0s })
+  link.send(1s, [0ms, 10ms])
+  link
+}
+
+test "isolated stalls of any size leave the delay alone" {
+  length = each(80ms, 300ms, 5s, 1m)
+  var link = strict_link()
+  for _ in 0..3 {
+    link.stall(length)
+    expect link.estimator.is_in_spike(link.created) and link.delay() == 10ms
+    link.send(10s, [0ms, 10ms])
+    expect not link.estimator.is_in_spike(link.created) and link.delay() == 10ms
+    expect link.estimator.baseline.fastest == 0s
+  }
+}
+
+test "a spike that builds up over several items leaves the delay alone" {
+  var link = strict_link()
+  link.send(100ms, [20ms, 40ms, 60ms, 80ms, 100ms])
+  link.stall(120ms)
+  link.send(5s, [0ms, 10ms])
+  expect link.delay() == 10ms
+}
+
+test "a rise that stops at the threshold is jitter, and counts once the onset has passed" {
+  var link = strict_link()
+  link.send(20ms, [70ms])
+  link.send(260ms, [0ms])
+  expect link.delay() == 10ms
+  link.send(20ms, [0ms])
+  expect link.delay() == 70ms
+}
+
+test "a second spike soon after makes both count" {
+  var link = strict_link()
+  link.stall(300ms)
+  link.send(9s, [0ms, 10ms])
+  link.stall(200ms)
+  expect link.delay() == 300ms
+}
+
+test "lateness that outlasts a spike counts" {
+  var link = strict_link()
+  link.send(1020ms, [200ms])
+  expect link.delay() == 10ms
+  link.send(20ms, [200ms])
+  expect link.delay() == 200ms
+}
+
+test "a stall before the first item leaves the delay alone" {
+  var link = Link(Settings { target_loss: 0.0, initial_lateness: 0s })
+  link.stall(400ms)
+  link.send(5s, [0ms])
+  expect link.delay() == 0ms
 }

@@ -3,7 +3,7 @@
 import playout { Settings }
 import ./script { Script, spurt }
 
-const eager = Settings { patience: 100ms, correction_spacing: 60ms }
+const eager = Settings { patience: 100ms, correction_spacing: 60ms, spike_onset: 0s }
 
 // The lasting delay is 60 ms when the first item plays, and 0 from the seventh arrival on.
 const shrinking = Settings { ..eager, target_loss: 0.13 }

@@ -35,7 +35,7 @@ test "the delay shrinks in a pause, and not before" {
 
 test "the delay grows at a mark, even if the pause has no length" {
   // Item 1 is too late to play, which raises the lasting delay.
-  var script = Script(spurt([0, 100, 0, 0, 0, 0, 0]))
+  var script = Script(spurt([0, 100, 0, 0, 0, 0, 0]), Settings { spike_onset: 0s })
   script.buffer.mark_pause(after: 4)
   expect script.ticks(12) == ". . . 0 ? 2 3 4 . . 5 6"
   expect script.buffer.delay() == 100ms

@@ -29,12 +29,12 @@ test "an item is in time at its tick, and late just after" {
 }
 
 test "an item whose turn was covered still plays if the lasting delay rises to meet it" {
-  var script = Script(spurt([0, 70, 0]))
+  var script = Script(spurt([0, 70, 0]), Settings { spike_onset: 0s })
   expect script.ticks(7) == ". . . 0 ? 1 2"
 }
 
 test "copies don't play, and don't raise the delay" {
-  var script = Script(spurt([0, 0, 0]) + spurt([100, 0, 10]))
+  var script = Script(spurt([0, 0, 0]) + spurt([100, 0, 10]), Settings { spike_onset: 0s })
   expect script.ticks(6) == ". . . 0 1 2"
   expect script.buffer.counts() == Counts { received: 6, played: 3, duplicate: 3 }
   expect script.buffer.lasting_delay() == 60ms
