@@ -7,7 +7,13 @@ import ./config { ValidSettings }
 pub data Timing { sequence: Int, created: Duration, delay: Duration }
 
 // What a tick has to go on, which includes the first two items that are waiting.
-pub data Outlook { now: Duration, first: Timing?, second: Timing?, lasting_delay: Duration }
+pub data Outlook {
+  now: Duration,
+  first: Timing?,
+  second: Timing?,
+  lasting_delay: Duration,
+  is_in_spike: Bool,
+}
 
 // Why there's nothing to play. The time before the first item is a pause too.
 pub type Gap = pause | missing
@@ -89,8 +95,10 @@ fn Pacer.choose(self, outlook: Outlook, settings: ValidSettings) -> Choice {
   }
 }
 
-// A skip only helps if the next item can take the tick. Before a pause, it would be a waste.
+// A skip only helps if the next item can take the tick. Before a pause, it would be a waste, and in
+// a spike, the delay may yet be needed.
 fn Pacer.can_skip(self, first: Timing, outlook: Outlook, settings: ValidSettings) -> Bool {
+  if outlook.is_in_spike { return false }
   second = outlook.second else return false
   @are_adjacent(first, second, settings) and fit(second, outlook, settings) is not :short
 }
@@ -124,9 +132,17 @@ fn Pacer.gap(self, next: Timing?, settings: ValidSettings) -> Gap {
   if missing <= @covered and times_show_pause(last, first, settings) { :pause } else { :missing }
 }
 
-// Whether a tick has already covered for an item that's just arriving, with this much lateness.
+// Whether an item that's just arriving, with this much lateness, has lost its turn to a cover.
 pub fn Pacer.has_passed(self, arrival: Timing, settings: ValidSettings) -> Bool {
   last = @last_played else return false
+
+  // Only a gap's first items lose theirs. Otherwise a route that got a little slower would be
+  // silent until the histogram caught up.
+  if distance(last.sequence, arrival.sequence)
+      > max(settings.spike_threshold / settings.interval, 1) {
+    return false
+  }
+
   @covered > 0 and arrival.delay > last.delay and not @has_pause(last, arrival, settings)
 }
 

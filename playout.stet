@@ -9,7 +9,7 @@ pub module
 must only panic explicitly
 
 import ./config
-import ./lateness/estimator { Estimator }
+import ./lateness/estimator { Estimator, Reading }
 import ./pacing { Outlook, Pacer, Timing }
 import ./waiting { Held, Queue }
 
@@ -43,9 +43,9 @@ pub fn Buffer.receive(edit self, take item: Item<T>, arrived: Duration) -> ignor
   // Only the first copy says how long the item took.
   if @queue.has_seen(item.sequence) { return @queue.add(Held { item, earliest: arrived }, false) }
 
-  lateness = @estimator.observe(item.created, arrived).lateness
+  Reading { lateness, is_outlier } = @estimator.observe(item.created, arrived)
   arrival = Timing { sequence: item.sequence, created: item.created, delay: lateness }
-  @queue.add(Held { item, earliest: arrived - lateness }, @is_overdue(arrival))
+  @queue.add(Held { item, earliest: arrived - lateness }, @is_overdue(arrival, is_outlier))
 }
 
 // Says that the sender pauses after this sequence number, whether or not that item has arrived.
@@ -73,13 +73,19 @@ pub fn Buffer.lasting_delay(self) -> Duration { @estimator.lasting_delay() }
 // The delay with which the last item played, or none before the first.
 pub fn Buffer.delay(self) -> Duration? { @pacer.last_played?.delay }
 
+// Whether a spike began within the last `spike_length`, after a calm time.
+pub fn Buffer.is_in_spike(self, now: Duration) -> Bool { @estimator.is_in_spike(now) }
+
 pub fn Buffer.counts(self) -> Counts { @queue.counts }
 
 pub fn Buffer.settings(self) -> Settings { @estimator.settings }
 
-fn Buffer.is_overdue(self, arrival: Timing) -> Bool {
+fn Buffer.is_overdue(self, arrival: Timing, is_outlier: Bool) -> Bool {
   if arrival.delay > @settings().max_delay { return true }
   if @queue.first() is some(first) and first.item.sequence < arrival.sequence { return false }
+
+  // A stall's gap has been covered already, and dropping its items would lose whole words as well.
+  if is_outlier { return false }
 
   // If the delay has to grow this far anyway, the covered ticks have served to stretch it.
   @pacer.has_passed(arrival, @settings()) and arrival.delay > @lasting_delay()
@@ -102,6 +108,7 @@ fn Buffer.outlook(self, now: Duration) -> Outlook {
     first: @queue.first().map(held => timing(held, now)),
     second: @queue.second().map(held => timing(held, now)),
     lasting_delay: @lasting_delay(),
+    is_in_spike: @is_in_spike(now),
   }
 }
 

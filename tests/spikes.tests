@@ -1,0 +1,45 @@
+import playout { Counts, Settings }
+import ./script { Script, spurt }
+
+const prompt = Settings { initial_lateness: 0s }
+
+test "a stall loses nothing, and the next pause takes its delay back" {
+  var script = Script(spurt([0, 0, 100, 80, 60, 40, 20, 0]) + spurt([0, 0], 8, 300), prompt)
+  script.buffer.mark_pause(after: 7)
+  expect script.ticks(13) == "0 1 ? ? ? ? ? 2 3 4 5 6 7"
+  expect script.buffer.is_in_spike(240ms) and script.buffer.delay() == 100ms
+  expect script.ticks(4) == ". . 8 9"
+  expect script.buffer.delay() == 0ms and script.buffer.lasting_delay() == 0ms
+}
+
+test "a straggler that was overtaken is late, and changes nothing" {
+  var script = Script(spurt([0, 100, 0, 0, 0, 0, 0, 0]), prompt)
+  expect script.ticks(8) == "0 ? 2 3 4 5 6 7"
+  expect script.buffer.counts() == Counts { received: 8, played: 7, late: 1 }
+  expect script.buffer.lasting_delay() == 0ms
+}
+
+test "the part of a stall that's over the maximum delay is late" {
+  var script =
+    Script(spurt([0, 120, 100, 80, 60, 40, 20, 0]), Settings { ..prompt, max_delay: 80ms })
+  expect script.ticks(12) == "0 ? ? ? ? ? ? 3 4 5 6 7"
+  expect script.buffer.counts().late == 2 and script.buffer.delay() == 80ms
+}
+
+test "a hiccup under the threshold costs its own items, and no delay" {
+  var script = Script(spurt([0, 60, 40, 20, 0, 0]), prompt)
+  expect script.ticks(6) == "0 ? ? ? 4 5"
+  expect script.buffer.counts().late == 3 and script.buffer.delay() == 0ms
+}
+
+test "a slightly slower route is followed before the histogram knows of it" {
+  var script = Script(spurt([0, 30, 30, 30, 30, 30, 30]), prompt)
+  expect script.ticks(9) == "0 ? ? ? ? ? 4 5 6"
+  expect script.buffer.lasting_delay() == 0ms
+}
+
+test "nothing is skipped until a spike is over" {
+  settings = Settings { ..prompt, patience: 0s, spike_length: 100ms }
+  var script = Script(spurt([0, 80, 60, 40, 20, 0, 0, 0, 0, 0]), settings)
+  expect script.ticks(12) == "0 ? ? ? ? 1 2 3 4 5 6 [7]8"
+}
