@@ -10,6 +10,9 @@ pub type Estimator {
   baseline: Baseline,
   histogram: Histogram,
   filter: SpikeFilter,
+
+  // Every item since this time has been later than the maximum delay.
+  unplayable_since: Duration? = none,
 }
 
 pub data Reading { lateness: Duration, is_outlier: Bool }
@@ -40,7 +43,15 @@ pub fn Estimator.is_in_spike(self, now: Duration) -> Bool { @filter.is_in_spike(
 pub fn Estimator.observe(edit self, created: Duration, arrived: Duration) -> Reading {
   claim result.lateness >= 0s and identical(@settings, old @settings)
 
-  lateness = @baseline.measure(arrived - created)
+  trip = arrived - created
+  if @has_lost_track(trip, arrived) { self = Estimator(@settings) }
+  lateness = @baseline.measure(trip)
+  @unplayable_since = if lateness > @settings.max_delay {
+    @unplayable_since else arrived
+  } else {
+    none
+  }
+
   lasting_delay = @lasting_delay()
   for lesson in @filter.sift(Sample { lateness, arrived }, lasting_delay, @settings) {
     @histogram.record(steps_in(lesson, @settings))
@@ -49,6 +60,15 @@ pub fn Estimator.observe(edit self, created: Duration, arrived: Duration) -> Rea
   // A spike mustn't raise the baseline either, since every item would be held that much longer.
   if not @is_in_spike(arrived) { @advance_baseline() }
   Reading { lateness, is_outlier: spikes.is_outlier(lateness, lasting_delay, @settings) }
+}
+
+// If nothing has been playable for longer than a spike lasts, the sender's clock has jumped or the
+// route has changed. Waiting for the baseline to catch up would lose many seconds of items.
+fn Estimator.has_lost_track(self, trip: Duration, arrived: Duration) -> Bool {
+  since = @unplayable_since else return false
+  arrived - since > @settings.spike_length
+    and trip - @baseline.fastest > @settings.max_delay
+    and not @is_in_spike(arrived)
 }
 
 fn Estimator.advance_baseline(edit self) {

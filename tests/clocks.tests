@@ -1,0 +1,34 @@
+import playout { Counts, Settings }
+import ./script { Arrival, Script, spurt }
+
+const hour = 3_600_000
+
+// Plays ten seconds of items, after moving each one's creation time.
+fn played_with_error(error: fn(Int) -> Int) -> Script {
+  arrivals =
+    spurt([0; 500]).map(each => Arrival { ..each, created: each.created + error(each.sequence) })
+  var script = Script(arrivals, Settings { min_delay: 60ms })
+  _ = script.ticks(503)
+  script
+}
+
+test "a sender's clock that jumps forward costs nothing" {
+  script = played_with_error(sequence => if sequence >= 200 { hour } else { 0 })
+  expect script.buffer.counts() == Counts { received: 500, played: 500 }
+}
+
+test "a sender's clock that jumps back costs the length of a spike" {
+  script = played_with_error(sequence => if sequence >= 200 { -hour } else { 0 })
+  expect script.buffer.counts() == Counts { received: 500, played: 449, late: 51 }
+  expect script.buffer.lasting_delay() == 60ms
+}
+
+test "one item from the far future costs the length of a spike" {
+  script = played_with_error(sequence => if sequence == 200 { hour } else { 0 })
+  expect script.buffer.counts() == Counts { received: 500, played: 449, late: 51 }
+}
+
+test "one item from the far past costs only itself" {
+  script = played_with_error(sequence => if sequence == 200 { -hour } else { 0 })
+  expect script.buffer.counts() == Counts { received: 500, played: 499, late: 1 }
+}
