@@ -11,5 +11,5 @@
 3. No item plays with less delay than my minimum, or more than my maximum.
 4. One isolated spike never raises the lasting delay.
 5. The lasting delay is the shortest that meets my target loss, going by recent lateness.
-6. An item that's next, and has waited out the lasting delay, is never held back.
+6. Playing never gets stuck: the next item isn't held back once it has waited as long as the lasting delay, and as long as the item before it.
 7. While items flow without a break, the delay waits for a pause before it changes.

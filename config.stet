@@ -77,7 +77,7 @@ fn Settings.problem(self) -> InvalidSettings? {
   if not (0.0 <= @target_loss < 1.0) { return :target_loss }
   if @resolution <= 0s or @max_delay / @resolution > max_steps { return :resolution }
   if not (1 <= @memory <= max_memory) { return :memory }
-  if [@spike_threshold, @spike_onset, @spike_length, @spike_spacing].any(time => time < 0s) {
+  if @spike_threshold < 0s or @spike_onset < 0s or @spike_length < 0s or @spike_spacing < 0s {
     return :spike
   }
 

@@ -79,20 +79,34 @@ fn Pacer.put_off_correction(edit self, until: Duration) {
 
 fn Pacer.choose(self, outlook: Outlook, settings: ValidSettings) -> Choice {
   first = outlook.first else return :cover(@gap(none, settings))
-  first_fit = fit(first, outlook, settings)
-
-  // Once the flow is broken, changing the delay costs nothing more.
   if not @flows_into(first, settings) {
-    return if first_fit is :short { :cover(@gap(first, settings)) } else { :play }
+    return if @can_resume(first, outlook, settings) { :play } else { :cover(@gap(first, settings)) }
   }
 
   if first.delay < settings.min_delay { return :stretch }
-  if @next_correction is some(time) and outlook.now < time { return :play }
-  match first_fit {
+  if @is_patient(outlook.now) { return :play }
+  match fit(first, outlook, settings) {
     :short => :stretch
     :right => :play
     :long => if @can_skip(first, outlook, settings) { :skip } else { :play }
   }
+}
+
+fn Pacer.is_patient(self, now: Duration) -> Bool { @next_correction is some(time) and now < time }
+
+// After a pause, items resume at the lasting delay. After missing items, they keep the delay that
+// they had, unless it has waited long enough for a pause, or is so short that it can't wait.
+fn Pacer.can_resume(self, first: Timing, outlook: Outlook, settings: ValidSettings) -> Bool {
+  due = within_reach(outlook.lasting_delay, settings)
+  if @last_played is some(last)
+      and not @has_pause(last, first, settings)
+      and @is_patient(outlook.now)
+      and due - last.delay <= settings.interval {
+    // Ticks can be uneven, so this takes the nearest one.
+    return first.delay >= within_reach(last.delay - settings.interval / 2, settings)
+  }
+
+  first.delay >= due
 }
 
 // A skip only helps if the next item can take the tick. Before a pause, it would be a waste, and in
@@ -150,12 +164,16 @@ pub fn Pacer.has_passed(self, arrival: Timing, settings: ValidSettings) -> Bool 
 type Fit = short | right | long
 
 fn fit(item: Timing, outlook: Outlook, settings: ValidSettings) -> Fit {
-  // An item plays up to an interval after it's due, and has to be within the maximum even then.
-  due = min(outlook.lasting_delay, settings.max_delay - settings.interval)
+  due = within_reach(outlook.lasting_delay, settings)
   if item.delay < due { return :short }
 
   // The spare half interval keeps a small rise in the lasting delay from undoing a skip.
   if item.delay - due >= settings.interval + settings.interval / 2 { :long } else { :right }
+}
+
+// An item plays up to an interval after it's due, and has to be within the bounds even then.
+fn within_reach(delay: Duration, settings: ValidSettings) -> Duration {
+  delay.clamp(settings.min_delay, settings.max_delay - settings.interval)
 }
 
 fn distance(from: Int, to: Int) -> i128 { i128(to) - from }

@@ -14,6 +14,7 @@ import ./pacing { Outlook, Pacer, Timing }
 import ./waiting { Held, Queue }
 
 pub type Settings = config.Settings
+pub type ValidSettings = config.ValidSettings
 pub type InvalidSettings = config.InvalidSettings
 pub type Item<T: Owned> = waiting.Item<T>
 pub type Receipt = waiting.Receipt
@@ -78,17 +79,14 @@ pub fn Buffer.is_in_spike(self, now: Duration) -> Bool { @estimator.is_in_spike(
 
 pub fn Buffer.counts(self) -> Counts { @queue.counts }
 
-pub fn Buffer.settings(self) -> Settings { @estimator.settings }
+pub fn Buffer.settings(self) -> ValidSettings { @estimator.settings }
 
 fn Buffer.is_overdue(self, arrival: Timing, is_outlier: Bool) -> Bool {
   if arrival.delay > @settings().max_delay { return true }
   if @queue.first() is some(first) and first.item.sequence < arrival.sequence { return false }
 
   // A stall's gap has been covered already, and dropping its items would lose whole words as well.
-  if is_outlier { return false }
-
-  // If the delay has to grow this far anyway, the covered ticks have served to stretch it.
-  @pacer.has_passed(arrival, @settings()) and arrival.delay > @lasting_delay()
+  not is_outlier and @pacer.has_passed(arrival, @settings())
 }
 
 fn Buffer.skip_expired(edit self, now: Duration) -> List<Item<T>> {

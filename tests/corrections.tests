@@ -26,7 +26,19 @@ test "the last item before a pause isn't skipped" {
   expect script.ticks(17) == ". . . 0 1 2 3 4 5 6 7 8 9 10 11 12 [13]14"
 }
 
-test "a lost item shortens the delay in place of a skip" {
+test "a lost item leaves the delay alone while that waits for a pause" {
+  var script = Script(spurt([0; 8]) + spurt([0; 8], 9, 180), Settings { ..shrinking, patience: 2s })
+  expect script.ticks(13) == ". . . 0 1 2 3 4 5 6 7 ? 9"
+  expect script.buffer.delay() == 60ms
+}
+
+test "a delay that's over an interval too short grows at the next gap" {
+  var script = Script(spurt([0, 100, 0, 0, none, 0]), Settings { spike_onset: 0s })
+  expect script.ticks(11) == ". . . 0 ? 2 3 ? ? ? 5"
+  expect script.buffer.delay() == 100ms
+}
+
+test "once patience runs out, a lost item shortens the delay in place of a skip" {
   var script = Script(spurt([0; 8]) + spurt([0; 8], 9, 180), shrinking)
   expect script.ticks(12) == ". . . 0 1 2 3 4 5 6 7 9"
   expect script.buffer.delay() == 40ms and script.buffer.counts().skipped == 0

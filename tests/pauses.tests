@@ -35,10 +35,10 @@ test "the delay shrinks in a pause, and not before" {
 
 test "the delay grows at a mark, even if the pause has no length" {
   // Item 1 is too late to play, which raises the lasting delay.
-  var script = Script(spurt([0, 100, 0, 0, 0, 0, 0]), Settings { spike_onset: 0s })
+  var script = Script(spurt([0, 80, 0, 0, 0, 0, 0]), Settings { spike_onset: 0s })
   script.buffer.mark_pause(after: 4)
-  expect script.ticks(12) == ". . . 0 ? 2 3 4 . . 5 6"
-  expect script.buffer.delay() == 100ms
+  expect script.ticks(11) == ". . . 0 ? 2 3 4 . 5 6"
+  expect script.buffer.delay() == 80ms
 }
 
 test "a slow item after a pause makes the pause longer" {

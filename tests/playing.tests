@@ -28,9 +28,10 @@ test "an item is in time at its tick, and late just after" {
   expect script.buffer.counts().late == late
 }
 
-test "an item whose turn was covered still plays if the lasting delay rises to meet it" {
+test "an item whose turn was covered is late, even if the lasting delay rises to meet it" {
   var script = Script(spurt([0, 70, 0]), Settings { spike_onset: 0s })
-  expect script.ticks(7) == ". . . 0 ? 1 2"
+  expect script.ticks(6) == ". . . 0 ? 2"
+  expect script.buffer.lasting_delay() == 70ms
 }
 
 test "copies don't play, and don't raise the delay" {
