@@ -80,7 +80,8 @@ fn Pacer.put_off_correction(edit self, until: Duration) {
 fn Pacer.choose(self, outlook: Outlook, settings: ValidSettings) -> Choice {
   first = outlook.first else return :cover(@gap(none, settings))
   if not @flows_into(first, settings) {
-    return if @can_resume(first, outlook, settings) { :play } else { :cover(@gap(first, settings)) }
+    due = within_reach(@resuming_delay(first, outlook, settings), settings)
+    return if first.delay >= due { :play } else { :cover(@gap(first, settings)) }
   }
 
   if first.delay < settings.min_delay { return :stretch }
@@ -94,19 +95,27 @@ fn Pacer.choose(self, outlook: Outlook, settings: ValidSettings) -> Choice {
 
 fn Pacer.is_patient(self, now: Duration) -> Bool { @next_correction is some(time) and now < time }
 
-// After a pause, items resume at the lasting delay. After missing items, they keep the delay that
-// they had, unless it has waited long enough for a pause, or is so short that it can't wait.
-fn Pacer.can_resume(self, first: Timing, outlook: Outlook, settings: ValidSettings) -> Bool {
-  due = within_reach(outlook.lasting_delay, settings)
-  if @last_played is some(last)
-      and not @has_pause(last, first, settings)
-      and @is_patient(outlook.now)
-      and due - last.delay <= settings.interval {
-    // Ticks can be uneven, so this takes the nearest one.
-    return first.delay >= within_reach(last.delay - settings.interval / 2, settings)
+// The delay that the first item after a gap waits for.
+fn Pacer.resuming_delay(
+  self,
+  first: Timing,
+  outlook: Outlook,
+  settings: ValidSettings,
+) -> Duration {
+  last = @last_played else return outlook.lasting_delay
+  if @has_pause(last, first, settings) {
+    // A pause gives up at most half its length, so that phrases don't run together.
+    silence = max(first.created - last.created - settings.interval, 0s)
+    return max(outlook.lasting_delay, last.delay - silence / 2)
   }
 
-  first.delay >= due
+  // Missing items leave the delay as it was, to the nearest tick, unless it can't wait for a pause.
+  is_urgent = outlook.lasting_delay - last.delay > settings.interval
+  if @is_patient(outlook.now) and not is_urgent {
+    last.delay - settings.interval / 2
+  } else {
+    outlook.lasting_delay
+  }
 }
 
 // A skip only helps if the next item can take the tick. Before a pause, it would be a waste, and in

@@ -25,12 +25,19 @@ test "the numbers may run on through a pause" {
 }
 
 test "the delay shrinks in a pause, and not before" {
-  var script = Script(spurt([0; 8]) + spurt([0, 0], 8, 260), Settings { target_loss: 0.15 })
+  var script = Script(spurt([0; 8]) + spurt([0, 0], 8, 280), Settings { target_loss: 0.15 })
   script.buffer.mark_pause(after: 7)
   expect script.ticks(11) == ". . . 0 1 2 3 4 5 6 7"
   expect script.buffer.lasting_delay() == 0ms and script.buffer.delay() == 60ms
-  expect script.ticks(4) == ". . 8 9"
+  expect script.ticks(5) == ". . . 8 9"
   expect script.buffer.delay() == 0ms
+}
+
+test "a pause gives up at most half its length" {
+  var script = Script(spurt([0; 8]) + spurt([0, 0], 8, 220), Settings { target_loss: 0.15 })
+  script.buffer.mark_pause(after: 7)
+  expect script.ticks(15) == ". . . 0 1 2 3 4 5 6 7 . . 8 9"
+  expect script.buffer.lasting_delay() == 0ms and script.buffer.delay() == 40ms
 }
 
 test "the delay grows at a mark, even if the pause has no length" {

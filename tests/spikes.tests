@@ -4,11 +4,11 @@ import ./script { Script, spurt }
 const prompt = Settings { initial_lateness: 0s }
 
 test "a stall loses nothing, and the next pause takes its delay back" {
-  var script = Script(spurt([0, 0, 100, 80, 60, 40, 20, 0]) + spurt([0, 0], 8, 300), prompt)
+  var script = Script(spurt([0, 0, 100, 80, 60, 40, 20, 0]) + spurt([0, 0], 8, 360), prompt)
   script.buffer.mark_pause(after: 7)
   expect script.ticks(13) == "0 1 ? ? ? ? ? 2 3 4 5 6 7"
   expect script.buffer.is_in_spike(240ms) and script.buffer.delay() == 100ms
-  expect script.ticks(4) == ". . 8 9"
+  expect script.ticks(7) == ". . . . . 8 9"
   expect script.buffer.delay() == 0ms and script.buffer.lasting_delay() == 0ms
 }
 
