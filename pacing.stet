@@ -44,6 +44,27 @@ pub fn Pacer.mark_pause(edit self, after: Int, settings: ValidSettings) {
 
 // Chooses what a tick does, and takes it as done.
 pub fn Pacer.tick(edit self, outlook: Outlook, settings: ValidSettings) -> Choice {
+  spec before = old self
+
+  claim @last_played == (outlook.played_by(result) else before.last_played)
+  claim if result is :play | :skip {
+    outlook.first is some(first)
+      and outlook.played_by(result) is some(played)
+      and settings.min_delay <= played.delay <= max(first.delay, settings.max_delay)
+  }
+
+  claim if result is :stretch | :cover(_) and outlook.first is some(first) {
+    first.delay
+      < max(max(outlook.lasting_delay, settings.min_delay), before.last_played?.delay else 0s)
+  }
+
+  // While the delay waits for a pause, only its minimum can disturb the flow.
+  claim if outlook.first is some(first)
+      and before.flows_into(first, settings)
+      and before.is_patient(outlook.now) {
+    result is :play or first.delay < settings.min_delay
+  }
+
   choice = @choose(outlook, settings)
   if choice is :cover(_) { @covered += 1 }
   if choice is :stretch | :skip {
@@ -118,12 +139,14 @@ fn Pacer.resuming_delay(
   }
 }
 
-// A skip only helps if the next item can take the tick. Before a pause, it would be a waste, and in
-// a spike, the delay may yet be needed.
+// A skip only helps if the next item can take the tick, with less delay. Before a pause, it would
+// be a waste, and in a spike, the delay may yet be needed.
 fn Pacer.can_skip(self, first: Timing, outlook: Outlook, settings: ValidSettings) -> Bool {
   if outlook.is_in_spike { return false }
   second = outlook.second else return false
-  @are_adjacent(first, second, settings) and fit(second, outlook, settings) is not :short
+  @are_adjacent(first, second, settings)
+    and second.delay < first.delay
+    and fit(second, outlook, settings) is not :short
 }
 
 fn Pacer.flows_into(self, next: Timing, settings: ValidSettings) -> Bool {

@@ -33,14 +33,24 @@ pub type Action<T: Owned> =
 
 // One stream's items, whose values are of type T.
 pub type Buffer<T: Owned> { estimator: Estimator, queue: Queue<T>, pacer: Pacer }
+  claim if @pacer.last_played is some(last) {
+    @estimator.settings.min_delay <= last.delay <= @estimator.settings.max_delay
+  }
 
 pub fn Buffer.new(settings: Settings = Settings {}) -> Buffer<T> fails InvalidSettings {
+  claim if succeeds {
+    identical(result.settings(), settings) and result.counts() == Counts {}
+  }
+
   valid = config.validate(settings)
   Buffer { estimator: Estimator(valid), queue: Queue.new(valid.capacity), pacer: Pacer() }
 }
 
 // Takes in an item, and says how it was counted. It's only skipped here if the buffer is full.
 pub fn Buffer.receive(edit self, take item: Item<T>, arrived: Duration) -> ignorable Receipt {
+  claim waiting.is_counted(result, (old self).counts(), @counts())
+  claim @position() == (old self).position() and identical(@settings(), (old self).settings())
+
   // Only the first copy says how long the item took.
   if @queue.has_seen(item.sequence) { return @queue.add(Held { item, earliest: arrived }, false) }
 
@@ -54,6 +64,33 @@ pub fn Buffer.mark_pause(edit self, after: Int) { @pacer.mark_pause(after, @sett
 
 // Says what to do now. Call it once in each interval, in pauses too.
 pub fn Buffer.tick(edit self, now: Duration) -> Action<T> {
+  spec before = old self
+
+  claim identical(@estimator, before.estimator)
+  claim waiting.is_released(
+    Int(played(result) is not none),
+    skip_count(result),
+    before.counts(),
+    @counts(),
+  )
+  claim waiting.has_not_gone_back(before.position(), @position())
+
+  // What plays was waiting, comes after all that played before, and has the delay that's reported.
+  claim if played(result) is some(item) {
+    waiting.is_after(item.sequence, before.position()) and @position() == item.sequence
+  }
+
+  claim if played(result) is some(item) {
+    before.queue.items.get(item.sequence) is some(held)
+      and identical(held.item, item)
+      and @delay() == now - held.earliest
+  }
+
+  // Playing never gets stuck.
+  claim if played(result) is none and @queue.first() is some(first) {
+    now - first.earliest < max(@lasting_delay(), @delay() else 0s)
+  }
+
   var skipped = @skip_expired(now)
   choice = @pacer.tick(@outlook(now), @settings())
   if choice is :skip { skipped.push(@queue.release(:skipped)) }
@@ -69,15 +106,28 @@ pub fn Buffer.tick(edit self, now: Duration) -> Action<T> {
 }
 
 // The shortest delay that meets the target loss, or the nearest bound to it.
-pub fn Buffer.lasting_delay(self) -> Duration { @estimator.lasting_delay() }
+pub fn Buffer.lasting_delay(self) -> Duration {
+  claim @settings().min_delay <= result <= @settings().max_delay
+
+  @estimator.lasting_delay()
+}
 
 // The delay with which the last item played, or none before the first.
-pub fn Buffer.delay(self) -> Duration? { @pacer.last_played?.delay }
+pub fn Buffer.delay(self) -> Duration? {
+  claim if result is some(delay) { @settings().min_delay <= delay <= @settings().max_delay }
+
+  @pacer.last_played?.delay
+}
 
 // Whether a spike began within the last `spike_length`, after a calm time.
 pub fn Buffer.is_in_spike(self, now: Duration) -> Bool { @estimator.is_in_spike(now) }
 
-pub fn Buffer.counts(self) -> Counts { @queue.counts }
+pub fn Buffer.counts(self) -> Counts {
+  claim result.received
+    == result.played + result.waiting + result.late + result.skipped + result.duplicate
+
+  @queue.counts
+}
 
 pub fn Buffer.settings(self) -> ValidSettings { @estimator.settings }
 
@@ -90,8 +140,16 @@ fn Buffer.is_overdue(self, arrival: Timing, is_outlier: Bool) -> Bool {
 }
 
 fn Buffer.skip_expired(edit self, now: Duration) -> List<Item<T>> {
+  claim identical(self, Buffer { ..old self, queue: @queue })
+  claim @queue.is_rest_of(old @queue)
+    and waiting.is_released(0, result.size, old @queue.counts, @queue.counts)
+  claim if @queue.first() is some(first) { now - first.earliest <= @settings().max_delay }
+
   var expired = List<Item<T>>()
   while @queue.first() is some(first) and now - first.earliest > @settings().max_delay {
+    invariant identical(self, Buffer { ..old self, queue: @queue })
+    invariant @queue.is_rest_of(old @queue)
+      and waiting.is_released(0, expired.size, old @queue.counts, @queue.counts)
     decreases @queue.items.size
 
     expired.push(@queue.release(:skipped))
@@ -112,4 +170,21 @@ fn Buffer.outlook(self, now: Duration) -> Outlook {
 
 fn timing<T: Owned>(held: Held<T>, now: Duration) -> Timing {
   Timing { sequence: held.item.sequence, created: held.item.created, delay: now - held.earliest }
+}
+
+// The claims above are written in these terms.
+
+// The sequence number of the last item that was played or skipped.
+pub spec fn Buffer.position(self) -> Int? { @queue.position }
+
+pub spec fn played<T: Owned>(action: Action<T>) -> Item<T>? {
+  match action {
+    :play(item) => item
+    :skip(_, next) => next
+    :stretch | :cover(_) => none
+  }
+}
+
+spec fn skip_count<T: Owned>(action: Action<T>) -> Int {
+  if action is :skip(items, _) { items.size } else { 0 }
 }

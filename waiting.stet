@@ -95,6 +95,7 @@ pub fn Queue.release(edit self, fate: Fate) -> Item<T> {
   require @items.size > 0
   claim (old self).first() is some(held) and identical(result, held.item)
   claim is_after(result.sequence, old @position) and @position == result.sequence
+  claim @is_rest_of(old self) and identical(@first(), (old self).second())
   claim match fate {
     :played => is_released(1, 0, old @counts, @counts)
     :skipped => is_released(0, 1, old @counts, @counts)
@@ -113,6 +114,17 @@ pub fn Queue.release(edit self, fate: Fate) -> Item<T> {
 
 pub spec fn is_after(sequence: Int, position: Int?) -> Bool {
   if position is some(last) { sequence > last } else { true }
+}
+
+pub spec fn has_not_gone_back(before: Int?, after: Int?) -> Bool {
+  if before is some(was) { after is some(now) and now >= was } else { true }
+}
+
+// Items may have left since then, but none has come or changed.
+pub spec fn Queue.is_rest_of(self, before: Queue<T>) -> Bool {
+  has_not_gone_back(before.position, @position) and every sequence: Int {
+    if @items.has(sequence) { identical(@items.get(sequence), before.items.get(sequence)) }
+  }
 }
 
 // One more item was received, and counted as its receipt says.

@@ -1,7 +1,7 @@
 // With no pause to change it in, the delay has to be corrected while items flow.
 
 import playout { Settings }
-import ./script { Script, spurt }
+import ./script { Arrival, Script, spurt }
 
 const eager = Settings { patience: 100ms, correction_spacing: 60ms, spike_onset: 0s }
 
@@ -42,6 +42,15 @@ test "once patience runs out, a lost item shortens the delay in place of a skip"
   var script = Script(spurt([0; 8]) + spurt([0; 8], 9, 180), shrinking)
   expect script.ticks(12) == ". . . 0 1 2 3 4 5 6 7 9"
   expect script.buffer.delay() == 40ms and script.buffer.counts().skipped == 0
+}
+
+test "a skip never lands on an item that's past the maximum delay" {
+  // Item 2 says that it was made before item 1.
+  arrivals = spurt([0, 0]) + [Arrival { sequence: 2, created: 0, arrived: 0 }]
+  var script = Script(arrivals, Settings { ..eager, initial_lateness: 0s, max_delay: 100ms })
+  expect script.ticks(1) == "0"
+  script.now = 110
+  expect script.ticks(2) == "1 [2]?"
 }
 
 test "with endless patience, the flow is left alone" {
