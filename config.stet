@@ -19,7 +19,7 @@ pub data Settings {
   // The share of items that may arrive too late to play, to the nearest millionth.
   target_loss: F64 = 0.02,
 
-  // Lateness is rounded up to a multiple of this.
+  // The lasting delay goes up from `min_delay` in steps of this size.
   resolution: Duration = 5ms,
 
   // An item's weight in the histogram fades to about a third after this many more have arrived.

@@ -33,8 +33,7 @@ pub fn Estimator.new(settings: ValidSettings) -> Estimator {
 pub fn Estimator.lasting_delay(self) -> Duration {
   claim @settings.min_delay <= result <= @settings.max_delay
 
-  needed = @settings.resolution * @histogram.steps_needed()
-  needed.clamp(@settings.min_delay, @settings.max_delay)
+  min(@settings.min_delay + @settings.resolution * @histogram.steps_needed(), @settings.max_delay)
 }
 
 pub fn Estimator.is_in_spike(self, now: Duration) -> Bool { @filter.is_in_spike(now, @settings) }
@@ -77,6 +76,7 @@ fn Estimator.advance_baseline(edit self) {
   if rise > 0s { @histogram.shift_down(rise / @settings.resolution) }
 }
 
+// The fewest steps above the minimum delay that would allow for this lateness.
 fn steps_in(lateness: Duration, settings: ValidSettings) -> Int {
-  lateness.micros().ceil_div(settings.resolution.micros())
+  (lateness - settings.min_delay).micros().ceil_div(settings.resolution.micros())
 }

@@ -41,6 +41,12 @@ test "the delay keeps to its bounds" {
   expect link.delay() == 33ms
 }
 
+test "lateness that the minimum allows for doesn't raise the delay" {
+  var link = Link(Settings { min_delay: 12ms })
+  link.send(5s, [0ms, 11ms])
+  expect link.delay() == 12ms
+}
+
 test "the delay rises quickly with the jitter, and falls as that fades" {
   var link = Link()
   link.send(20s, [0ms, 10ms])
