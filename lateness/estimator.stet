@@ -9,7 +9,7 @@ pub type Estimator {
   pub readonly settings: ValidSettings,
   baseline: Baseline,
   histogram: Histogram,
-  filter: SpikeFilter,
+  pub readonly filter: SpikeFilter,
 
   // Every item since this time has been later than the maximum delay.
   unplayable_since: Duration? = none,
@@ -38,13 +38,16 @@ pub fn Estimator.lasting_delay(self) -> Duration {
 
 pub fn Estimator.is_in_spike(self, now: Duration) -> Bool { @filter.is_in_spike(now, @settings) }
 
+pub fn Estimator.lateness_of(self, created: Duration, arrived: Duration) -> Duration {
+  max(arrived - created - @baseline.fastest, 0s)
+}
+
 // Takes in an item's times, and says how late it was.
 pub fn Estimator.observe(edit self, created: Duration, arrived: Duration) -> Reading {
   claim result.lateness >= 0s and identical(@settings, old @settings)
 
-  trip = arrived - created
-  if @has_lost_track(trip, arrived) { self = Estimator(@settings) }
-  lateness = @baseline.measure(trip)
+  if @has_lost_track(created, arrived) { self = Estimator(@settings) }
+  lateness = @baseline.measure(arrived - created)
   @unplayable_since = if lateness > @settings.max_delay {
     @unplayable_since else arrived
   } else {
@@ -52,8 +55,14 @@ pub fn Estimator.observe(edit self, created: Duration, arrived: Duration) -> Rea
   }
 
   lasting_delay = @lasting_delay()
-  for lesson in @filter.sift(Sample { lateness, arrived }, lasting_delay, @settings) {
-    @histogram.record(steps_in(lesson, @settings))
+  lessons = @filter.sift(Sample { lateness, arrived }, lasting_delay, @settings)
+  spec sifted = self
+  for at, lesson in lessons {
+    invariant identical(self, Estimator { ..sifted, histogram: @histogram })
+    invariant if at == 0 { identical(self, sifted) }
+    invariant if at == 1 and lessons[0] <= lasting_delay { @lasting_delay() <= lasting_delay }
+
+    @learn(lesson)
   }
 
   // A spike mustn't raise the baseline either, since every item would be held that much longer.
@@ -63,14 +72,26 @@ pub fn Estimator.observe(edit self, created: Duration, arrived: Duration) -> Rea
 
 // If nothing has been playable for longer than a spike lasts, the sender's clock has jumped or the
 // route has changed. Waiting for the baseline to catch up would lose many seconds of items.
-fn Estimator.has_lost_track(self, trip: Duration, arrived: Duration) -> Bool {
+fn Estimator.has_lost_track(self, created: Duration, arrived: Duration) -> Bool {
   since = @unplayable_since else return false
   arrived - since > @settings.spike_length
-    and trip - @baseline.fastest > @settings.max_delay
+    and @lateness_of(created, arrived) > @settings.max_delay
     and not @is_in_spike(arrived)
 }
 
+fn Estimator.learn(edit self, lateness: Duration) {
+  spec before = (old self).lasting_delay()
+
+  claim identical(self, Estimator { ..old self, histogram: @histogram })
+  claim if lateness <= before { @lasting_delay() <= before }
+
+  prove if lateness <= before { steps_in(lateness, @settings) <= @histogram.steps_needed() }
+  @histogram.record(steps_in(lateness, @settings))
+}
+
 fn Estimator.advance_baseline(edit self) {
+  claim @lasting_delay() <= (old self).lasting_delay()
+
   // Without the shift, a slower route would be paid for twice: in the baseline and in the delay.
   rise = @baseline.advance()
   if rise > 0s { @histogram.shift_down(rise / @settings.resolution) }
@@ -79,4 +100,13 @@ fn Estimator.advance_baseline(edit self) {
 // The fewest steps above the minimum delay that would allow for this lateness.
 fn steps_in(lateness: Duration, settings: ValidSettings) -> Int {
   (lateness - settings.min_delay).micros().ceil_div(settings.resolution.micros())
+}
+
+// There's been no recent outlier, no late item is waiting to be learned, and the last could play.
+pub spec fn Estimator.is_settled(self, now: Duration) -> Bool {
+  @filter.is_rising(now, 0, @settings) and @unplayable_since is none
+}
+
+pub spec fn Estimator.was_playable_until(self, time: Duration) -> Bool {
+  if @unplayable_since is some(since) { since >= time } else { true }
 }

@@ -17,6 +17,9 @@ pub type Histogram {
   memory: Memory,
   target_loss: Millionths,
 }
+  claim every longer in 0..@later_than.size {
+    every shorter in 0..longer { @later_than[longer] <= @later_than[shorter] }
+  }
 
 pub fn Histogram.new(steps: Size, memory: Memory, target_loss: Millionths) -> Histogram {
   Histogram { later_than: List.filled(steps, 0), total: 0, memory, target_loss }
@@ -33,20 +36,42 @@ pub fn Histogram.steps_needed(self) -> Size {
 
 // Fades the earlier items, and adds one that was this many steps late.
 pub fn Histogram.record(edit self, steps: Int) {
-  claim @later_than.size == old @later_than.size
+  spec before = old self
+
+  claim @later_than.size == before.later_than.size
+  claim @total == faded(before.total, @memory) + new_weight
+  claim every delay, weight in before.later_than {
+    @later_than[delay] == faded(weight, @memory) + new_weight * Int(steps > delay)
+  }
+
+  // An item that the delay already allows for never asks for a longer one.
+  claim if steps <= before.steps_needed() { @steps_needed() <= before.steps_needed() }
 
   for delay in 0..@later_than.size {
+    invariant @later_than.size == before.later_than.size
+    invariant every n, weight in before.later_than {
+      @later_than[n]
+        == if n < delay { faded(weight, @memory) + new_weight * Int(steps > n) } else { weight }
+    }
+
     @later_than[delay] = faded(@later_than[delay], @memory)
       + if steps > delay { new_weight } else { 0 }
   }
 
   @total = faded(@total, @memory) + new_weight
+
+  spec needed = before.steps_needed()
+  prove if steps <= needed < @later_than.size {
+    @later_than[needed] * million <= @total * @target_loss
+  } by {
+    fading_keeps_share(before.later_than[needed], before.total, @memory, @target_loss)
+  }
 }
 
 // Makes every item less late, because the baseline that they were measured from has risen.
 pub fn Histogram.shift_down(edit self, steps: Int) {
   require steps >= 0
-  claim @later_than.size == old @later_than.size
+  claim @later_than.size == old @later_than.size and @steps_needed() <= (old self).steps_needed()
 
   size = @later_than.size
   @later_than.remove_range(0, min(steps, size))
@@ -58,4 +83,15 @@ fn faded(weight: Weight, memory: Memory) -> Weight {
   claim result + new_weight <= new_weight * max_memory
 
   weight * (memory - 1) / memory
+}
+
+// Rounding takes less from the total than a new item adds to it.
+proof fn fading_keeps_share(lost: Weight, total: Weight, memory: Memory, share: Millionths) {
+  require lost * million <= total * share
+  claim faded(lost, memory) * million <= (faded(total, memory) + new_weight) * share
+
+  prove faded(lost, memory) * memory <= lost * (memory - 1)
+  prove lost * (memory - 1) * million <= total * (memory - 1) * share
+  prove total * (memory - 1) <= (faded(total, memory) + new_weight) * memory
+  prove total * (memory - 1) * share <= (faded(total, memory) + new_weight) * memory * share
 }

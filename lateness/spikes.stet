@@ -39,6 +39,29 @@ pub fn SpikeFilter.sift(
   lasting_delay: Duration,
   settings: ValidSettings,
 ) -> List<Duration> {
+  spec before = old self
+  spec is_high = sample.lateness - lasting_delay > settings.spike_threshold
+
+  claim @last_outlier == if is_high { some(sample.arrived) } else { before.last_outlier }
+  claim if before.is_in_spike(sample.arrived, settings) {
+    result.size == 0 and @began == before.began and identical(@suspects, before.suspects)
+  } else if is_high and before.is_calm(sample.arrived, settings) {
+    result.size == 0 and @began == sample.arrived and @suspects.size == 0
+  } else {
+    @began == before.began
+  }
+
+  // Unless an outlier comes or a suspect is cleared, nothing above the lasting delay is learned.
+  claim if not is_high
+      and not before.is_in_spike(sample.arrived, settings)
+      and not before.can_clear_suspect(sample.arrived, settings) {
+    if sample.lateness > lasting_delay and settings.spike_onset > 0s {
+      result.size == 0 and @suspects.items() == before.suspects.items() + [sample]
+    } else {
+      result == [sample.lateness] and identical(@suspects, before.suspects)
+    }
+  }
+
   was_calm = @is_calm(sample.arrived, settings)
   is_far_out = is_outlier(sample.lateness, lasting_delay, settings)
   if is_far_out { @last_outlier = sample.arrived }
@@ -70,16 +93,41 @@ fn SpikeFilter.begin_spike(edit self, outlier: Sample) {
   @suspects.clear()
 }
 
-// Lets go of the suspects that no spike has followed, and makes room for one more.
 fn SpikeFilter.clear_suspects(edit self, now: Duration, settings: ValidSettings) -> List<Duration> {
   var cleared = List<Duration>()
-  while @suspects.first() is some(oldest) {
+  while @can_clear_suspect(now, settings) {
+    invariant if not (old self).can_clear_suspect(now, settings) {
+      cleared.size == 0 and identical(self, old self)
+    }
+
     decreases @suspects.size
 
-    if now - oldest.arrived < settings.spike_onset and @suspects.size < settings.capacity { break }
-    cleared.push(oldest.lateness)
-    @suspects.pop_front()
+    cleared.push(@suspects.remove(0).lateness)
   }
 
   cleared
+}
+
+// The oldest suspect is cleared once no spike has followed it, or to make room for another.
+fn SpikeFilter.can_clear_suspect(self, now: Duration, settings: ValidSettings) -> Bool {
+  oldest = @suspects.first() else return false
+  now - oldest.arrived >= settings.spike_onset or @suspects.size >= settings.capacity
+}
+
+// It was calm at `start`, and the only suspects are among the `count` items that came since.
+pub spec fn SpikeFilter.is_rising(
+  self,
+  start: Duration,
+  count: Int,
+  settings: ValidSettings,
+) -> Bool {
+  @is_calm(start, settings)
+    and not @is_in_spike(start, settings)
+    and @suspects.size <= count
+    and every suspect in @suspects { suspect.arrived >= start }
+}
+
+// A spike has begun since `start`, and its onset has been set aside.
+pub spec fn SpikeFilter.has_peaked(self, start: Duration) -> Bool {
+  @began is some(time) and time >= start and @suspects.size == 0
 }

@@ -1,0 +1,80 @@
+// Laws about several calls. This file is only here for its proofs, and users can't import it.
+
+import ./lateness/estimator { Estimator }
+import ./playout { Buffer, Item }
+import ./waiting
+
+pub type Call = receive(Item<Text>, Duration) | mark_pause(Int) | tick(Duration)
+
+// Whatever calls are made, the items that play have rising sequence numbers, and are all counted.
+pub fn play_in_order(edit buffer: Buffer<Text>, calls: [Call]) -> List<Int> {
+  claim every at in 1..result.size { result[at - 1] < result[at] }
+  claim buffer.counts().played == (old buffer).counts().played + result.size
+
+  var played = List<Int>()
+  for call in calls {
+    invariant every at in 1..played.size { played[at - 1] < played[at] }
+    invariant waiting.has_not_gone_back(played.last(), buffer.position())
+    invariant buffer.counts().played == (old buffer).counts().played + played.size
+
+    match call {
+      :receive(item, arrived) => _ = buffer.receive(item, arrived)
+      :mark_pause(after) => buffer.mark_pause(after)
+      :tick(now) => if buffer.tick(now) is :play(item) | :skip(_, some(item)) {
+        played.push(item.sequence)
+      }
+    }
+  }
+
+  played
+}
+
+pub data Trip { created: Duration, arrived: Duration }
+
+// In a settled stream, a spike of any height and shape never raises the lasting delay: not while it
+// lasts, and not while the items after it are on time. This returns false if the delay rose.
+pub fn ride_out_spike(
+  edit estimator: Estimator,
+  start: Duration,
+  spike: [Trip],
+  after: [Trip],
+) -> Bool {
+  proved require estimator.is_settled(start)
+  require spike.size <= estimator.settings.capacity
+  require every trip in spike {
+    0s <= trip.arrived - start <= estimator.settings.spike_length
+  }
+
+  claim result
+
+  settings = estimator.settings
+  before = estimator.lasting_delay()
+  var has_peaked = false
+  for at, trip in spike {
+    invariant identical(estimator.settings, settings) and estimator.lasting_delay() <= before
+    invariant estimator.was_playable_until(start)
+    invariant if has_peaked {
+      estimator.filter.has_peaked(start)
+    } else {
+      estimator.filter.is_rising(start, at, settings)
+    }
+
+    // A rise that doesn't pass the threshold within the onset isn't a spike.
+    if not has_peaked and trip.arrived - start >= settings.spike_onset { return true }
+    excess = estimator.lateness_of(trip.created, trip.arrived) - estimator.lasting_delay()
+    if excess > settings.spike_threshold { has_peaked = true }
+    _ = estimator.observe(trip.created, trip.arrived)
+    if estimator.lasting_delay() > before { return false }
+  }
+
+  if not has_peaked { return true }
+  for trip in after {
+    invariant estimator.lasting_delay() <= before and estimator.filter.suspects.size == 0
+
+    if estimator.lateness_of(trip.created, trip.arrived) > estimator.lasting_delay() { break }
+    _ = estimator.observe(trip.created, trip.arrived)
+    if estimator.lasting_delay() > before { return false }
+  }
+
+  true
+}
