@@ -50,6 +50,7 @@ pub table InvalidSettings | message: Str {
   resolution              | "resolution must be above zero, and at least max_delay / 100,000"
   memory                  | "memory must be from 1 to 100,000 items"
   spike                   | "the spike settings can't be negative"
+  spike_spacing           | "spike_spacing must be longer than interval"
   patience                | "patience can't be negative"
   correction_spacing      | "correction_spacing can't be negative"
   capacity                | "capacity must be at least 1"
@@ -77,10 +78,10 @@ fn Settings.problem(self) -> InvalidSettings? {
   if not (0.0 <= @target_loss < 1.0) { return :target_loss }
   if @resolution <= 0s or @max_delay / @resolution > max_steps { return :resolution }
   if not (1 <= @memory <= max_memory) { return :memory }
-  if @spike_threshold < 0s or @spike_onset < 0s or @spike_length < 0s or @spike_spacing < 0s {
-    return :spike
-  }
+  if @spike_threshold < 0s or @spike_onset < 0s or @spike_length < 0s { return :spike }
 
+  // Otherwise each item of a lasting rise would pass for an isolated spike.
+  if @spike_spacing <= @interval { return :spike_spacing }
   if @patience < 0s { return :patience }
   if @correction_spacing < 0s { return :correction_spacing }
   if @capacity < 1 { return :capacity }

@@ -11,7 +11,7 @@ test "each bad setting is refused by name" {
   expect validate(Settings { spike_threshold: -1us }) fails :spike
   expect validate(Settings { spike_onset: -1us }) fails :spike
   expect validate(Settings { spike_length: -1us }) fails :spike
-  expect validate(Settings { spike_spacing: -1us }) fails :spike
+  expect validate(Settings { spike_spacing: each(-1us, 20ms) }) fails :spike_spacing
   expect validate(Settings { patience: -1us }) fails :patience
   expect validate(Settings { correction_spacing: -1us }) fails :correction_spacing
   expect validate(Settings { capacity: 0 }) fails :capacity
