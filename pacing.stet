@@ -84,7 +84,13 @@ pub fn Outlook.played_by(self, choice: Choice) -> Timing? {
 }
 
 fn Pacer.note_played(edit self, played: Timing, outlook: Outlook, settings: ValidSettings) {
-  follows_pause = if @last_played is some(last) { @has_pause(last, played, settings) } else { true }
+  // A pause with no length can't shorten the delay, so it's no reason to wait for another.
+  follows_pause = if @last_played is some(last) {
+    @has_pause(last, played, settings) and silence(last, played, settings) >= settings.interval
+  } else {
+    true
+  }
+
   if follows_pause or fit(played, outlook, settings) is :right {
     @put_off_correction(outlook.now + settings.patience)
   }
@@ -125,9 +131,10 @@ fn Pacer.resuming_delay(
 ) -> Duration {
   last = @last_played else return outlook.lasting_delay
   if @has_pause(last, first, settings) {
-    // A pause gives up at most half its length, so that phrases don't run together.
-    silence = max(first.created - last.created - settings.interval, 0s)
-    return max(outlook.lasting_delay, last.delay - silence / 2)
+    // A pause keeps half its length, so that phrases don't run together. It can always give up one
+    // tick, or waiting for the next tick would add to the delay at every short pause.
+    spare = max(silence(last, first, settings) / 2, settings.interval)
+    return max(outlook.lasting_delay, last.delay - spare)
   }
 
   // Missing items leave the delay as it was, to the nearest tick, unless it can't wait for a pause.
@@ -206,6 +213,11 @@ fn fit(item: Timing, outlook: Outlook, settings: ValidSettings) -> Fit {
 // An item plays up to an interval after it's due, and has to be within the bounds even then.
 fn within_reach(delay: Duration, settings: ValidSettings) -> Duration {
   delay.clamp(settings.min_delay, settings.max_delay - settings.interval)
+}
+
+// The time from the end of one item to the start of another, as they were made.
+fn silence(from: Timing, to: Timing, settings: ValidSettings) -> Duration {
+  to.created - from.created - settings.interval
 }
 
 fn distance(from: Int, to: Int) -> i128 { i128(to) - from }

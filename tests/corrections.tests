@@ -23,7 +23,7 @@ test "a delay that's too short waits for a pause, and then stretches now and the
 test "the last item before a pause isn't skipped" {
   var script = Script(spurt([0; 20]), shrinking)
   script.buffer.mark_pause(after: 7)
-  expect script.ticks(17) == ". . . 0 1 2 3 4 5 6 7 8 9 10 11 12 [13]14"
+  expect script.ticks(17) == ". . . 0 1 2 3 4 5 6 7 8 [9]10 11 12 [13]14 15"
 }
 
 test "a lost item leaves the delay alone while that waits for a pause" {

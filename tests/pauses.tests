@@ -48,6 +48,19 @@ test "the delay grows at a mark, even if the pause has no length" {
   expect script.buffer.delay() == 80ms
 }
 
+test "a mark doesn't add to a delay that's already too long" {
+  var script = Script(spurt([0; 8]) + spurt([0, 0], 8, 161), Settings { target_loss: 0.15 })
+  script.buffer.mark_pause(after: 7)
+  expect script.ticks(13) == ". . . 0 1 2 3 4 5 6 7 8 9"
+}
+
+test "pauses with no length don't put off a skip forever" {
+  var script = Script(spurt([0; 500]))
+  for after in 0..500 by 25 { script.buffer.mark_pause(after) }
+  _ = script.ticks(500)
+  expect script.buffer.delay() == 20ms and script.buffer.counts().skipped == 2
+}
+
 test "a slow item after a pause makes the pause longer" {
   var script =
     Script(spurt([0, 0]) + spurt([80, 60], 2, 80), Settings { min_delay: 60ms, target_loss: 0.5 })
