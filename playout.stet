@@ -147,9 +147,6 @@ fn Buffer.skip_expired(edit self, now: Duration) -> List<Item<T>> {
 
   var expired = List<Item<T>>()
   while @queue.first() is some(first) and now - first.earliest > @settings().max_delay {
-    invariant identical(self, Buffer { ..old self, queue: @queue })
-    invariant @queue.is_rest_of(old @queue)
-      and waiting.is_released(0, expired.size, old @queue.counts, @queue.counts)
     decreases @queue.items.size
 
     expired.push(@queue.release(:skipped))

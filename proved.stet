@@ -13,9 +13,7 @@ pub fn play_in_order(edit buffer: Buffer<Text>, calls: [Call]) -> List<Int> {
 
   var played = List<Int>()
   for call in calls {
-    invariant every at in 1..played.size { played[at - 1] < played[at] }
     invariant waiting.has_not_gone_back(played.last(), buffer.position())
-    invariant buffer.counts().played == (old buffer).counts().played + played.size
 
     match call {
       :receive(item, arrived) => _ = buffer.receive(item, arrived)

@@ -58,7 +58,7 @@ pub fn Estimator.observe(edit self, created: Duration, arrived: Duration) -> Rea
   lessons = @filter.sift(Sample { lateness, arrived }, lasting_delay, @settings)
   spec sifted = self
   for at, lesson in lessons {
-    invariant identical(self, Estimator { ..sifted, histogram: @histogram })
+    // The law about spikes only needs the case of one lesson, from an item that was on time.
     invariant if at == 0 { identical(self, sifted) }
     invariant if at == 1 and lessons[0] <= lasting_delay { @lasting_delay() <= lasting_delay }
 

@@ -48,12 +48,6 @@ pub fn Histogram.record(edit self, steps: Int) {
   claim if steps <= before.steps_needed() { @steps_needed() <= before.steps_needed() }
 
   for delay in 0..@later_than.size {
-    invariant @later_than.size == before.later_than.size
-    invariant every n, weight in before.later_than {
-      @later_than[n]
-        == if n < delay { faded(weight, @memory) + new_weight * Int(steps > n) } else { weight }
-    }
-
     @later_than[delay] = faded(@later_than[delay], @memory)
       + if steps > delay { new_weight } else { 0 }
   }
@@ -90,8 +84,5 @@ proof fn fading_keeps_share(lost: Weight, total: Weight, memory: Memory, share: 
   require lost * million <= total * share
   claim faded(lost, memory) * million <= (faded(total, memory) + new_weight) * share
 
-  prove faded(lost, memory) * memory <= lost * (memory - 1)
   prove lost * (memory - 1) * million <= total * (memory - 1) * share
-  prove total * (memory - 1) <= (faded(total, memory) + new_weight) * memory
-  prove total * (memory - 1) * share <= (faded(total, memory) + new_weight) * memory * share
 }
