@@ -74,9 +74,11 @@ pub fn Estimator.observe(edit self, created: Duration, arrived: Duration) -> Rea
 // route has changed. Waiting for the baseline to catch up would lose many seconds of items.
 fn Estimator.has_lost_track(self, created: Duration, arrived: Duration) -> Bool {
   since = @unplayable_since else return false
-  arrived - since > @settings.spike_length
-    and @lateness_of(created, arrived) > @settings.max_delay
-    and not @is_in_spike(arrived)
+  lateness = @lateness_of(created, arrived)
+  begins_spike =
+    @filter.is_calm(arrived, @settings) and spikes.is_outlier(lateness, @lasting_delay(), @settings)
+  if begins_spike or @is_in_spike(arrived) { return false }
+  lateness > @settings.max_delay and arrived - since > @settings.spike_length
 }
 
 fn Estimator.learn(edit self, lateness: Duration) {

@@ -128,3 +128,12 @@ test "a stall before the first item leaves the delay alone" {
   link.send(5s, [0ms])
   expect link.delay() == 0ms
 }
+
+test "two isolated spikes with only a long pause between them leave the delay alone" {
+  var link = Link()
+  link.send(5s, [0ms])
+  link.send(20ms, [600ms])
+  link.created += 20s
+  link.stall(600ms)
+  expect link.delay() == 0ms
+}
