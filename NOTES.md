@@ -13,3 +13,15 @@
 5. The lasting delay is the shortest that meets my target loss, going by recent lateness.
 6. Playing never gets stuck: the next item isn't held back once it has waited as long as the lasting delay, and as long as the item before it.
 7. While items flow without a break, the delay waits for a pause before it changes.
+
+## Other rules
+- An item is late if it's later than the maximum delay, if a higher number has been played or skipped by a tick, or if a tick has covered its turn.
+- A covered turn is forgiven, so long as the order and the maximum allow, for an item that's past the spike threshold, follows a pause, has an earlier item waiting, or is more than the spike threshold into a gap. The delay grows to fit it.
+- A copy is a duplicate if the original is waiting, or is among the `capacity` highest numbers received. An older copy is treated as a new arrival, and so is late if the original has played. Duplicates don't affect the delay.
+- A full buffer skips the item that's arriving. Of more than `capacity` pause marks, the nearest are kept.
+- Creation times that leave a whole interval unaccounted for show a pause, even with no mark. Until the next item arrives, an unmarked pause is covered as `:missing`, and so is the end of a stream.
+- A pause gives up at most half its length, or one tick if that's more. A mark with no pause in the creation times lets the delay grow, but not shrink.
+- Missing items leave the delay as it was, unless patience has run out or it's over an interval too short.
+- A delay is only too long, and worth a skip, at one and a half intervals over the lasting delay. In a spike, only the maximum delay makes a tick skip.
+- The bounds come before patience: a tick stretches at once for the minimum, and skips at once for the maximum.
+- If every item has been later than the maximum delay for longer than a spike lasts, measuring starts afresh, from `initial_lateness`. A route that's slower by less than that moves out of the delay, and into the baseline, within twice `memory` items.
