@@ -1,0 +1,52 @@
+// Items that are already waiting when a faster trip shows how late they were.
+
+import playout { Counts, Settings }
+import ./script { Arrival, Script, spurt }
+
+// Items 0 to 299, none of which gets through before this time.
+fn backlog(until: Int) -> List<Arrival> {
+  spurt([0; 300]).map(each => Arrival { ..each, arrived: max(each.created, until) })
+}
+
+// What a tick says when it skips these items, and plays the next.
+fn skipping(first: Int, last: Int) -> Text {
+  "{List.filled_by(last - first + 1, at => first + at)}{last + 1}"
+}
+
+test "a backlog's items that are over the maximum delay are skipped" {
+  (until, max_delay, last_skipped) = each((800, 500ms, 14), (200, 100ms, 4))
+  var script = Script(backlog(until), Settings { max_delay })
+  _ = script.ticks(until / 20)
+  expect script.ticks(1) == skipping(0, last_skipped)
+  expect script.buffer.delay() == max_delay
+}
+
+test "each item of a backlog plays within the maximum delay, and as reported" {
+  var script = Script(backlog(800))
+  for tick in 0..330 {
+    if script.tick() is :play(item) | :skip(_, some(item)) {
+      age = 20ms * tick - item.created
+      expect age <= 500ms and script.buffer.delay() == age
+    }
+  }
+
+  expect script.buffer.counts().received == 300 and script.buffer.counts().waiting == 0
+}
+
+test "a backlog that's within the maximum delay plays at once" {
+  var script = Script(backlog(400))
+  _ = script.ticks(20)
+  expect script.ticks(1) == "0" and script.buffer.delay() == 400ms
+}
+
+test "a slow first item's delay counts from the faster trips after it" {
+  var script = Script(spurt([50, 35, 20]))
+  expect script.ticks(5) == ". . . . 0" and script.buffer.delay() == 60ms
+}
+
+test "a slow queue that clears in mid-call has its stale items skipped" {
+  var script = Script(spurt([700; 100]) + backlog(2700)[100..])
+  _ = script.ticks(135)
+  expect script.buffer.counts() == Counts { received: 100, played: 97, waiting: 3 }
+  expect script.ticks(1) == skipping(97, 109) and script.buffer.delay() == 500ms
+}
