@@ -51,6 +51,14 @@ pub fn Buffer.receive(edit self, take item: Item<T>, arrived: Duration) -> ignor
   claim waiting.is_counted(result, (old self).counts(), @counts())
   claim @position() == (old self).position() and identical(@settings(), (old self).settings())
 
+  // A faster trip counts for every item that's waiting, unless it's a duplicate's.
+  spec trip = arrived - old item.created
+  claim every entry in (old self).queue.items.entries() {
+    (old self).earliest(entry.key) is some(was)
+      and @earliest(entry.key)
+        == if result is :duplicate { was } else { min(was, entry.value.item.created + trip) }
+  }
+
   // Only the first copy says how long the item took.
   if @queue.has_seen(item.sequence) { return @queue.add(Held { item, earliest: arrived }, false) }
 
@@ -84,6 +92,11 @@ pub fn Buffer.tick(edit self, now: Duration) -> Action<T> {
     before.queue.items.get(item.sequence) is some(held)
       and identical(held.item, item)
       and @delay() == now - held.earliest
+  }
+
+  // Nothing plays later than the maximum delay, counted from the fastest recent trip.
+  claim if played(result) is some(item) {
+    now - (item.created + @estimator.fastest_trip()) <= @settings().max_delay
   }
 
   // Playing never gets stuck.
@@ -173,6 +186,9 @@ fn timing<T: Owned>(held: Held<T>, now: Duration) -> Timing {
 
 // The sequence number of the last item that was played or skipped.
 pub spec fn Buffer.position(self) -> Int? { @queue.position }
+
+// The time from which a waiting item's delay counts.
+spec fn Buffer.earliest(self, sequence: Int) -> Duration? { @queue.items.get(sequence)?.earliest }
 
 pub spec fn played<T: Owned>(action: Action<T>) -> Item<T>? {
   match action {

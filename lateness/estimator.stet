@@ -104,6 +104,8 @@ fn steps_in(lateness: Duration, settings: ValidSettings) -> Int {
   (lateness - settings.min_delay).micros().ceil_div(settings.resolution.micros())
 }
 
+pub spec fn Estimator.fastest_trip(self) -> Duration { @baseline.fastest }
+
 // There's been no recent outlier, no late item is waiting to be learned, and the last could play.
 pub spec fn Estimator.is_settled(self, now: Duration) -> Bool {
   @filter.is_rising(now, 0, @settings) and @unplayable_since is none
