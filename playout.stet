@@ -33,6 +33,7 @@ pub type Action<T: Owned> =
 
 // One stream's items, whose values are of type T.
 pub type Buffer<T: Owned> { estimator: Estimator, queue: Queue<T>, pacer: Pacer }
+  claim @queue.fastest_trip <= @estimator.fastest_trip()
   claim if @pacer.last_played is some(last) {
     @estimator.settings.min_delay <= last.delay <= @estimator.settings.max_delay
   }
@@ -51,6 +52,16 @@ pub fn Buffer.receive(edit self, take item: Item<T>, arrived: Duration) -> ignor
   claim waiting.is_counted(result, (old self).counts(), @counts())
   claim @position() == (old self).position() and identical(@settings(), (old self).settings())
 
+  // An item's delay counts from the fastest recent trip, and the last one played keeps its own.
+  claim if result is :waiting {
+    @earliest(old item.sequence) == min(
+      arrived,
+      old item.created + (old @estimator).fastest_trip_with(old item.created, arrived),
+    )
+  }
+
+  claim @delay() == (old self).delay()
+
   // A faster trip counts for every item that's waiting, unless it's a duplicate's.
   spec trip = arrived - old item.created
   claim every entry in (old self).queue.items.entries() {
@@ -60,11 +71,14 @@ pub fn Buffer.receive(edit self, take item: Item<T>, arrived: Duration) -> ignor
   }
 
   // Only the first copy says how long the item took.
-  if @queue.has_seen(item.sequence) { return @queue.add(Held { item, earliest: arrived }, false) }
+  if @queue.has_seen(item.sequence) {
+    return @queue.add(Held { item, earliest_at_most: arrived }, false)
+  }
 
-  Reading { lateness, is_outlier } = @estimator.observe(item.created, arrived)
+  Reading { fastest_trip, lateness, is_outlier } = @estimator.observe(item.created, arrived)
+  @queue.set_fastest_trip(fastest_trip)
   arrival = Timing { sequence: item.sequence, created: item.created, delay: lateness }
-  @queue.add(Held { item, earliest: arrived - lateness }, @is_overdue(arrival, is_outlier))
+  @queue.add(Held { item, earliest_at_most: arrived }, @is_overdue(arrival, is_outlier))
 }
 
 // Says that the sender pauses after this sequence number, whether or not that item has arrived.
@@ -91,7 +105,7 @@ pub fn Buffer.tick(edit self, now: Duration) -> Action<T> {
   claim if played(result) is some(item) {
     before.queue.items.get(item.sequence) is some(held)
       and identical(held.item, item)
-      and @delay() == now - held.earliest
+      and @delay() == now - before.queue.earliest(held)
   }
 
   // Nothing plays later than the maximum delay, counted from the fastest recent trip.
@@ -99,9 +113,12 @@ pub fn Buffer.tick(edit self, now: Duration) -> Action<T> {
     now - (item.created + @estimator.fastest_trip()) <= @settings().max_delay
   }
 
+  // The items that are left keep their delays.
+  claim @queue.is_rest_of(before.queue)
+
   // Playing never gets stuck.
   claim if played(result) is none and @queue.first() is some(first) {
-    now - first.earliest < max(@lasting_delay(), @delay() else 0s)
+    now - @queue.earliest(first) < max(@lasting_delay(), @delay() else 0s)
   }
 
   var skipped = @skip_expired(now)
@@ -156,10 +173,10 @@ fn Buffer.skip_expired(edit self, now: Duration) -> List<Item<T>> {
   claim identical(self, Buffer { ..old self, queue: @queue })
   claim @queue.is_rest_of(old @queue)
     and waiting.is_released(0, result.size, old @queue.counts, @queue.counts)
-  claim if @queue.first() is some(first) { now - first.earliest <= @settings().max_delay }
+  claim if @queue.first() is some(first) { now - @queue.earliest(first) <= @settings().max_delay }
 
   var expired = List<Item<T>>()
-  while @queue.first() is some(first) and now - first.earliest > @settings().max_delay {
+  while @queue.first() is some(first) and now - @queue.earliest(first) > @settings().max_delay {
     decreases @queue.items.size
 
     expired.push(@queue.release(:skipped))
@@ -171,15 +188,19 @@ fn Buffer.skip_expired(edit self, now: Duration) -> List<Item<T>> {
 fn Buffer.outlook(self, now: Duration) -> Outlook {
   Outlook {
     now,
-    first: @queue.first().map(held => timing(held, now)),
-    second: @queue.second().map(held => timing(held, now)),
+    first: @queue.first().map(held => @timing(held, now)),
+    second: @queue.second().map(held => @timing(held, now)),
     lasting_delay: @lasting_delay(),
     is_in_spike: @is_in_spike(now),
   }
 }
 
-fn timing<T: Owned>(held: Held<T>, now: Duration) -> Timing {
-  Timing { sequence: held.item.sequence, created: held.item.created, delay: now - held.earliest }
+fn Buffer.timing(self, held: Held<T>, now: Duration) -> Timing {
+  Timing {
+    sequence: held.item.sequence,
+    created: held.item.created,
+    delay: now - @queue.earliest(held),
+  }
 }
 
 // The claims above are written in these terms.
@@ -188,7 +209,9 @@ fn timing<T: Owned>(held: Held<T>, now: Duration) -> Timing {
 pub spec fn Buffer.position(self) -> Int? { @queue.position }
 
 // The time from which a waiting item's delay counts.
-spec fn Buffer.earliest(self, sequence: Int) -> Duration? { @queue.items.get(sequence)?.earliest }
+spec fn Buffer.earliest(self, sequence: Int) -> Duration? {
+  @queue.earliest(try @queue.items.get(sequence))
+}
 
 pub spec fn played<T: Owned>(action: Action<T>) -> Item<T>? {
   match action {

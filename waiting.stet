@@ -12,8 +12,8 @@ pub data Item<T: Owned> {
   value: T,
 }
 
-// An item's delay is the time since `earliest`, when it would have arrived with no lateness.
-pub data Held<T: Owned> { item: Item<T>, earliest: Duration }
+// An item's delay is the time since `Queue.earliest`, which is never after `earliest_at_most`.
+pub data Held<T: Owned> { item: Item<T>, earliest_at_most: Duration }
 
 pub type Receipt = waiting | late | skipped | duplicate
 
@@ -32,6 +32,10 @@ pub type Queue<T: Owned> {
 
   // The highest sequence numbers that have arrived, which tell a duplicate from a late item.
   seen: SortedMap<Int, ()>,
+
+  // The fastest recent trip, as of the last arrival. It's kept once for all the items, since each
+  // item of a backlog has a faster trip than the one before.
+  pub readonly fastest_trip: Duration = 0s,
 
   // The sequence number of the last item that was played or skipped.
   pub readonly position: Int? = none,
@@ -60,9 +64,65 @@ pub fn Queue.second(self) -> read Held<T>? {
   (try entries.next()).value
 }
 
+// When a waiting item would have arrived by the fastest trip that has been recent since it came.
+pub fn Queue.earliest(self, held: Held<T>) -> Duration {
+  min(held.earliest_at_most, held.item.created + @fastest_trip)
+}
+
+// A faster trip adds to the delay of the items that are waiting, but a slower one takes none away.
+pub fn Queue.set_fastest_trip(edit self, trip: Duration) {
+  spec before = old self
+
+  claim identical(self, Queue { ..before, items: @items, fastest_trip: trip })
+  claim every sequence: Int {
+    if before.items.get(sequence) is some(was) {
+      @items.get(sequence) is some(held)
+        and identical(held.item, was.item)
+        and @earliest(held) == min(before.earliest(was), held.item.created + trip)
+    } else {
+      not @items.has(sequence)
+    }
+  }
+
+  // The old trip is about to be forgotten, so each item has to keep its own note of it.
+  if trip > @fastest_trip {
+    sequences = @items.keys()
+    for at, sequence in sequences {
+      invariant @items.is_valid() and @items.size == before.items.size
+      invariant every other: Int {
+        if before.items.get(other) is some(was) {
+          @items.get(other) is some(held)
+            and identical(held.item, was.item)
+            and held.earliest_at_most
+              == if sequences[..at].has(other) {
+                before.earliest(was)
+              } else {
+                was.earliest_at_most
+              }
+        } else {
+          not @items.has(other)
+        }
+      }
+
+      edit held = @items.get(sequence) else panic("a map has each of its keys")
+      held.earliest_at_most = min(held.earliest_at_most, held.item.created + @fastest_trip)
+    }
+  }
+
+  @fastest_trip = trip
+}
+
 pub fn Queue.add(edit self, take held: Held<T>, is_overdue: Bool) -> Receipt {
   claim is_counted(result, old @counts, @counts) and @position == old @position
   claim (result is :duplicate) == (old self).has_seen(old held.item.sequence)
+  claim @fastest_trip == old @fastest_trip
+  claim every other: Int {
+    if result is :waiting and other == old held.item.sequence {
+      identical(@items.get(other), some(old held))
+    } else {
+      identical(@items.get(other), (old self).items.get(other))
+    }
+  }
 
   sequence = held.item.sequence
   is_duplicate = @has_seen(sequence)
@@ -122,9 +182,11 @@ pub spec fn has_not_gone_back(before: Int?, after: Int?) -> Bool {
 
 // Items may have left since then, but none has come or changed.
 pub spec fn Queue.is_rest_of(self, before: Queue<T>) -> Bool {
-  has_not_gone_back(before.position, @position) and every sequence: Int {
-    if @items.has(sequence) { identical(@items.get(sequence), before.items.get(sequence)) }
-  }
+  has_not_gone_back(before.position, @position)
+    and @fastest_trip == before.fastest_trip
+    and every sequence: Int {
+      if @items.has(sequence) { identical(@items.get(sequence), before.items.get(sequence)) }
+    }
 }
 
 // One more item was received, and counted as its receipt says.

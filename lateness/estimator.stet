@@ -15,7 +15,8 @@ pub type Estimator {
   unplayable_since: Duration? = none,
 }
 
-pub data Reading { lateness: Duration, is_outlier: Bool }
+// An item's lateness counts from `fastest_trip`, the fastest recent trip, which may be its own.
+pub data Reading { fastest_trip: Duration, lateness: Duration, is_outlier: Bool }
 
 pub fn Estimator.new(settings: ValidSettings) -> Estimator {
   claim identical(result.settings, settings)
@@ -45,9 +46,12 @@ pub fn Estimator.lateness_of(self, created: Duration, arrived: Duration) -> Dura
 // Takes in an item's times, and says how late it was.
 pub fn Estimator.observe(edit self, created: Duration, arrived: Duration) -> Reading {
   claim result.lateness >= 0s and identical(@settings, old @settings)
+  claim result.fastest_trip == (old self).fastest_trip_with(created, arrived)
+  claim result.fastest_trip <= @fastest_trip()
 
   if @has_lost_track(created, arrived) { self = Estimator(@settings) }
   lateness = @baseline.measure(arrived - created)
+  fastest_trip = @baseline.fastest
   @unplayable_since = if lateness > @settings.max_delay {
     @unplayable_since else arrived
   } else {
@@ -67,7 +71,8 @@ pub fn Estimator.observe(edit self, created: Duration, arrived: Duration) -> Rea
 
   // A spike mustn't raise the baseline either, since every item would be held that much longer.
   if not @is_in_spike(arrived) { @advance_baseline() }
-  Reading { lateness, is_outlier: spikes.is_outlier(lateness, lasting_delay, @settings) }
+  is_outlier = spikes.is_outlier(lateness, lasting_delay, @settings)
+  Reading { fastest_trip, lateness, is_outlier }
 }
 
 // If nothing has been playable for longer than a spike lasts, the sender's clock has jumped or the
@@ -105,6 +110,12 @@ fn steps_in(lateness: Duration, settings: ValidSettings) -> Int {
 }
 
 pub spec fn Estimator.fastest_trip(self) -> Duration { @baseline.fastest }
+
+// The fastest recent trip, once an item with these times has arrived.
+pub spec fn Estimator.fastest_trip_with(self, created: Duration, arrived: Duration) -> Duration {
+  trip = arrived - created
+  if @has_lost_track(created, arrived) { trip } else { min(@fastest_trip(), trip) }
+}
 
 // There's been no recent outlier, no late item is waiting to be learned, and the last could play.
 pub spec fn Estimator.is_settled(self, now: Duration) -> Bool {

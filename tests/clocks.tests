@@ -12,9 +12,9 @@ fn played_with_error(error: fn(Int) -> Int) -> Script {
   script
 }
 
-test "a sender's clock that jumps forward costs nothing" {
+test "a sender's clock that jumps forward costs the items that are waiting" {
   script = played_with_error(sequence => if sequence >= 200 { hour } else { 0 })
-  expect script.buffer.counts() == Counts { received: 500, played: 500 }
+  expect script.buffer.counts() == Counts { received: 500, played: 497, skipped: 3 }
 }
 
 test "a sender's clock that jumps back costs the length of a spike" {
@@ -23,9 +23,9 @@ test "a sender's clock that jumps back costs the length of a spike" {
   expect script.buffer.lasting_delay() == 60ms
 }
 
-test "one item from the far future costs the length of a spike" {
+test "one item from the far future costs the items that are waiting, and the length of a spike" {
   script = played_with_error(sequence => if sequence == 200 { hour } else { 0 })
-  expect script.buffer.counts() == Counts { received: 500, played: 449, late: 51 }
+  expect script.buffer.counts() == Counts { received: 500, played: 446, late: 51, skipped: 3 }
 }
 
 test "one item from the far past costs only itself" {
