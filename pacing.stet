@@ -4,7 +4,14 @@ import sorted { SortedMap }
 import ./config { ValidSettings }
 
 // An item, with the delay that it has at some tick.
-pub data Timing { sequence: Int, created: Duration, delay: Duration }
+pub data Timing {
+  sequence: Int,
+  created: Duration,
+  delay: Duration,
+
+  // The part of that delay which faster trips added while the item waited.
+  added_delay: Duration = 0s,
+} where added_delay >= 0s
 
 // What a tick has to go on, which includes the first two items that are waiting.
 pub data Outlook {
@@ -134,7 +141,11 @@ fn Pacer.resuming_delay(
     // A pause keeps half its length, so that phrases don't run together. It can always give up one
     // tick, or waiting for the next tick would add to the delay at every short pause.
     spare = max(silence(last, first, settings) / 2, settings.interval)
-    return max(outlook.lasting_delay, last.delay - spare)
+
+    // An unmarked pause may be a clock that jumped forward, which looks like a faster trip too.
+    // Carrying on the delay that it added would cost skips, long after the jump.
+    carried = if @has_mark_before(first) { last.delay } else { last.delay - last.added_delay }
+    return max(outlook.lasting_delay, carried - spare)
   }
 
   // Missing items leave the delay as it was, to the nearest tick, unless it can't wait for a pause.
@@ -166,7 +177,11 @@ fn Pacer.are_adjacent(self, from: Timing, to: Timing, settings: ValidSettings) -
 
 // Whether any pause lies ahead of `to`. Marks can be lost, so the creation times count as well.
 fn Pacer.has_pause(self, from: Timing, to: Timing, settings: ValidSettings) -> Bool {
-  (@pauses.first() is some(mark) and mark.key < to.sequence) or times_show_pause(from, to, settings)
+  @has_mark_before(to) or times_show_pause(from, to, settings)
+}
+
+fn Pacer.has_mark_before(self, item: Timing) -> Bool {
+  @pauses.first() is some(mark) and mark.key < item.sequence
 }
 
 fn times_show_pause(from: Timing, to: Timing, settings: ValidSettings) -> Bool {

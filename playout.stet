@@ -71,14 +71,13 @@ pub fn Buffer.receive(edit self, take item: Item<T>, arrived: Duration) -> ignor
   }
 
   // Only the first copy says how long the item took.
-  if @queue.has_seen(item.sequence) {
-    return @queue.add(Held { item, earliest_at_most: arrived }, false)
-  }
+  if @queue.has_seen(item.sequence) { return @queue.add(Held.new(item, arrived), false) }
 
   Reading { fastest_trip, lateness, is_outlier } = @estimator.observe(item.created, arrived)
   @queue.set_fastest_trip(fastest_trip)
   arrival = Timing { sequence: item.sequence, created: item.created, delay: lateness }
-  @queue.add(Held { item, earliest_at_most: arrived }, @is_overdue(arrival, is_outlier))
+  earliest = min(arrived, item.created + fastest_trip)
+  @queue.add(Held.new(item, earliest), @is_overdue(arrival, is_outlier))
 }
 
 // Says that the sender pauses after this sequence number, whether or not that item has arrived.
@@ -200,6 +199,7 @@ fn Buffer.timing(self, held: Held<T>, now: Duration) -> Timing {
     sequence: held.item.sequence,
     created: held.item.created,
     delay: now - @queue.earliest(held),
+    added_delay: held.earliest_on_arrival - @queue.earliest(held),
   }
 }
 

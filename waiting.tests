@@ -1,5 +1,5 @@
 fn Queue.offer(edit self, sequence: Int, take value: T, is_overdue: Bool = false) -> Receipt {
-  @add(Held { item: Item { sequence, created: 0s, value }, earliest_at_most: 0s }, is_overdue)
+  @add(Held.new(Item { sequence, created: 0s, value }, 0s), is_overdue)
 }
 
 test "items leave in order, and the first copy is the one that's kept" {

@@ -17,6 +17,13 @@ test "a sender's clock that jumps forward costs the items that are waiting" {
   expect script.buffer.counts() == Counts { received: 500, played: 497, skipped: 3 }
 }
 
+test "a smaller jump forward costs no more than those, and leaves no delay behind" {
+  jump = 13 * each(0..50)
+  script = played_with_error(sequence => if sequence >= 200 { jump } else { 0 })
+  expect script.buffer.counts().played >= if jump <= 440 { 500 } else { 497 }
+  expect script.buffer.delay() == 60ms
+}
+
 test "a sender's clock that jumps back costs the length of a spike" {
   script = played_with_error(sequence => if sequence >= 200 { -hour } else { 0 })
   expect script.buffer.counts() == Counts { received: 500, played: 449, late: 51 }
