@@ -68,3 +68,19 @@ test "an unmarked pause in a backlog gives back the delay that the faster trips 
   _ = script.ticks(15)
   expect script.ticks(3) == "0 1 2" and script.buffer.delay() == 180ms
 }
+
+test "an item that's put over the maximum behind a playable one is skipped in its turn" {
+  // Item 1 says that it was made a second later than it was, and is overtaken by item 2.
+  arrivals = spurt([0, none, 0]) + [Arrival { sequence: 1, created: 1020, arrived: 40 }]
+  var script = Script(arrivals)
+  expect script.ticks(7) == ". . [0]? . . 1 [2]?"
+}
+
+// This would run out of time if each faster trip visited every waiting item.
+test "a backlog of half an hour plays just its last half second" {
+  count = 90_000
+  arrivals = spurt(List.filled_by(count + 1, n => some(20 * (count - n))))
+  var script = Script(arrivals, Settings { capacity: count + 1, resolution: 100ms })
+  script.now = 20 * count
+  expect script.ticks(1) == skipping(0, count - 26) and script.buffer.delay() == 500ms
+}
