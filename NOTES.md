@@ -1,26 +1,28 @@
 # Notes
 
 ## Open questions
-- What is "one isolated spike"? SPEC.md gives no numbers, so they're settings. A spike begins with an item that's over 60 ms later than the lasting delay allows for, is over within 1 s, and has no other such item within 10 s. Anything smaller, longer or more frequent may raise the lasting delay.
-- What is the delay measured from? The two clocks needn't agree, so the true travel time can't be known. Lateness and delay, and so the bounds, count from when an item would have arrived by the fastest recent trip.
-- What does a tick say in a pause? SPEC.md names four actions, so a pause is a kind of gap: `:cover(:pause)`, as against `:cover(:missing)`.
+- Should an item that's over the maximum delay be skipped out of turn? It takes one that was made too early for its number, or a route that has just got slower, to leave such an item behind one that can still play. It never plays, but it's only skipped once it reaches the front, so that items leave in order and the playable one isn't lost.
+- What if a creation time jumps forward just at a marked pause, with items still waiting? That can't be told from a longer pause in which a slow queue cleared. The mark is believed and the pause keeps half its length, so this jump can cost more than the waiting items (README.md has the limits).
 
 ## Rules that must always hold
 1. My items play in sequence order, and none plays twice.
 2. Every item that I pass in is counted once: as played, waiting, late, skipped or duplicate.
-3. No item plays with less delay than my minimum, or more than my maximum.
+3. No item plays with less delay than my minimum, or more than my maximum, counted from the fastest trip that had arrived by then and is still recent.
 4. One isolated spike never raises the lasting delay.
 5. The lasting delay is the shortest that meets my target loss, going by recent lateness.
 6. Playing never gets stuck: the next item isn't held back once it has waited as long as the lasting delay, and as long as the item before it.
 7. While items flow without a break, the delay waits for a pause before it changes.
+8. The reported delay is the one with which the item really played.
 
 ## Other rules
+- A trip is recent for `memory` to twice `memory` items, not counting those in a spike. The trip of an item that's late or finds the buffer full counts too.
+- A faster trip changes the delay of the waiting items without moving them, so it isn't a change that waits for a pause. The next gap may then be cut short, since it goes by the delay that was reported for the last item played.
 - An item is late if it's later than the maximum delay, if a higher number has been played or skipped by a tick, or if a tick has covered its turn.
 - A covered turn is forgiven, so long as the order and the maximum allow, for an item that's past the spike threshold, follows a pause, has an earlier item waiting, or is more than the spike threshold into a gap. The delay grows to fit it.
 - A copy is a duplicate if the original is waiting, or is among the `capacity` highest numbers received. An older copy is treated as a new arrival, and so is late if the original has played. Duplicates don't affect the delay.
 - A full buffer skips the item that's arriving. Of more than `capacity` pause marks, the nearest are kept.
 - Creation times that leave a whole interval unaccounted for show a pause, even with no mark. Until the next item arrives, an unmarked pause is covered as `:missing`, and so is the end of a stream.
-- A pause gives up at most half its length, or one tick if that's more. A mark with no pause in the creation times lets the delay grow, but not shrink.
+- A pause gives up at most half its length, or one tick if that's more. An unmarked pause may be a clock that jumped, so it also gives up any delay that faster trips added to the item before it. A mark with no pause in the creation times lets the delay grow, but not shrink.
 - Missing items leave the delay as it was, unless patience has run out or it's over an interval too short.
 - A delay is only too long, and worth a skip, at one and a half intervals over the lasting delay. In a spike, only the maximum delay makes a tick skip.
 - The bounds come before patience: a tick stretches at once for the minimum, and skips at once for the maximum.
