@@ -1,6 +1,8 @@
 // The rules in NOTES.md, as a user could check them, on generated calls.
 
 import playout { Buffer, Counts, Item, Settings }
+import random
+import ./traffic
 
 // A user who keeps their own books, from nothing but the buffer's answers.
 type Auditor {
@@ -90,6 +92,19 @@ test "the rules hold for any calls, and steady ticks then empty the buffer" (ste
   }
 
   expect auditor.waiting.is_empty()
+}
+
+test "the rules hold on a rough network, with any settings" (seed: Int) {
+  var rng = random.new(seed)
+  settings = traffic.draw_settings(edit rng)
+  var auditor = Auditor { buffer: Buffer.new(settings) }
+  for call in traffic.draw_calls(edit rng, settings) {
+    match call {
+      :receive(item, arrived) => auditor.receive(item.sequence, item.created, arrived)
+      :mark_pause(after) => auditor.buffer.mark_pause(after)
+      :tick(now) => auditor.tick(now)
+    }
+  }
 }
 
 type WildStep = receive(Int, Duration, Duration) | mark_pause(Int) | tick(Duration)

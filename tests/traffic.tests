@@ -1,0 +1,81 @@
+// Draws settings, and the calls that a user would make on a rough network.
+
+import playout { Item, Settings }
+import random { Rng }
+
+pub type Call = receive(Item<Int>, Duration) | mark_pause(Int) | tick(Duration)
+
+// Every time is a few of one unit, so that ties with a limit are common. The limits are small
+// enough for a few hundred items to reach them.
+pub fn draw_settings(edit rng: Rng) -> Settings {
+  unit = pick(edit rng, [3us, 1ms, 5ms, 8331us])
+  interval = unit * 4
+  min_delay = unit * pick(edit rng, [0, 0, 3, 10])
+  Settings {
+    interval,
+    min_delay,
+    max_delay: min_delay + unit * pick(edit rng, [4, 17, 40, 100]),
+    initial_lateness: unit * pick(edit rng, [0, 5, 12, 200]),
+    target_loss: pick(edit rng, [0.0, 0.001, 0.02, 0.1, 0.35, 0.9]),
+    resolution: pick(edit rng, [unit / 3, unit, unit, unit * 3, unit * 7]),
+    memory: pick(edit rng, [1, 3, 10, 10, 30, 500]),
+    spike_threshold: unit * pick(edit rng, [0, 3, 12, 12, 30]),
+    spike_onset: unit * pick(edit rng, [0, 6, 40]),
+    spike_length: unit * pick(edit rng, [0, 12, 40]),
+    spike_spacing: unit * pick(edit rng, [5, 60, 200]),
+    patience: unit * pick(edit rng, [0, 12, 50]),
+    correction_spacing: unit * pick(edit rng, [0, 8, 21]),
+    capacity: pick(edit rng, [1, 4, 12, 1000, 1000, 1000]),
+  }
+}
+
+pub fn pick<T: Copy>(edit rng: Rng, choices: [T]) -> T { choices[rng.below(choices.size)] }
+
+data Timed { time: Duration, call: Call }
+
+// Items meet jitter, loss, copying, stalls and changes of route, and their clock jumps. The sender
+// marks most of its pauses, and some players miss ticks or tick unevenly.
+pub fn draw_calls(edit rng: Rng, settings: Settings) -> List<Call> {
+  calls = draw_arrivals(edit rng, settings)
+  end = (calls.map(each => each.time).max() else 0s) + settings.max_delay + settings.interval
+  in_order = (calls + draw_ticks(edit rng, settings, end)).sorted_by(each => each.time)
+  in_order.map(each => each.call)
+}
+
+fn draw_arrivals(edit rng: Rng, settings: Settings) -> List<Timed> {
+  unit = settings.interval / 4
+  far = 2 * (settings.max_delay / unit)
+  trouble = pick(edit rng, [0.005, 0.02, 0.05])
+  var calls = List<Timed>(), sent = 0s, route = 0s, stalled_until = 0s, jitter = 1
+  var clock = pick(edit rng, [0s, -1000h, 500_000h])
+  for sequence in 0..200 {
+    if sequence == 0 or rng.chance(trouble) { jitter = pick(edit rng, [1, 4, 10, 25]) }
+    if rng.chance(trouble) { route = unit * rng.below(far) }
+    if rng.chance(trouble) { stalled_until = sent + unit * rng.below(far) }
+    if rng.chance(trouble / 3.0) { clock += unit * rng.between(-far, far) }
+
+    item = Item { sequence, created: clock + sent, value: sequence }
+    ends_phrase = rng.chance(trouble)
+    for _ in 0..if rng.chance(3.0 * trouble) { rng.below(3) } else { 1 } {
+      time = max(sent, stalled_until) + route + unit * rng.below(jitter)
+      calls.push(Timed { time, call: :receive(item, time) })
+      if ends_phrase and rng.chance(0.7) { calls.push(Timed { time, call: :mark_pause(sequence) }) }
+    }
+
+    sent += settings.interval + if ends_phrase { unit * rng.below(40) } else { 0s }
+  }
+
+  calls
+}
+
+fn draw_ticks(edit rng: Rng, settings: Settings, end: Duration) -> List<Timed> {
+  unit = settings.interval / 4
+  unevenness = pick(edit rng, [0.0, 0.0, 0.05, 0.5])
+  var calls = List<Timed>(), time = unit * rng.below(4)
+  while time <= end {
+    calls.push(Timed { time, call: :tick(time) })
+    time += if rng.chance(unevenness) { unit * rng.below(12) } else { settings.interval }
+  }
+
+  calls
+}
