@@ -2,6 +2,8 @@
 
 import playout { Buffer, Item, Settings }
 import random
+import ./meter { Meter }
+import ./traffic
 
 data Waiter { sequence: Int, created: Duration, fastest: Duration }
 
@@ -9,41 +11,36 @@ fn Waiter.delay(self, now: Duration) -> Duration { now - @created - @fastest }
 
 type Model {
   buffer: Buffer<Int>,
-
-  // The trip of each item that wasn't a duplicate, in order of arrival.
-  trips: List<Duration> = [],
+  meter: Meter,
 
   // In sequence order.
   waiting: List<Waiter> = [],
   last_delay: Duration? = none,
 }
 
-// With no spikes and no fresh starts, which trips are recent depends only on how many there were.
-fn Model.new(memory: Int, max_delay: Duration) -> Model {
-  settings = Settings { memory, max_delay, spike_threshold: 1000h, spike_length: 1000h }
-  Model { buffer: Buffer.new(Settings { ..settings, min_delay: 15ms, capacity: 12 }) }
+fn Model.new(settings: Settings) -> Model {
+  Model { buffer: Buffer.new(settings), meter: Meter { settings } }
 }
 
-// The fastest trip in the block of `memory` items that the next one joins, and in the block before.
-fn Model.fastest_recent_trip(self) -> Duration? {
-  memory = @buffer.settings().memory
-  @trips[max(@trips.size / memory - 1, 0) * memory..].min()
+// With no spikes and no fresh starts, which trips are recent depends only on how many there were.
+fn without_spikes(memory: Int, max_delay: Duration) -> Settings {
+  settings = Settings { memory, max_delay, spike_threshold: 1000h, spike_length: 1000h }
+  Settings { ..settings, min_delay: 15ms, capacity: 12 }
 }
 
 fn Model.receive(edit self, sequence: Int, created: Duration, arrived: Duration) {
+  lasting_delay = @buffer.lasting_delay()
   receipt = @buffer.receive(Item { sequence, created, value: 0 }, arrived)
   expect @buffer.delay() == @last_delay
   if receipt is :duplicate { return }
 
-  trip = arrived - created
-  for edit waiter in @waiting { waiter.fastest = min(waiter.fastest, trip) }
+  trip = @meter.measure(created, arrived, lasting_delay)
+  expect @buffer.is_in_spike(arrived) == trip.is_in_spike
+  for edit waiter in @waiting { waiter.fastest = min(waiter.fastest, trip.length) }
   if receipt is :waiting {
-    fastest = min(@fastest_recent_trip() else trip, trip)
-    @waiting.push(Waiter { sequence, created, fastest })
+    @waiting.push(Waiter { sequence, created, fastest: trip.length - trip.lateness })
     @waiting.sort_by(waiter => waiter.sequence)
   }
-
-  @trips.push(trip)
 }
 
 fn Model.tick(edit self, now: Duration) {
@@ -71,7 +68,8 @@ fn Model.tick(edit self, now: Duration) {
     played = @waiting.remove(0)
     expect item.sequence == played.sequence
     expect settings.min_delay <= played.delay(now) <= settings.max_delay
-    expect @fastest_recent_trip() is some(trip) and now - item.created - trip <= settings.max_delay
+    expect @meter.fastest_recent_trip() is some(trip)
+      and now - item.created - trip <= settings.max_delay
     @last_delay = played.delay(now)
   } else if @waiting.first() is some(first) {
     expect first.delay(now) < max(@buffer.lasting_delay(), @last_delay else 0s)
@@ -84,7 +82,7 @@ type Small = Int where 0 <= it <= 15
 type Step = receive(Small, Small) | mark_pause(Small) | wait(Small) | tick
 
 test "every delay counts from the right trip, for any calls" (steps: List<Step>) {
-  var model = Model(each(1, 2, 500), each(90ms, 500ms)), now = 0s
+  var model = Model(without_spikes(each(1, 2, 500), each(90ms, 500ms))), now = 0s
   for step in steps {
     match step {
       :receive(sequence, trip) => model.receive(sequence, now - 11ms * trip, now)
@@ -101,7 +99,7 @@ test "every delay counts from the right trip, for any calls" (steps: List<Step>)
 }
 
 test "every delay counts from the right trip, on a route that keeps changing" (seed: Int) {
-  var rng = random.new(seed), model = Model(each(3, 500), 200ms)
+  var rng = random.new(seed), model = Model(without_spikes(each(3, 500), 200ms))
   var arrivals = List<(Duration, Int)>(), route = 0s
   for sequence in 0..200 {
     if sequence == 0 or rng.chance(0.05) { route = 1ms * rng.below(400) }
@@ -118,5 +116,18 @@ test "every delay counts from the right trip, on a route that keeps changing" (s
     }
 
     model.receive(sequence, 20ms * sequence, arrived)
+  }
+}
+
+test "every delay counts from the right trip, through spikes and fresh starts" (seed: Int) {
+  var rng = random.new(seed)
+  settings = traffic.draw_settings(edit rng)
+  var model = Model(settings)
+  for call in traffic.draw_calls(edit rng, settings) {
+    match call {
+      :receive(item, arrived) => model.receive(item.sequence, item.created, arrived)
+      :mark_pause(after) => model.buffer.mark_pause(after)
+      :tick(now) => model.tick(now)
+    }
   }
 }

@@ -1,0 +1,70 @@
+// A slow model of how lateness is measured, from the words of README.md and NOTES.md. It keeps a
+// list of every trip, and shares no code with the buffer.
+
+import playout { Settings }
+
+pub data Trip {
+  length: Duration,
+  arrived: Duration,
+  lateness: Duration,
+
+  // Whether it was later than the lasting delay by more than the spike threshold.
+  is_outlier: Bool,
+  begins_spike: Bool,
+  is_in_spike: Bool,
+
+  // Which block of `memory` items it came in.
+  block: Int,
+}
+
+// It holds each trip since the last fresh start, but for those of duplicates.
+pub data Meter { settings: Settings, trips: List<Trip> = [] }
+
+// The lasting delay is the buffer's, from just before this item.
+pub fn Meter.measure(
+  edit self,
+  created: Duration,
+  arrived: Duration,
+  lasting_delay: Duration,
+) -> Trip {
+  var trip = @judge(arrived - created, arrived, lasting_delay)
+  if @starts_afresh(trip) {
+    @trips.clear()
+    trip = @judge(arrived - created, arrived, lasting_delay)
+  }
+
+  @trips.push(trip)
+  trip
+}
+
+// The fastest trip in the block that the next item joins, and in the block before.
+pub fn Meter.fastest_recent_trip(self) -> Duration? {
+  block = @block()
+  @trips.filter(trip => trip.block >= block - 1).map(trip => trip.length).min()
+}
+
+pub fn Meter.is_in_spike(self, now: Duration) -> Bool {
+  @trips.any(trip => trip.begins_spike and now - trip.arrived <= @settings.spike_length)
+}
+
+fn Meter.block(self) -> Int {
+  @trips.count(trip => not trip.is_in_spike) / @settings.memory
+}
+
+fn Meter.judge(self, length: Duration, arrived: Duration, lasting_delay: Duration) -> Trip {
+  lateness = max(length - (@fastest_recent_trip() else length), 0s)
+  is_outlier = lateness > lasting_delay + @settings.spike_threshold
+  is_calm =
+    @trips.all(trip => not trip.is_outlier or arrived > trip.arrived + @settings.spike_spacing)
+  begins_spike = is_outlier and is_calm and not @is_in_spike(arrived)
+  is_in_spike = begins_spike or @is_in_spike(arrived)
+  Trip { length, arrived, lateness, is_outlier, begins_spike, is_in_spike, block: @block() }
+}
+
+// Every item has been later than the maximum delay for longer than a spike lasts.
+fn Meter.starts_afresh(self, next: Trip) -> Bool {
+  if next.is_in_spike or next.lateness <= @settings.max_delay { return false }
+  since = @trips.find_last_where(trip => trip.arrived < next.arrived - @settings.spike_length)
+    else return false
+  @trips[since..].all(trip => trip.lateness > @settings.max_delay)
+}
