@@ -17,8 +17,8 @@
 ## Other rules
 - A trip is recent for `memory` to twice `memory` items, not counting those in a spike. The trip of an item that's late or finds the buffer full counts too.
 - A faster trip changes the delay of the waiting items without moving them, so it isn't a change that waits for a pause. The next gap may then be cut short, since it goes by the delay that was reported for the last item played.
-- An item is late if it's later than the maximum delay, if a higher number has been played or skipped by a tick, or if a tick has covered its turn.
-- A covered turn is forgiven, so long as the order and the maximum allow, for an item that's past the spike threshold, follows a pause, has an earlier item waiting, or is more than the spike threshold into a gap. The delay grows to fit it.
+- An item is late if it's later than the maximum delay, if a higher number has been played or skipped by a tick, or if a tick has covered its turn. Each tick that's covered after an item plays is the turn of the next number.
+- A covered turn is forgiven, so long as the order and the maximum allow, for an item that's past the spike threshold, is no later than the last item's delay, follows a pause, has an earlier item waiting, or is more than the spike threshold into a gap and not its first. The delay grows to fit it.
 - A copy is a duplicate if the original is waiting, or is among the `capacity` highest numbers received. An older copy is treated as a new arrival, and so is late if the original has played. Duplicates don't affect the delay.
 - A full buffer skips the item that's arriving. Of more than `capacity` pause marks, the nearest are kept.
 - Creation times that leave a whole interval unaccounted for show a pause, even with no mark. Until the next item arrives, an unmarked pause is covered as `:missing`, and so is the end of a stream.

@@ -203,15 +203,14 @@ fn Pacer.gap(self, next: Timing?, settings: ValidSettings) -> Gap {
 // Whether an item that's just arriving, with this much lateness, has lost its turn to a cover.
 pub fn Pacer.has_passed(self, arrival: Timing, settings: ValidSettings) -> Bool {
   last = @last_played else return false
+  place = distance(last.sequence, arrival.sequence)
 
   // Only a gap's first items lose theirs. Otherwise a route that got a little slower would be
   // silent until the histogram caught up.
-  if distance(last.sequence, arrival.sequence)
-      > max(settings.spike_threshold / settings.interval, 1) {
-    return false
-  }
+  if place > max(settings.spike_threshold / settings.interval, 1) { return false }
 
-  @covered > 0 and arrival.delay > last.delay and not @has_pause(last, arrival, settings)
+  // Lateness alone doesn't show that the turn has gone: a tick may be overdue, or a trip faster.
+  place <= @covered and arrival.delay > last.delay and not @has_pause(last, arrival, settings)
 }
 
 // How an item's delay compares with the one that's wanted.

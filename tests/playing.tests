@@ -34,6 +34,21 @@ test "an item whose turn was covered is late, even if the lasting delay rises to
   expect script.buffer.lasting_delay() == 70ms
 }
 
+test "an item that's in time for its turn plays, though a faster trip makes it look late" {
+  // Item 1 is lost, item 6 shows that the route has got faster, and item 2 beats its tick by 10 ms.
+  arrivals = spurt([100, none, 150, none, none, none, 45])
+  var script = Script(arrivals, Settings { min_delay: 60ms, target_loss: 0.5 })
+  _ = script.ticks(8)
+  expect script.ticks(3) == "0 ? 2" and script.buffer.counts().late == 0
+}
+
+test "an item that's in time for its turn plays, though that tick is overdue" {
+  var script = Script(spurt([0, none, 61]), Settings { min_delay: 60ms, target_loss: 0.5 })
+  expect script.ticks(5) == ". . . 0 ?"
+  script.now += 2
+  expect script.ticks(1) == "2"
+}
+
 test "copies don't play, and don't raise the delay" {
   var script = Script(spurt([0, 0, 0]) + spurt([100, 0, 10]), Settings { spike_onset: 0s })
   expect script.ticks(6) == ". . . 0 1 2"
