@@ -32,7 +32,7 @@ pub type Pacer {
   pub readonly last_played: Timing? = none,
 
   // The ticks that have been covered since then.
-  covered: Int = 0,
+  pub readonly covered: Int = 0,
 
   // The sequence numbers that a pause follows, from the last one played onward.
   pauses: SortedMap<Int, ()>,
@@ -40,6 +40,7 @@ pub type Pacer {
   // Until this time, only the bounds can make a tick stretch or skip.
   next_correction: Duration? = none,
 }
+  claim @pauses.is_valid() and @covered >= 0
 
 pub fn Pacer.new() -> Pacer { Pacer { pauses: SortedMap.new() } }
 
@@ -63,6 +64,20 @@ pub fn Pacer.tick(edit self, outlook: Outlook, settings: ValidSettings) -> Choic
   claim if result is :stretch | :cover(_) and outlook.first is some(first) {
     first.delay
       < max(max(outlook.lasting_delay, settings.min_delay), before.last_played?.delay else 0s)
+  }
+
+  claim @covered == match result {
+    :play | :skip => 0
+    :stretch => before.covered
+    :cover(_) => before.covered + 1
+  }
+
+  claim if result is :skip {
+    outlook.first is some(first)
+      and outlook.second is some(second)
+      and second.sequence == first.sequence + 1
+      and is_worth_a_skip(first.delay, second.delay, outlook.lasting_delay, settings)
+      and not outlook.is_in_spike
   }
 
   // While the delay waits for a pause, only its minimum can disturb the flow.
@@ -202,6 +217,10 @@ fn Pacer.gap(self, next: Timing?, settings: ValidSettings) -> Gap {
 
 // Whether an item that's just arriving, with this much lateness, has lost its turn to a cover.
 pub fn Pacer.has_passed(self, arrival: Timing, settings: ValidSettings) -> Bool {
+  claim if @last_played is some(last) and arrival.sequence > last.sequence {
+    result == @has_lost_turn(arrival.sequence, arrival.created, arrival.delay, settings)
+  }
+
   last = @last_played else return false
   place = distance(last.sequence, arrival.sequence)
 
@@ -235,3 +254,55 @@ fn silence(from: Timing, to: Timing, settings: ValidSettings) -> Duration {
 }
 
 fn distance(from: Int, to: Int) -> i128 { i128(to) - from }
+
+// The claims are written in these terms.
+
+// A tick has covered this item's turn, and the item isn't forgiven for its lateness, its place in
+// the gap or a pause.
+pub spec fn Pacer.has_lost_turn(
+  self,
+  sequence: Int,
+  created: Duration,
+  lateness: Duration,
+  settings: ValidSettings,
+) -> Bool {
+  last = @last_played else return false
+  place = sequence - last.sequence
+  is_near = place == 1 or place * settings.interval.micros() <= settings.spike_threshold.micros()
+  1 <= place <= @covered
+    and is_near
+    and lateness > last.delay
+    and not @pauses_before(sequence, created, settings)
+}
+
+// Since the last item played, there's a mark before this one, or a whole interval to spare.
+pub spec fn Pacer.pauses_before(
+  self,
+  sequence: Int,
+  created: Duration,
+  settings: ValidSettings,
+) -> Bool {
+  last = @last_played else return true
+  (created - last.created).micros() >= (sequence - last.sequence + 1) * settings.interval.micros()
+    or any mark in @pauses.entries() { mark.key < sequence }
+}
+
+// The lasting delay, or as near as leaves a whole tick before the maximum.
+pub spec fn wanted_delay(lasting_delay: Duration, settings: ValidSettings) -> Duration {
+  max(min(lasting_delay, settings.max_delay - settings.interval), settings.min_delay)
+}
+
+pub spec fn is_too_long(delay: Duration, lasting_delay: Duration, settings: ValidSettings) -> Bool {
+  delay - wanted_delay(lasting_delay, settings) >= settings.interval + settings.interval / 2
+}
+
+// The delay is too long, and the next item's is shorter without being too short.
+pub spec fn is_worth_a_skip(
+  delay: Duration,
+  next_delay: Duration,
+  lasting_delay: Duration,
+  settings: ValidSettings,
+) -> Bool {
+  is_too_long(delay, lasting_delay, settings)
+    and wanted_delay(lasting_delay, settings) <= next_delay < delay
+}

@@ -34,6 +34,9 @@ pub type Action<T: Owned> =
 // One stream's items, whose values are of type T.
 pub type Buffer<T: Owned> { estimator: Estimator, queue: Queue<T>, pacer: Pacer }
   claim @queue.fastest_trip <= @estimator.fastest_trip()
+  claim @queue.capacity == @estimator.settings.capacity
+  claim if @pacer.last_played is some(last) { not waiting.is_after(last.sequence, @queue.position) }
+
   claim if @pacer.last_played is some(last) {
     @estimator.settings.min_delay <= last.delay <= @estimator.settings.max_delay
   }
@@ -51,6 +54,17 @@ pub fn Buffer.new(settings: Settings = Settings {}) -> Buffer<T> fails InvalidSe
 pub fn Buffer.receive(edit self, take item: Item<T>, arrived: Duration) -> ignorable Receipt {
   claim waiting.is_counted(result, (old self).counts(), @counts())
   claim @position() == (old self).position() and identical(@settings(), (old self).settings())
+  claim result == (old self).receipt_for(old item.sequence, old item.created, arrived)
+
+  // An item isn't lost if it's in order, and no later than the last one was allowed to be.
+  claim if result is :late and waiting.is_after(old item.sequence, @position()) {
+    (old self).lateness(old item.created, arrived) > (@delay() else @settings().max_delay)
+  }
+
+  claim if result is :duplicate { identical(@estimator, old @estimator) }
+  claim every other: Int {
+    if @has_seen(other) { other == old item.sequence or (old self).has_seen(other) }
+  }
 
   // An item's delay counts from the fastest recent trip, and the last one played keeps its own.
   claim if result is :waiting {
@@ -60,7 +74,7 @@ pub fn Buffer.receive(edit self, take item: Item<T>, arrived: Duration) -> ignor
     )
   }
 
-  claim @delay() == (old self).delay()
+  claim @delay() == (old self).delay() and identical(@pacer, old @pacer)
 
   // A faster trip counts for every item that's waiting, unless it's a duplicate's.
   spec trip = arrived - old item.created
@@ -75,13 +89,21 @@ pub fn Buffer.receive(edit self, take item: Item<T>, arrived: Duration) -> ignor
 
   Reading { fastest_trip, lateness, is_outlier } = @estimator.observe(item.created, arrived)
   @queue.set_fastest_trip(fastest_trip)
+  prove lateness == (old self).lateness(item.created, arrived)
+  prove not @queue.has_seen(item.sequence)
+  prove @queue.has_before(item.sequence) == (old @queue).has_before(item.sequence)
   arrival = Timing { sequence: item.sequence, created: item.created, delay: lateness }
   earliest = min(arrived, item.created + fastest_trip)
   @queue.add(Held.new(item, earliest), @is_overdue(arrival, is_outlier))
 }
 
 // Says that the sender pauses after this sequence number, whether or not that item has arrived.
-pub fn Buffer.mark_pause(edit self, after: Int) { @pacer.mark_pause(after, @settings()) }
+pub fn Buffer.mark_pause(edit self, after: Int) {
+  claim identical(self, Buffer { ..old self, pacer: @pacer })
+  claim @pacer.last_played == old @pacer.last_played and @pacer.covered == old @pacer.covered
+
+  @pacer.mark_pause(after, @settings())
+}
 
 // Says what to do now. Call it once in each interval, in pauses too.
 pub fn Buffer.tick(edit self, now: Duration) -> Action<T> {
@@ -90,7 +112,7 @@ pub fn Buffer.tick(edit self, now: Duration) -> Action<T> {
   claim identical(@estimator, before.estimator)
   claim waiting.is_released(
     Int(played(result) is not none),
-    skip_count(result),
+    skipped(result).size,
     before.counts(),
     @counts(),
   )
@@ -112,6 +134,30 @@ pub fn Buffer.tick(edit self, now: Duration) -> Action<T> {
     now - (item.created + @estimator.fastest_trip()) <= @settings().max_delay
   }
 
+  // What's skipped was waiting, and is over the maximum delay, but for one that shortens the delay.
+  claim every item in skipped(result) {
+    before.queue.items.get(item.sequence) is some(held)
+      and identical(held.item, item)
+      and (now - before.queue.earliest(held) > @settings().max_delay
+        or (played(result) is some(next)
+          and next.sequence == item.sequence + 1
+          and before.may_skip_to(next.sequence, now)))
+  }
+
+  // Those items have left, in order, so the counts leave no room for one that vanishes.
+  claim waiting.have_left(skipped(result), @position())
+  claim if played(result) is some(next) {
+    every item in skipped(result) { item.sequence < next.sequence }
+  }
+
+  // These are the turns that an item can be late for.
+  claim @pacer.covered
+    == if played(result) is not none {
+      0
+    } else {
+      before.pacer.covered + Int(result is not :stretch)
+    }
+
   // The items that are left keep their delays.
   claim @queue.is_rest_of(before.queue)
 
@@ -120,15 +166,15 @@ pub fn Buffer.tick(edit self, now: Duration) -> Action<T> {
     now - @queue.earliest(first) < max(@lasting_delay(), @delay() else 0s)
   }
 
-  var skipped = @skip_expired(now)
+  var left_out = @skip_expired(now)
   choice = @pacer.tick(@outlook(now), @settings())
-  if choice is :skip { skipped.push(@queue.release(:skipped)) }
+  if choice is :skip { left_out.push(@queue.release(:skipped)) }
   match choice {
     :play | :skip => {
       item = @queue.release(:played)
-      if skipped.is_empty() { :play(item) } else { :skip(skipped, item) }
+      if left_out.is_empty() { :play(item) } else { :skip(left_out, item) }
     }
-    _ if not skipped.is_empty() => :skip(skipped, none)
+    _ if not left_out.is_empty() => :skip(left_out, none)
     :stretch => :stretch
     :cover(gap) => :cover(gap)
   }
@@ -161,6 +207,15 @@ pub fn Buffer.counts(self) -> Counts {
 pub fn Buffer.settings(self) -> ValidSettings { @estimator.settings }
 
 fn Buffer.is_overdue(self, arrival: Timing, is_outlier: Bool) -> Bool {
+  claim if waiting.is_after(arrival.sequence, @position()) {
+    result
+      == (arrival.delay > @settings().max_delay
+        or (not is_outlier
+          and not @queue.has_before(arrival.sequence)
+          and @pacer.has_lost_turn(arrival.sequence, arrival.created, arrival.delay, @settings())))
+  }
+
+  prove if @queue.first() is some(first) { @queue.items.has(first.item.sequence) }
   if arrival.delay > @settings().max_delay { return true }
   if @queue.first() is some(first) and first.item.sequence < arrival.sequence { return false }
 
@@ -173,6 +228,14 @@ fn Buffer.skip_expired(edit self, now: Duration) -> List<Item<T>> {
   claim @queue.is_rest_of(old @queue)
     and waiting.is_released(0, result.size, old @queue.counts, @queue.counts)
   claim if @queue.first() is some(first) { now - @queue.earliest(first) <= @settings().max_delay }
+  claim every item in result {
+    (old @queue).items.get(item.sequence) is some(held)
+      and identical(held.item, item)
+      and now - (old @queue).earliest(held) > @settings().max_delay
+  }
+
+  claim waiting.have_left(result, @queue.position)
+  claim if result.size == 0 { identical(@queue, old @queue) }
 
   var expired = List<Item<T>>()
   while @queue.first() is some(first) and now - @queue.earliest(first) > @settings().max_delay {
@@ -213,6 +276,38 @@ spec fn Buffer.earliest(self, sequence: Int) -> Duration? {
   @queue.earliest(try @queue.items.get(sequence))
 }
 
+internal spec fn Buffer.has_seen(self, sequence: Int) -> Bool { @queue.has_seen(sequence) }
+
+// How much longer an arriving item took than the fastest recent one.
+spec fn Buffer.lateness(self, created: Duration, arrived: Duration) -> Duration {
+  arrived - created - @estimator.fastest_trip_with(created, arrived)
+}
+
+// How an arriving item has to be counted.
+spec fn Buffer.receipt_for(self, sequence: Int, created: Duration, arrived: Duration) -> Receipt {
+  settings = @settings()
+  lateness = @lateness(created, arrived)
+  is_forgiven =
+    lateness - @lasting_delay() > settings.spike_threshold or @queue.has_before(sequence)
+
+  if @has_seen(sequence) { return :duplicate }
+  if lateness > settings.max_delay or not waiting.is_after(sequence, @position()) { return :late }
+  if @pacer.has_lost_turn(sequence, created, lateness, settings) and not is_forgiven {
+    return :late
+  }
+
+  if @counts().waiting < settings.capacity { :waiting } else { :skipped }
+}
+
+// Whether a tick may leave out the item before this one, to shorten the delay.
+spec fn Buffer.may_skip_to(self, sequence: Int, now: Duration) -> Bool {
+  if sequence == Int.min_value() { return false }
+  from = @earliest(sequence - 1) else return false
+  to = @earliest(sequence) else return false
+  pacing.is_worth_a_skip(now - from, now - to, @lasting_delay(), @settings())
+    and not @is_in_spike(now)
+}
+
 pub spec fn played<T: Owned>(action: Action<T>) -> Item<T>? {
   match action {
     :play(item) => item
@@ -221,6 +316,6 @@ pub spec fn played<T: Owned>(action: Action<T>) -> Item<T>? {
   }
 }
 
-spec fn skip_count<T: Owned>(action: Action<T>) -> Int {
-  if action is :skip(items, _) { items.size } else { 0 }
+spec fn skipped<T: Owned>(action: Action<T>) -> [Item<T>] {
+  if action is :skip(items, _) { items } else { [] }
 }

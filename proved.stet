@@ -1,7 +1,7 @@
 // Laws about several calls. This file is only here for its proofs, and users can't import it.
 
 import ./lateness/estimator { Estimator }
-import ./playout { Buffer, Item }
+import ./playout { Buffer, InvalidSettings, Item, Settings }
 import ./waiting
 
 pub type Call = receive(Item<Text>, Duration) | mark_pause(Int) | tick(Duration)
@@ -25,6 +25,30 @@ pub fn play_in_order(edit buffer: Buffer<Text>, calls: [Call]) -> List<Int> {
   }
 
   played
+}
+
+// Whatever calls are made, an item is only called a duplicate if its number has come before.
+pub fn spare_first_copies(settings: Settings, calls: [Call]) -> Bool fails InvalidSettings {
+  claim if succeeds { result }
+
+  var buffer = Buffer<Text>.new(settings), received = List<Int>()
+  for call in calls {
+    invariant every sequence: Int {
+      if buffer.has_seen(sequence) { received.has(sequence) }
+    }
+
+    match call {
+      :receive(item, arrived) => {
+        is_first_copy = not received.has(item.sequence)
+        received.push(item.sequence)
+        if buffer.receive(item, arrived) is :duplicate and is_first_copy { return false }
+      }
+      :mark_pause(after) => buffer.mark_pause(after)
+      :tick(now) => _ = buffer.tick(now)
+    }
+  }
+
+  true
 }
 
 pub data Trip { created: Duration, arrived: Duration }

@@ -38,7 +38,7 @@ pub data Counts {
 }
 
 pub type Queue<T: Owned> {
-  capacity: Int,
+  pub readonly capacity: Int,
   pub readonly items: SortedMap<Int, Held<T>>,
 
   // The highest sequence numbers that have arrived, which tell a duplicate from a late item.
@@ -52,7 +52,7 @@ pub type Queue<T: Owned> {
   pub readonly position: Int? = none,
   pub readonly counts: Counts = Counts {},
 }
-  claim @items.is_valid() and @counts.waiting == @items.size
+  claim @items.is_valid() and @seen.is_valid() and @counts.waiting == @items.size
   claim every entry in @items.entries() {
     entry.key == entry.value.item.sequence and is_after(entry.key, @position)
   }
@@ -61,6 +61,7 @@ pub type Queue<T: Owned> {
 
 pub fn Queue.new(capacity: Int) -> Queue<T> {
   claim result.counts == Counts {} and result.position is none
+  claim every sequence: Int { not result.has_seen(sequence) }
 
   Queue { capacity, items: SortedMap.new(), seen: SortedMap.new() }
 }
@@ -126,7 +127,21 @@ pub fn Queue.set_fastest_trip(edit self, trip: Duration) {
 pub fn Queue.add(edit self, take held: Held<T>, is_overdue: Bool) -> Receipt {
   claim is_counted(result, old @counts, @counts) and @position == old @position
   claim (result is :duplicate) == (old self).has_seen(old held.item.sequence)
-  claim @fastest_trip == old @fastest_trip
+  claim @fastest_trip == old @fastest_trip and @capacity == old @capacity
+  claim if result is not :duplicate {
+    (result is :late) == (is_overdue or not is_after(old held.item.sequence, @position))
+  }
+
+  claim if result is :skipped | :waiting {
+    (result is :skipped) == (old @counts.waiting >= @capacity)
+  }
+
+  claim every other: Int {
+    if @has_seen(other) {
+      other == old held.item.sequence or (old self).has_seen(other)
+    }
+  }
+
   claim every other: Int {
     if result is :waiting and other == old held.item.sequence {
       identical(@items.get(other), some(old held))
@@ -191,10 +206,24 @@ pub spec fn has_not_gone_back(before: Int?, after: Int?) -> Bool {
   if before is some(was) { after is some(now) and now >= was } else { true }
 }
 
+// These items are in order, and none of them is past the position.
+pub spec fn have_left<T: Owned>(items: [Item<T>], position: Int?) -> Bool {
+  every at, item in items {
+    not is_after(item.sequence, position) and (at == 0 or items[at - 1].sequence < item.sequence)
+  }
+}
+
+// Whether an item with a lower number is waiting.
+pub spec fn Queue.has_before(self, sequence: Int) -> Bool {
+  any other: Int { other < sequence and @items.has(other) }
+}
+
 // Items may have left since then, but none has come or changed.
 pub spec fn Queue.is_rest_of(self, before: Queue<T>) -> Bool {
   has_not_gone_back(before.position, @position)
     and @fastest_trip == before.fastest_trip
+    and @capacity == before.capacity
+    and identical(@seen, before.seen)
     and every sequence: Int {
       if @items.has(sequence) { identical(@items.get(sequence), before.items.get(sequence)) }
     }

@@ -48,6 +48,9 @@ pub fn Estimator.observe(edit self, created: Duration, arrived: Duration) -> Rea
   claim result.lateness >= 0s and identical(@settings, old @settings)
   claim result.fastest_trip == (old self).fastest_trip_with(created, arrived)
   claim result.fastest_trip <= @fastest_trip()
+  claim result.lateness == arrived - created - result.fastest_trip
+  claim result.is_outlier
+    == (result.lateness - (old self).lasting_delay() > @settings.spike_threshold)
 
   if @has_lost_track(created, arrived) { self = Estimator(@settings) }
   lateness = @baseline.measure(arrived - created)
