@@ -5,11 +5,23 @@ import random
 import ./meter { Meter, Trip }
 import ./traffic
 
-data Waiter { sequence: Int, created: Duration, fastest: Duration }
+data Waiter { sequence: Int, created: Duration, fastest: Duration, fastest_on_arrival: Duration }
 
 fn Waiter.delay(self, now: Duration) -> Duration { now - @created - @fastest }
 
-data Played { sequence: Int, created: Duration, delay: Duration }
+fn Waiter.as_played(self, now: Duration) -> Played {
+  Played {
+    sequence: @sequence,
+    created: @created,
+    delay: @delay(now),
+    from_faster_trips: @fastest_on_arrival - @fastest,
+  }
+}
+
+data Played { sequence: Int, created: Duration, delay: Duration, from_faster_trips: Duration }
+
+// What a tick does with the first item that's within the maximum delay.
+type Pace = play | stretch | skip | cover
 
 type Model {
   settings: Settings,
@@ -27,6 +39,9 @@ type Model {
   // The last that played, and the ticks that have been covered since.
   last: Played? = none,
   covered: Int = 0,
+
+  // Each time until which the delay has been told to wait for a pause.
+  promises: List<Duration> = [],
 }
 
 fn Model.new(settings: Settings) -> Model {
@@ -51,7 +66,8 @@ fn Model.receive(edit self, sequence: Int, created: Duration, arrived: Duration)
   @received.sort()
   for edit waiter in @waiting { waiter.fastest = min(waiter.fastest, trip.length) }
   if receipt is :waiting {
-    @waiting.push(Waiter { sequence, created, fastest: trip.length - trip.lateness })
+    fastest = trip.length - trip.lateness
+    @waiting.push(Waiter { sequence, created, fastest, fastest_on_arrival: fastest })
     @waiting.sort_by(waiter => waiter.sequence)
   }
 }
@@ -77,8 +93,10 @@ fn Model.has_lost_turn(self, sequence: Int, created: Duration, trip: Trip) -> Bo
 // Whether a pause is marked before an item, or its creation time leaves a whole interval spare.
 fn Model.has_pause(self, from: Played, sequence: Int, created: Duration) -> Bool {
   spare = created - from.created - @settings.interval * (sequence - from.sequence)
-  spare >= @settings.interval or @marks.any(after => after < sequence)
+  spare >= @settings.interval or @has_mark_before(sequence)
 }
+
+fn Model.has_mark_before(self, sequence: Int) -> Bool { @marks.any(after => after < sequence) }
 
 fn Model.mark_pause(edit self, after: Int) {
   @buffer.mark_pause(after)
@@ -102,6 +120,11 @@ fn Model.tick(edit self, now: Duration) {
     _ = @release()
   }
 
+  pace = @pace(now)
+  expect (action is :stretch) == (pace is :stretch) and skipped.is_empty() == (pace is not :skip)
+  expect (action is :play(_) | :skip(_, some(_))) == (pace is :play | :skip)
+  if pace is :stretch | :skip { @promises.push(now + @settings.correction_spacing) }
+
   // Only one more may be skipped, to shorten a delay that's too long.
   if not skipped.is_empty() {
     extra = @release()
@@ -120,13 +143,69 @@ fn Model.tick(edit self, now: Duration) {
   expect @buffer.delay() == @last?.delay
 }
 
+fn Model.pace(self, now: Duration) -> Pace {
+  first = @waiting.first() else return :cover
+  delay = first.delay(now)
+  flows = @covered == 0 and @last is some(last) and @follows(last, first)
+  if not flows {
+    return if delay >= @reachable(@delay_after_gap(first, now)) { :play } else { :cover }
+  }
+
+  if delay < @settings.min_delay { return :stretch }
+  if @is_patient(now) { return :play }
+  if delay < @wanted() { return :stretch }
+  if delay < @too_long() or @meter.is_in_spike(now) { return :play }
+  second = @waiting.get(1) else return :play
+  helps = @follows(first.as_played(now), second) and @wanted() <= second.delay(now) < delay
+  if helps { :skip } else { :play }
+}
+
+fn Model.delay_after_gap(self, next: Waiter, now: Duration) -> Duration {
+  lasting_delay = @buffer.lasting_delay()
+  last = @last else return lasting_delay
+  if @has_pause(last, next.sequence, next.created) {
+    length = next.created - last.created - @settings.interval
+    given_back = if @has_mark_before(next.sequence) { 0s } else { last.from_faster_trips }
+    return max(last.delay - given_back - max(length / 2, @settings.interval), lasting_delay)
+  }
+
+  can_wait = @is_patient(now) and last.delay + @settings.interval >= lasting_delay
+  if can_wait { last.delay - @settings.interval / 2 } else { lasting_delay }
+}
+
+fn Model.follows(self, from: Played, next: Waiter) -> Bool {
+  next.sequence == from.sequence + 1 and not @has_pause(from, next.sequence, next.created)
+}
+
+fn Model.is_patient(self, now: Duration) -> Bool { @promises.any(until => now < until) }
+
+fn Model.reachable(self, delay: Duration) -> Duration {
+  max(min(delay, @settings.max_delay - @settings.interval), @settings.min_delay)
+}
+
+fn Model.wanted(self) -> Duration { @reachable(@buffer.lasting_delay()) }
+
+fn Model.too_long(self) -> Duration { @wanted() + @settings.interval * 3 / 2 }
+
 fn Model.note_played(edit self, item: Item<Int>, now: Duration) {
   played = @release()
   expect item.sequence == played.sequence
   expect @settings.min_delay <= played.delay(now) <= @settings.max_delay
   expect @meter.fastest_recent_trip() is some(trip)
     and now - item.created - trip <= @settings.max_delay
-  @last = Played { sequence: item.sequence, created: item.created, delay: played.delay(now) }
+
+  follows_pause = if @last is some(last) {
+    @has_pause(last, item.sequence, item.created)
+      and item.created - last.created >= @settings.interval * 2
+  } else {
+    true
+  }
+
+  if follows_pause or @wanted() <= played.delay(now) < @too_long() {
+    @promises.push(now + @settings.patience)
+  }
+
+  @last = played.as_played(now)
   @covered = 0
   @marks.retain(after => after >= item.sequence)
 }
@@ -146,7 +225,7 @@ fn without_spikes(memory: Int, max_delay: Duration) -> Settings {
 type Small = Int where 0 <= it <= 15
 type Step = receive(Small, Small) | mark_pause(Small) | wait(Small) | tick
 
-test "every delay and receipt is right, for any calls" (steps: List<Step>) {
+test "the buffer agrees with the model, for any calls" (steps: List<Step>) {
   var model = Model(without_spikes(each(1, 2, 500), each(90ms, 500ms))), now = 0s
   for step in steps {
     match step {
@@ -163,7 +242,7 @@ test "every delay and receipt is right, for any calls" (steps: List<Step>) {
   for tick in 0..40 { model.tick(now + 20ms * tick) }
 }
 
-test "every delay and receipt is right, on a route that keeps changing" (seed: Int) {
+test "the buffer agrees with the model, on a route that keeps changing" (seed: Int) {
   var rng = random.new(seed), model = Model(without_spikes(each(3, 500), 200ms))
   var arrivals = List<(Duration, Int)>(), route = 0s
   for sequence in 0..200 {
@@ -184,7 +263,7 @@ test "every delay and receipt is right, on a route that keeps changing" (seed: I
   }
 }
 
-test "every delay and receipt is right, through spikes and fresh starts" (seed: Int) {
+test "the buffer agrees with the model, through spikes and fresh starts" (seed: Int) {
   var rng = random.new(seed)
   settings = traffic.draw_settings(edit rng)
   var model = Model(settings)
