@@ -45,6 +45,8 @@ pub type Pacer {
 pub fn Pacer.new() -> Pacer { Pacer { pauses: SortedMap.new() } }
 
 pub fn Pacer.mark_pause(edit self, after: Int, settings: ValidSettings) {
+  claim identical(self, Pacer { ..old self, pauses: @pauses })
+
   if @last_played is some(last) and after < last.sequence { return }
   _ = @pauses.put(after, ())
   if @pauses.size > settings.capacity { _ = @pauses.pop_last() }
@@ -52,6 +54,11 @@ pub fn Pacer.mark_pause(edit self, after: Int, settings: ValidSettings) {
 
 // Chooses what a tick does, and takes it as done.
 pub fn Pacer.tick(edit self, outlook: Outlook, settings: ValidSettings) -> Choice {
+  proved require if @last_played is some(last) {
+    (if outlook.first is some(first) { first.sequence > last.sequence })
+      and (if outlook.second is some(second) { second.sequence > last.sequence })
+  }
+
   spec before = old self
 
   claim @last_played == (outlook.played_by(result) else before.last_played)
@@ -85,6 +92,36 @@ pub fn Pacer.tick(edit self, outlook: Outlook, settings: ValidSettings) -> Choic
       and before.flows_into(first, settings)
       and before.is_patient(outlook.now) {
     result is :play or first.delay < settings.min_delay
+  }
+
+  // These say the same without the code's helpers, and what happens once patience runs out.
+  claim if result is :stretch | :skip {
+    outlook.first is some(first) and before.is_next_in_flow(first.sequence, first.created, settings)
+  }
+
+  claim if outlook.first is some(first)
+      and before.is_next_in_flow(first.sequence, first.created, settings) {
+    due = if before.is_patient(outlook.now) {
+      settings.min_delay
+    } else {
+      wanted_delay(outlook.lasting_delay, settings)
+    }
+
+    (result is :stretch) == (first.delay < due)
+      and result is not :cover(_)
+      and not (result is :skip and before.is_patient(outlook.now))
+  }
+
+  // Patience is never taken back, and only a correction, a pause or the right delay adds to it.
+  claim every time: Duration {
+    @is_patient(time)
+      == (before.is_patient(time)
+        or (result is :stretch | :skip and time < outlook.now + settings.correction_spacing)
+        or (outlook.played_by(result) is some(played)
+          and before.renews_patience(
+            played.sequence, played.created, played.delay, outlook.lasting_delay, settings,
+          )
+          and time < outlook.now + settings.patience))
   }
 
   choice = @choose(outlook, settings)
@@ -142,7 +179,9 @@ fn Pacer.choose(self, outlook: Outlook, settings: ValidSettings) -> Choice {
   }
 }
 
-fn Pacer.is_patient(self, now: Duration) -> Bool { @next_correction is some(time) and now < time }
+pub fn Pacer.is_patient(self, now: Duration) -> Bool {
+  @next_correction is some(time) and now < time
+}
 
 // The delay that the first item after a gap waits for.
 fn Pacer.resuming_delay(
@@ -285,6 +324,35 @@ pub spec fn Pacer.pauses_before(
   last = @last_played else return true
   (created - last.created).micros() >= (sequence - last.sequence + 1) * settings.interval.micros()
     or any mark in @pauses.entries() { mark.key < sequence }
+}
+
+// The last tick that didn't stretch played the item before this one, and no pause lies between.
+pub spec fn Pacer.is_next_in_flow(
+  self,
+  sequence: Int,
+  created: Duration,
+  settings: ValidSettings,
+) -> Bool {
+  @last_played is some(last)
+    and sequence == last.sequence + 1
+    and @covered == 0
+    and not @pauses_before(sequence, created, settings)
+}
+
+// This item is the first, or follows a pause of an interval or more, or plays at the right delay.
+pub spec fn Pacer.renews_patience(
+  self,
+  sequence: Int,
+  created: Duration,
+  delay: Duration,
+  lasting_delay: Duration,
+  settings: ValidSettings,
+) -> Bool {
+  last = @last_played else return true
+  (@pauses_before(sequence, created, settings)
+      and created - last.created - settings.interval >= settings.interval)
+    or (delay >= wanted_delay(lasting_delay, settings)
+      and not is_too_long(delay, lasting_delay, settings))
 }
 
 // The lasting delay, or as near as leaves a whole tick before the maximum.

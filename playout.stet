@@ -101,6 +101,7 @@ pub fn Buffer.receive(edit self, take item: Item<T>, arrived: Duration) -> ignor
 pub fn Buffer.mark_pause(edit self, after: Int) {
   claim identical(self, Buffer { ..old self, pacer: @pacer })
   claim @pacer.last_played == old @pacer.last_played and @pacer.covered == old @pacer.covered
+  claim every time: Duration { @is_patient(time) == (old self).is_patient(time) }
 
   @pacer.mark_pause(after, @settings())
 }
@@ -166,9 +167,34 @@ pub fn Buffer.tick(edit self, now: Duration) -> Action<T> {
     now - @queue.earliest(first) < max(@lasting_delay(), @delay() else 0s)
   }
 
+  // While the delay waits for a pause, items that flow play. After that, a short delay stretches.
+  claim if before.next_in_flow(now) is some(next) {
+    if before.is_patient(now) {
+      result is :play(item) and item.sequence == next.sequence
+    } else {
+      (result is :stretch) == (next.delay < pacing.wanted_delay(@lasting_delay(), @settings()))
+    }
+  }
+
+  // It waits after a pause, after an item that plays at the right delay, and after a correction.
+  claim every time: Duration {
+    @is_patient(time)
+      == (before.is_patient(time)
+        or (before.is_correction(result, now) and time < now + @settings().correction_spacing)
+        or (played(result) is some(item)
+          and before.renews_patience(item, now)
+          and time < now + @settings().patience))
+  }
+
   var left_out = @skip_expired(now)
   choice = @pacer.tick(@outlook(now), @settings())
+  prove if choice is :stretch | :skip { left_out.size == 0 }
   if choice is :skip { left_out.push(@queue.release(:skipped)) }
+  prove if left_out.last() is some(last) {
+    before.earliest(last.sequence) is some(from)
+      and (now - from <= @settings().max_delay) == (choice is :skip)
+  }
+
   match choice {
     :play | :skip => {
       item = @queue.release(:played)
@@ -236,9 +262,19 @@ fn Buffer.skip_expired(edit self, now: Duration) -> List<Item<T>> {
 
   claim waiting.have_left(result, @queue.position)
   claim if result.size == 0 { identical(@queue, old @queue) }
+  claim if (old @queue).first() is some(first)
+      and now - (old @queue).earliest(first) <= @settings().max_delay {
+    result.size == 0
+  }
 
   var expired = List<Item<T>>()
   while @queue.first() is some(first) and now - @queue.earliest(first) > @settings().max_delay {
+    invariant if expired.size == 0 {
+      identical(@queue, old @queue)
+    } else {
+      (old @queue).first() is some(was) and now - (old @queue).earliest(was) > @settings().max_delay
+    }
+
     decreases @queue.items.size
 
     expired.push(@queue.release(:skipped))
@@ -306,6 +342,36 @@ spec fn Buffer.may_skip_to(self, sequence: Int, now: Duration) -> Bool {
   to = @earliest(sequence) else return false
   pacing.is_worth_a_skip(now - from, now - to, @lasting_delay(), @settings())
     and not @is_in_spike(now)
+}
+
+// Whether the delay is still waiting for a pause at this time.
+internal spec fn Buffer.is_patient(self, time: Duration) -> Bool { @pacer.is_patient(time) }
+
+// The item that follows the last one played without a break, if it's waiting and within the bounds.
+internal spec fn Buffer.next_in_flow(self, now: Duration) -> Timing? {
+  Held { item, .. } = try @queue.first()
+  delay = now - try @earliest(item.sequence)
+  if not @pacer.is_next_in_flow(item.sequence, item.created, @settings()) { return none }
+  if not (@settings().min_delay <= delay <= @settings().max_delay) { return none }
+  Timing { sequence: item.sequence, created: item.created, delay }
+}
+
+// Whether this waiting item would follow a pause, or have the right delay, if it played now.
+internal spec fn Buffer.renews_patience(self, item: Item<T>, now: Duration) -> Bool {
+  @earliest(item.sequence) is some(from)
+    and @pacer.renews_patience(
+      item.sequence,
+      item.created,
+      now - from,
+      @lasting_delay(),
+      @settings(),
+    )
+}
+
+// Whether this action stretches, or skips an item that's within the maximum delay.
+spec fn Buffer.is_correction(self, action: Action<T>, now: Duration) -> Bool {
+  last = skipped(action).last() else return action is :stretch
+  @earliest(last.sequence) is some(from) and now - from <= @settings().max_delay
 }
 
 pub spec fn played<T: Owned>(action: Action<T>) -> Item<T>? {

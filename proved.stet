@@ -51,6 +51,40 @@ pub fn spare_first_copies(settings: Settings, calls: [Call]) -> Bool fails Inval
   true
 }
 
+// Once an item has played after a pause or at the right delay, no tick stretches or skips an item
+// that flows within the bounds until `patience` has passed, whatever arrives in between.
+pub fn wait_for_pause(
+  edit buffer: Buffer<Text>,
+  start: Duration,
+  calls: [Call],
+) -> ProofOnly<Bool> {
+  claim result
+
+  spec first = buffer
+  opening = buffer.tick(start)
+  spec has_to_wait = playout.played(opening) is some(item) and first.renews_patience(item, start)
+  spec until = start + buffer.settings().patience
+  spec var has_waited = true
+  for call in calls {
+    invariant has_waited
+    invariant every time: Duration {
+      if has_to_wait and time < until { buffer.is_patient(time) }
+    }
+
+    match call {
+      :receive(item, arrived) => _ = buffer.receive(item, arrived)
+      :mark_pause(after) => buffer.mark_pause(after)
+      :tick(now) => {
+        spec is_due = has_to_wait and now < until and buffer.next_in_flow(now) is not none
+        action = buffer.tick(now)
+        spec has_waited = has_waited and (not is_due or action is :play(_))
+      }
+    }
+  }
+
+  proof_only(has_waited)
+}
+
 pub data Trip { created: Duration, arrived: Duration }
 
 // In a settled stream, a spike of any height and shape never raises the lasting delay: not while it
