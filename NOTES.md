@@ -26,4 +26,5 @@
 - Missing items leave the delay as it was, unless patience has run out or it's over an interval too short.
 - A delay is only too long, and worth a skip, at one and a half intervals over the lasting delay. In a spike, only the maximum delay makes a tick skip.
 - The bounds come before patience: a tick stretches at once for the minimum, and skips at once for the maximum.
+- When the fastest recent trip gets slower, the lateness that's been heard is lessened to match: by whole steps of `resolution` for what already counts, and exactly for what's set aside or waiting to count. Lateness over the maximum delay is first cut to the first step that reaches that.
 - If every item has been later than the maximum delay for longer than a spike lasts, measuring starts afresh, from `initial_lateness`. A route that's slower by less than that moves out of the delay, and into the baseline, within twice `memory` items.

@@ -104,7 +104,10 @@ fn Estimator.advance_baseline(edit self) {
 
   // Without the shift, a slower route would be paid for twice: in the baseline and in the delay.
   rise = @baseline.advance()
-  if rise > 0s { @histogram.shift_down(rise / @settings.resolution) }
+  if rise > 0s {
+    @histogram.shift_down(rise / @settings.resolution)
+    @filter.shift_down(rise)
+  }
 }
 
 // The fewest steps above the minimum delay that would allow for this lateness.

@@ -148,3 +148,28 @@ test "two isolated spikes with only a long pause between them leave the delay al
   link.stall(600ms)
   expect link.delay() == 0ms
 }
+
+// The route has got 200 ms slower, and that will move into the baseline in about 5 seconds.
+fn slowed_link(target_loss: F64) -> Link {
+  var link = Link(Settings { target_loss })
+  link.send(1s, [0ms])
+  link.send(15s, [200ms])
+  link
+}
+
+test "a slower route isn't paid for twice in a spike that counts later" {
+  var link = slowed_link(0.02)
+  link.send(20ms, [300ms])
+  link.send(7s, [200ms])
+  expect link.estimator.baseline.fastest == 200ms and link.delay() == 0ms
+  link.send(20ms, [300ms])
+  expect link.delay() == 0ms
+}
+
+test "a slower route isn't paid for twice in an item that's waiting to be learned from" {
+  var link = slowed_link(0.0)
+  link.send(5s, [200ms])
+  link.send(20ms, [230ms])
+  link.send(1s, [200ms])
+  expect link.estimator.baseline.fastest == 200ms and link.delay() == 30ms
+}

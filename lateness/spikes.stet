@@ -87,6 +87,18 @@ pub fn SpikeFilter.sift(
   lessons
 }
 
+// Makes the items that it's holding less late, because the baseline has risen since they came.
+pub fn SpikeFilter.shift_down(edit self, rise: Duration) {
+  claim @began == old @began and @last_outlier == old @last_outlier
+  claim @suspects.size == old @suspects.size
+  claim every at, was in old @suspects {
+    @suspects[at] == Sample { ..was, lateness: was.lateness - rise }
+  }
+
+  for at in 0..@suspects.size { @suspects[at].lateness -= rise }
+  for edit lateness in @set_aside { lateness -= rise }
+}
+
 fn SpikeFilter.begin_spike(edit self, outlier: Sample) {
   @began = outlier.arrived
   @set_aside = @suspects.map(suspect => suspect.lateness) + [outlier.lateness]
