@@ -10,6 +10,7 @@ must only panic explicitly
 
 import ./config
 import ./lateness/estimator { Estimator, Reading }
+import ./lateness/loss
 import ./pacing { Outlook, Pacer, Timing }
 import ./waiting { Held, Queue }
 
@@ -209,6 +210,7 @@ pub fn Buffer.tick(edit self, now: Duration) -> Action<T> {
 // The shortest delay that meets the target loss, or the nearest bound to it.
 pub fn Buffer.lasting_delay(self) -> Duration {
   claim @settings().min_delay <= result <= @settings().max_delay
+  claim loss.is_shortest(result, @estimator.heard.items, @settings())
 
   @estimator.lasting_delay()
 }

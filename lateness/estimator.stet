@@ -3,6 +3,7 @@
 import ../config { ValidSettings }
 import ./baseline { Baseline }
 import ./histogram { Histogram }
+import ./loss { Heard, delay_at }
 import ./spikes { Sample, SpikeFilter }
 
 pub type Estimator {
@@ -13,26 +14,47 @@ pub type Estimator {
 
   // Every item since this time has been later than the maximum delay.
   unplayable_since: Duration? = none,
+
+  // Each lateness that the histogram has learned.
+  pub readonly heard: ProofOnly<Heard>,
 }
+  // The histogram's steps just reach the maximum delay, and its weights are those of that list.
+  claim delay_at(@histogram.later_than.size - 1, @settings)
+    < @settings.max_delay.micros()
+    <= delay_at(@histogram.later_than.size, @settings)
+  claim @histogram.memory == @settings.memory
+    and loss.target_millionths(@settings) == @histogram.target_loss
+  claim @histogram.total == loss.total_weight(@heard.items, @settings.memory)
+  claim every steps, weight in @histogram.later_than {
+    weight == loss.lost_weight(@heard.items, delay_at(steps, @settings), @settings.memory)
+  }
 
 // An item's lateness counts from `fastest_trip`, the fastest recent trip, which may be its own.
 pub data Reading { fastest_trip: Duration, lateness: Duration, is_outlier: Bool }
 
 pub fn Estimator.new(settings: ValidSettings) -> Estimator {
   claim identical(result.settings, settings)
+  claim result.heard.items == [settings.initial_lateness.micros()]
 
   target_loss = (settings.target_loss * 1e6).round().to_int(0, 1_000_000)
     else panic("a valid target loss is from 0 to 1")
-  var histogram = Histogram(steps_in(settings.max_delay, settings), settings.memory, target_loss)
+  var estimator = Estimator {
+    settings,
+    baseline: Baseline(settings.memory),
+    histogram: Histogram(steps_in(settings.max_delay, settings), settings.memory, target_loss),
+    filter: SpikeFilter(),
+    heard: proof_only(Heard { items: [] }),
+  }
 
   // This one made-up item holds the delay up until it's a smaller share than the target loss, which
   // is just when there are enough real items to judge by.
-  histogram.record(steps_in(settings.initial_lateness, settings))
-  Estimator { settings, baseline: Baseline(settings.memory), histogram, filter: SpikeFilter() }
+  estimator.learn(settings.initial_lateness)
+  estimator
 }
 
 pub fn Estimator.lasting_delay(self) -> Duration {
   claim @settings.min_delay <= result <= @settings.max_delay
+  claim loss.is_shortest(result, @heard.items, @settings)
 
   min(@settings.min_delay + @settings.resolution * @histogram.steps_needed(), @settings.max_delay)
 }
@@ -52,6 +74,12 @@ pub fn Estimator.observe(edit self, created: Duration, arrived: Duration) -> Rea
   claim result.is_outlier
     == (result.lateness - (old self).lasting_delay() > @settings.spike_threshold)
 
+  // Outside a spike, an item counts with its real lateness, now or once it's no longer a suspect.
+  claim if not @is_in_spike(arrived) and @fastest_trip() == result.fastest_trip {
+    @heard.items.last() == result.lateness.micros()
+      or @filter.suspects.last() == Sample { lateness: result.lateness, arrived }
+  }
+
   if @has_lost_track(created, arrived) { self = Estimator(@settings) }
   lateness = @baseline.measure(arrived - created)
   fastest_trip = @baseline.fastest
@@ -68,6 +96,8 @@ pub fn Estimator.observe(edit self, created: Duration, arrived: Duration) -> Rea
     // The law about spikes only needs the case of one lesson, from an item that was on time.
     invariant if at == 0 { identical(self, sifted) }
     invariant if at == 1 and lessons[0] <= lasting_delay { @lasting_delay() <= lasting_delay }
+
+    invariant if at > 0 { @heard.items.last() == lessons[at - 1].micros() }
 
     @learn(lesson)
   }
@@ -92,26 +122,59 @@ fn Estimator.has_lost_track(self, created: Duration, arrived: Duration) -> Bool 
 fn Estimator.learn(edit self, lateness: Duration) {
   spec before = (old self).lasting_delay()
 
-  claim identical(self, Estimator { ..old self, histogram: @histogram })
+  claim identical(self, Estimator { ..old self, histogram: @histogram, heard: @heard })
+  claim @heard.items == old @heard.items + [lateness.micros()]
   claim if lateness <= before { @lasting_delay() <= before }
 
   prove if lateness <= before { steps_in(lateness, @settings) <= @histogram.steps_needed() }
   @histogram.record(steps_in(lateness, @settings))
+  @heard = proof_only(Heard { items: @heard.items + [lateness.micros()] })
 }
 
 fn Estimator.advance_baseline(edit self) {
   claim @lasting_delay() <= (old self).lasting_delay()
+  claim identical(@settings, old @settings) and @unplayable_since == old @unplayable_since
+  claim @filter.is_no_later_than(old @filter)
+  claim @fastest_trip() >= (old self).fastest_trip()
+  claim if @fastest_trip() == (old self).fastest_trip() {
+    @heard.items == old @heard.items and identical(@filter, old @filter)
+  }
 
   // Without the shift, a slower route would be paid for twice: in the baseline and in the delay.
   rise = @baseline.advance()
   if rise > 0s {
-    @histogram.shift_down(rise / @settings.resolution)
+    @lessen(rise / @settings.resolution)
     @filter.shift_down(rise)
+  }
+}
+
+fn Estimator.lessen(edit self, steps: Int) {
+  require steps >= 0
+  spec was = old @heard.items
+  spec most = delay_at(old @histogram.later_than.size, old @settings)
+  spec rise = steps * (old @settings).resolution.micros()
+
+  claim identical(self, Estimator { ..old self, histogram: @histogram, heard: @heard })
+  claim @heard.items == loss.lessened(was, most, rise)
+  claim @lasting_delay() <= (old self).lasting_delay()
+
+  @histogram.shift_down(steps)
+  @heard = proof_only(Heard { items: loss.lessened(was, most, rise) })
+  proof loss.lessening_keeps_total(was, most, rise, @settings.memory)
+  prove every at, weight in @histogram.later_than {
+    weight == loss.lost_weight(@heard.items, delay_at(at, @settings), @settings.memory)
+  } by {
+    loss.lessening_moves_weights(was, most, rise, delay_at(at, @settings), @settings.memory)
+    prove delay_at(at, @settings) + rise == delay_at(at + steps, @settings)
   }
 }
 
 // The fewest steps above the minimum delay that would allow for this lateness.
 fn steps_in(lateness: Duration, settings: ValidSettings) -> Int {
+  claim every steps: Size {
+    (result > steps) == (lateness.micros() > delay_at(steps, settings))
+  }
+
   (lateness - settings.min_delay).micros().ceil_div(settings.resolution.micros())
 }
 

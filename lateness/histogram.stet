@@ -14,8 +14,8 @@ pub type Histogram {
   // later_than[n] is the weight of the items that a delay of n steps would have lost.
   pub readonly later_than: List<Weight>,
   pub readonly total: Weight,
-  memory: Memory,
-  target_loss: Millionths,
+  pub readonly memory: Memory,
+  pub readonly target_loss: Millionths,
 }
   claim every longer in 0..@later_than.size {
     every shorter in 0..longer { @later_than[longer] <= @later_than[shorter] }
@@ -39,6 +39,7 @@ pub fn Histogram.record(edit self, steps: Int) {
   spec before = old self
 
   claim @later_than.size == before.later_than.size
+  claim @memory == before.memory and @target_loss == before.target_loss
   claim @total == faded(before.total, @memory) + new_weight
   claim every delay, weight in before.later_than {
     @later_than[delay] == faded(weight, @memory) + new_weight * Int(steps > delay)
@@ -66,6 +67,10 @@ pub fn Histogram.record(edit self, steps: Int) {
 pub fn Histogram.shift_down(edit self, steps: Int) {
   require steps >= 0
   claim @later_than.size == old @later_than.size and @steps_needed() <= (old self).steps_needed()
+  claim identical(self, Histogram { ..old self, later_than: @later_than })
+  claim every delay, weight in @later_than {
+    weight == if delay + steps < @later_than.size { (old @later_than)[delay + steps] } else { 0 }
+  }
 
   size = @later_than.size
   @later_than.remove_range(0, min(steps, size))

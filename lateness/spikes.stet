@@ -51,6 +51,10 @@ pub fn SpikeFilter.sift(
     @began == before.began
   }
 
+  claim if not @is_in_spike(sample.arrived, settings) {
+    result.last() == sample.lateness or @suspects.last() == sample
+  }
+
   // Unless an outlier comes or a suspect is cleared, nothing above the lasting delay is learned.
   claim if not is_high
       and not before.is_in_spike(sample.arrived, settings)
@@ -89,13 +93,17 @@ pub fn SpikeFilter.sift(
 
 // Makes the items that it's holding less late, because the baseline has risen since they came.
 pub fn SpikeFilter.shift_down(edit self, rise: Duration) {
-  claim @began == old @began and @last_outlier == old @last_outlier
-  claim @suspects.size == old @suspects.size
-  claim every at, was in old @suspects {
-    @suspects[at] == Sample { ..was, lateness: was.lateness - rise }
+  require rise >= 0s
+  claim @is_no_later_than(old self)
+
+  for at in 0..@suspects.size {
+    invariant every other, was in old @suspects {
+      @suspects[other].lateness == if other < at { was.lateness - rise } else { was.lateness }
+    }
+
+    @suspects[at].lateness -= rise
   }
 
-  for at in 0..@suspects.size { @suspects[at].lateness -= rise }
   for edit lateness in @set_aside { lateness -= rise }
 }
 
@@ -124,6 +132,17 @@ fn SpikeFilter.clear_suspects(edit self, now: Duration, settings: ValidSettings)
 fn SpikeFilter.can_clear_suspect(self, now: Duration, settings: ValidSettings) -> Bool {
   oldest = @suspects.first() else return false
   now - oldest.arrived >= settings.spike_onset or @suspects.size >= settings.capacity
+}
+
+// It knows of the same spikes and suspects, and none of those has got any later.
+pub spec fn SpikeFilter.is_no_later_than(self, before: SpikeFilter) -> Bool {
+  @began == before.began
+    and @last_outlier == before.last_outlier
+    and @suspects.size == before.suspects.size
+    and every at, suspect in @suspects {
+      suspect.arrived == before.suspects[at].arrived
+        and suspect.lateness <= before.suspects[at].lateness
+    }
 }
 
 // It was calm at `start`, and the only suspects are among the `count` items that came since.
