@@ -33,7 +33,7 @@ pub type Action<T: Owned> =
   | cover(Gap)
 
 // One stream's items, whose values are of type T.
-pub type Buffer<T: Owned> { estimator: Estimator, queue: Queue<T>, pacer: Pacer }
+pub type Buffer<T: Owned> { internal readonly estimator: Estimator, queue: Queue<T>, pacer: Pacer }
   claim @queue.fastest_trip <= @estimator.fastest_trip()
   claim @queue.capacity == @estimator.settings.capacity
   claim if @pacer.last_played is some(last) { not waiting.is_after(last.sequence, @queue.position) }
@@ -62,7 +62,12 @@ pub fn Buffer.receive(edit self, take item: Item<T>, arrived: Duration) -> ignor
     (old self).lateness(old item.created, arrived) > (@delay() else @settings().max_delay)
   }
 
-  claim if result is :duplicate { identical(@estimator, old @estimator) }
+  claim if result is :duplicate {
+    identical(@estimator, old @estimator)
+  } else {
+    @estimator.has_measured(old @estimator, old item.created, arrived)
+  }
+
   claim every other: Int {
     if @has_seen(other) { other == old item.sequence or (old self).has_seen(other) }
   }

@@ -85,6 +85,73 @@ pub fn wait_for_pause(
   proof_only(has_waited)
 }
 
+// Once an item has been kept, nothing plays past the maximum delay by its trip, until `memory` more
+// have come outside spikes, or all have been over the maximum for longer than a spike lasts.
+pub fn remember_trip(
+  edit buffer: Buffer<Text>,
+  first: Item<Text>,
+  start: Duration,
+  calls: [Call],
+) -> Bool {
+  claim result
+
+  settings = buffer.settings()
+  trip = start - first.created
+  if buffer.receive(first, start) is not :waiting { return true }
+  var age = 0
+  var over_since: Duration? = none
+  for call in calls {
+    invariant identical(buffer.settings(), settings) and 0 <= age < settings.memory
+    invariant buffer.estimator.baseline.remembers(trip, age)
+    invariant buffer.estimator.unplayable_since == over_since
+
+    match call {
+      :receive(item, arrived) => {
+        is_over = buffer.estimator.lateness_of(item.created, arrived) > settings.max_delay
+        if buffer.receive(item, arrived) is :duplicate { continue }
+        over_since = if is_over { over_since else arrived } else { none }
+        if over_since is some(since) and arrived - since > settings.spike_length { break }
+        if not buffer.is_in_spike(arrived) { age += 1 }
+        if age == settings.memory { break }
+      }
+      :mark_pause(after) => buffer.mark_pause(after)
+      :tick(now) => if buffer.tick(now) is :play(item) | :skip(_, some(item)) {
+        if now - (item.created + trip) > settings.max_delay { return false }
+      }
+    }
+  }
+
+  true
+}
+
+// Once twice `memory` items have come outside spikes, no trip from before them counts any longer.
+pub fn forget_trips(edit buffer: Buffer<Text>, fastest: Duration, calls: [Call]) -> Bool {
+  require every call in calls {
+    if call is :receive(item, arrived) { arrived - item.created >= fastest }
+  }
+
+  claim result
+
+  memory = buffer.settings().memory
+  var age = 0
+  for call in calls {
+    invariant buffer.settings().memory == memory
+    invariant buffer.estimator.baseline.is_forgetting(fastest, age)
+
+    match call {
+      :receive(item, arrived) => {
+        if buffer.receive(item, arrived) is not :duplicate and not buffer.is_in_spike(arrived) {
+          age += 1
+        }
+      }
+      :mark_pause(after) => buffer.mark_pause(after)
+      :tick(now) => _ = buffer.tick(now)
+    }
+  }
+
+  age < 2 * memory or buffer.estimator.baseline.fastest >= fastest
+}
+
 pub data Trip { created: Duration, arrived: Duration }
 
 // In a settled stream, a spike of any height and shape never raises the lasting delay: not while it

@@ -6,7 +6,7 @@ const longest = Duration.from_seconds(Int.max_value())
 // It looks back over the current block of items and the one before, and so follows clocks that
 // drift apart and routes that get slower.
 pub type Baseline {
-  block_size: Int,
+  pub readonly block_size: Int,
   pub readonly fastest: Duration = longest,
   fastest_in_block: Duration = longest,
   items_in_block: Int = 0,
@@ -22,6 +22,7 @@ pub fn Baseline.new(block_size: Int) -> Baseline {
 // Returns how much slower this trip was than the fastest, which it may itself become.
 pub fn Baseline.measure(edit self, trip: Duration) -> Duration {
   claim @fastest == min(old @fastest, trip) and result == trip - @fastest
+  claim @follows(old self, trip, false)
 
   @fastest = min(@fastest, trip)
   @fastest_in_block = min(@fastest_in_block, trip)
@@ -31,11 +32,41 @@ pub fn Baseline.measure(edit self, trip: Duration) -> Duration {
 // Counts the item that was just measured, and returns how far the baseline rose, if that ended a
 // block.
 pub fn Baseline.advance(edit self) -> Duration {
-  claim result >= 0s
+  claim result >= 0s and result == @fastest - old @fastest
+  claim @has_advanced(old self)
 
   @items_in_block += 1
   if @items_in_block < @block_size { return 0s }
   rise = @fastest_in_block - @fastest
   self = Baseline { block_size: @block_size, fastest: @fastest_in_block }
   rise
+}
+
+// It has measured one more trip since `before`, and advanced if that item was counted.
+pub spec fn Baseline.follows(self, before: Baseline, trip: Duration, is_counted: Bool) -> Bool {
+  in_block = min(before.fastest_in_block, trip)
+  items = before.items_in_block + Int(is_counted)
+  @block_size == before.block_size
+    and if items == @block_size {
+      @fastest == in_block and @fastest_in_block == longest and @items_in_block == 0
+    } else {
+      @fastest == min(before.fastest, trip)
+        and @fastest_in_block == in_block
+        and @items_in_block == items
+    }
+}
+
+pub spec fn Baseline.has_advanced(self, before: Baseline) -> Bool {
+  @follows(before, longest, true)
+}
+
+// This trip came `age` items ago, and counts until at least a block has come since.
+pub spec fn Baseline.remembers(self, trip: Duration, age: Int) -> Bool {
+  @fastest <= trip and (@fastest_in_block <= trip or @items_in_block <= age)
+}
+
+// No trip has been faster than this for `age` items, and by two blocks of them none is left.
+pub spec fn Baseline.is_forgetting(self, trip: Duration, age: Int) -> Bool {
+  @fastest >= trip
+    or age <= @items_in_block + if @fastest_in_block >= trip { @block_size } else { 0 }
 }

@@ -1,6 +1,6 @@
 // Turns the items' trip times into the lasting delay.
 
-import ../config { ValidSettings }
+import ../config { Settings, ValidSettings }
 import ./baseline { Baseline }
 import ./histogram { Histogram }
 import ./loss { Heard, delay_at }
@@ -8,16 +8,18 @@ import ./spikes { Sample, SpikeFilter }
 
 pub type Estimator {
   pub readonly settings: ValidSettings,
-  baseline: Baseline,
+  pub readonly baseline: Baseline,
   histogram: Histogram,
   pub readonly filter: SpikeFilter,
 
   // Every item since this time has been later than the maximum delay.
-  unplayable_since: Duration? = none,
+  pub readonly unplayable_since: Duration? = none,
 
   // Each lateness that the histogram has learned.
   pub readonly heard: ProofOnly<Heard>,
 }
+  claim @baseline.block_size == @settings.memory
+
   // The histogram's steps just reach the maximum delay, and its weights are those of that list.
   claim delay_at(@histogram.later_than.size - 1, @settings)
     < @settings.max_delay.micros()
@@ -34,6 +36,7 @@ pub data Reading { fastest_trip: Duration, lateness: Duration, is_outlier: Bool 
 
 pub fn Estimator.new(settings: ValidSettings) -> Estimator {
   claim identical(result.settings, settings)
+  claim result.baseline == Baseline(settings.memory) and result.unplayable_since is none
   claim result.heard.items == [settings.initial_lateness.micros()]
 
   target_loss = (settings.target_loss * 1e6).round().to_int(0, 1_000_000)
@@ -74,6 +77,8 @@ pub fn Estimator.observe(edit self, created: Duration, arrived: Duration) -> Rea
   claim result.is_outlier
     == (result.lateness - (old self).lasting_delay() > @settings.spike_threshold)
 
+  claim @has_measured(old self, created, arrived)
+
   // Outside a spike, an item counts with its real lateness, now or once it's no longer a suspect.
   claim if not @is_in_spike(arrived) and @fastest_trip() == result.fastest_trip {
     @heard.items.last() == result.lateness.micros()
@@ -97,6 +102,7 @@ pub fn Estimator.observe(edit self, created: Duration, arrived: Duration) -> Rea
     invariant if at == 0 { identical(self, sifted) }
     invariant if at == 1 and lessons[0] <= lasting_delay { @lasting_delay() <= lasting_delay }
 
+    invariant identical(self, Estimator { ..sifted, histogram: @histogram, heard: @heard })
     invariant if at > 0 { @heard.items.last() == lessons[at - 1].micros() }
 
     @learn(lesson)
@@ -111,6 +117,8 @@ pub fn Estimator.observe(edit self, created: Duration, arrived: Duration) -> Rea
 // If nothing has been playable for longer than a spike lasts, the sender's clock has jumped or the
 // route has changed. Waiting for the baseline to catch up would lose many seconds of items.
 fn Estimator.has_lost_track(self, created: Duration, arrived: Duration) -> Bool {
+  claim result == @starts_afresh(created, arrived)
+
   since = @unplayable_since else return false
   lateness = @lateness_of(created, arrived)
   begins_spike =
@@ -135,6 +143,7 @@ fn Estimator.advance_baseline(edit self) {
   claim @lasting_delay() <= (old self).lasting_delay()
   claim identical(@settings, old @settings) and @unplayable_since == old @unplayable_since
   claim @filter.is_no_later_than(old @filter)
+  claim @baseline.has_advanced(old @baseline)
   claim @fastest_trip() >= (old self).fastest_trip()
   claim if @fastest_trip() == (old self).fastest_trip() {
     @heard.items == old @heard.items and identical(@filter, old @filter)
@@ -183,7 +192,37 @@ pub spec fn Estimator.fastest_trip(self) -> Duration { @baseline.fastest }
 // The fastest recent trip, once an item with these times has arrived.
 pub spec fn Estimator.fastest_trip_with(self, created: Duration, arrived: Duration) -> Duration {
   trip = arrived - created
-  if @has_lost_track(created, arrived) { trip } else { min(@fastest_trip(), trip) }
+  if @starts_afresh(created, arrived) { trip } else { min(@fastest_trip(), trip) }
+}
+
+// With this item, every one has been later than the maximum delay for longer than a spike lasts,
+// and it neither begins a spike nor is in one.
+pub spec fn Estimator.starts_afresh(self, created: Duration, arrived: Duration) -> Bool {
+  Settings { max_delay, spike_threshold, spike_length, spike_spacing, .. } = @settings
+  lateness = arrived - created - @fastest_trip()
+  is_soon_after_outlier = @filter.last_outlier is some(time) and arrived - time <= spike_spacing
+  lateness > max_delay
+    and (@unplayable_since is some(since) and arrived - since > spike_length)
+    and (lateness - @lasting_delay() <= spike_threshold or is_soon_after_outlier)
+    and not (@filter.began is some(began) and arrived - began <= spike_length)
+}
+
+// What one more item has done to the recent trips, and to the run that's over the maximum delay.
+pub spec fn Estimator.has_measured(
+  self,
+  before: Estimator,
+  created: Duration,
+  arrived: Duration,
+) -> Bool {
+  trip = arrived - created
+  if before.starts_afresh(created, arrived) {
+    return @fastest_trip() == trip and @baseline.remembers(trip, 0) and @unplayable_since is none
+  }
+
+  is_unplayable = trip - before.fastest_trip() > @settings.max_delay
+  @baseline.follows(before.baseline, trip, not @is_in_spike(arrived))
+    and @unplayable_since
+      == if is_unplayable { some(before.unplayable_since else arrived) } else { none }
 }
 
 // There's been no recent outlier, no late item is waiting to be learned, and the last could play.
