@@ -66,6 +66,7 @@ pub fn Buffer.receive(edit self, take item: Item<T>, arrived: Duration) -> ignor
     identical(@estimator, old @estimator)
   } else {
     @estimator.has_measured(old @estimator, old item.created, arrived)
+      and @estimator.has_sifted(old @estimator, old item.created, arrived)
   }
 
   claim every other: Int {

@@ -1,6 +1,5 @@
 // Laws about several calls. This file is only here for its proofs, and users can't import it.
 
-import ./lateness/estimator { Estimator }
 import ./playout { Buffer, InvalidSettings, Item, Settings }
 import ./waiting
 
@@ -152,51 +151,80 @@ pub fn forget_trips(edit buffer: Buffer<Text>, fastest: Duration, calls: [Call])
   age < 2 * memory or buffer.estimator.baseline.fastest >= fastest
 }
 
-pub data Trip { created: Duration, arrived: Duration }
-
-// In a settled stream, a spike of any height and shape never raises the lasting delay: not while it
-// lasts, and not while the items after it are on time. This returns false if the delay rose.
+// One isolated spike, of any height and shape, never takes the lasting delay above a step that
+// allows for the jitter before and after it. While it lasts, it doesn't move the delay at all.
 pub fn ride_out_spike(
-  edit estimator: Estimator,
+  edit buffer: Buffer<Text>,
+  step: Size,
   start: Duration,
-  spike: [Trip],
-  after: [Trip],
+  spike: [Call],
+  after: [Call],
 ) -> Bool {
-  proved require estimator.is_settled(start)
-  require spike.size <= estimator.settings.capacity
-  require every trip in spike {
-    0s <= trip.arrived - start <= estimator.settings.spike_length
+  proved require buffer.estimator.is_under(step, none)
+  proved require buffer.estimator.unplayable_since is none
+  require buffer.estimator.filter.is_calm(start, buffer.settings())
+    and not buffer.is_in_spike(start)
+  require every call in spike {
+    if call is :receive(_, arrived) { 0s <= arrived - start <= buffer.settings().spike_length }
   }
 
   claim result
 
-  settings = estimator.settings
-  before = estimator.lasting_delay()
-  var has_peaked = false
-  for at, trip in spike {
-    invariant identical(estimator.settings, settings) and estimator.lasting_delay() <= before
-    invariant estimator.was_playable_until(start)
-    invariant if has_peaked {
-      estimator.filter.has_peaked(start)
+  settings = buffer.settings()
+  ceiling = i128(settings.min_delay.micros()) + i128(settings.resolution.micros()) * step
+  var at_peak: Duration? = none
+  for call in spike {
+    invariant identical(buffer.settings(), settings) and buffer.lasting_delay().micros() <= ceiling
+    invariant if buffer.estimator.unplayable_since is some(since) { since >= start }
+    invariant if at_peak is some(delay) {
+      buffer.lasting_delay() == delay and buffer.estimator.filter.has_peaked(start)
     } else {
-      estimator.filter.is_rising(start, at, settings)
+      buffer.estimator.is_under(step, start)
+        and buffer.estimator.filter.is_calm(start, settings)
+        and not buffer.is_in_spike(start)
     }
 
-    // A rise that doesn't pass the threshold within the onset isn't a spike.
-    if not has_peaked and trip.arrived - start >= settings.spike_onset { return true }
-    excess = estimator.lateness_of(trip.created, trip.arrived) - estimator.lasting_delay()
-    if excess > settings.spike_threshold { has_peaked = true }
-    _ = estimator.observe(trip.created, trip.arrived)
-    if estimator.lasting_delay() > before { return false }
+    before = buffer.lasting_delay()
+    match call {
+      :receive(item, arrived) => {
+        // A rise isn't a spike unless it passes the threshold within the onset, and the capacity.
+        is_too_slow = arrived - start >= settings.spike_onset
+          or buffer.estimator.filter.suspects.size >= settings.capacity
+        is_outlier =
+          buffer.estimator.lateness_of(item.created, arrived) - before > settings.spike_threshold
+        if at_peak is none and not is_outlier and is_too_slow { return true }
+        if buffer.receive(item, arrived) is not :duplicate and is_outlier {
+          at_peak = at_peak else before
+        }
+      }
+      :mark_pause(last) => buffer.mark_pause(last)
+      :tick(now) => _ = buffer.tick(now)
+    }
+
+    if buffer.lasting_delay().micros() > ceiling { return false }
+    if at_peak is some(delay) and buffer.lasting_delay() != delay { return false }
   }
 
-  if not has_peaked { return true }
-  for trip in after {
-    invariant estimator.lasting_delay() <= before and estimator.filter.suspects.size == 0
+  if at_peak is none { return true }
+  for call in after {
+    invariant identical(buffer.settings(), settings) and buffer.estimator.is_under(step, none)
 
-    if estimator.lateness_of(trip.created, trip.arrived) > estimator.lasting_delay() { break }
-    _ = estimator.observe(trip.created, trip.arrived)
-    if estimator.lasting_delay() > before { return false }
+    match call {
+      :receive(item, arrived) => {
+        // Once the spike is over, an item is jitter if it's within the step, the maximum delay and
+        // the threshold.
+        lateness = buffer.estimator.lateness_of(item.created, arrived)
+        is_jitter = lateness.micros() <= ceiling
+          and lateness <= settings.max_delay
+          and lateness - buffer.lasting_delay() <= settings.spike_threshold
+        if not is_jitter and not buffer.is_in_spike(arrived) { break }
+        _ = buffer.receive(item, arrived)
+      }
+      :mark_pause(last) => buffer.mark_pause(last)
+      :tick(now) => _ = buffer.tick(now)
+    }
+
+    if buffer.lasting_delay().micros() > ceiling { return false }
   }
 
   true

@@ -78,6 +78,7 @@ pub fn Estimator.observe(edit self, created: Duration, arrived: Duration) -> Rea
     == (result.lateness - (old self).lasting_delay() > @settings.spike_threshold)
 
   claim @has_measured(old self, created, arrived)
+  claim @has_sifted(old self, created, arrived)
 
   // Outside a spike, an item counts with its real lateness, now or once it's no longer a suspect.
   claim if not @is_in_spike(arrived) and @fastest_trip() == result.fastest_trip {
@@ -98,9 +99,13 @@ pub fn Estimator.observe(edit self, created: Duration, arrived: Duration) -> Rea
   lessons = @filter.sift(Sample { lateness, arrived }, lasting_delay, @settings)
   spec sifted = self
   for at, lesson in lessons {
-    // The law about spikes only needs the case of one lesson, from an item that was on time.
     invariant if at == 0 { identical(self, sifted) }
-    invariant if at == 1 and lessons[0] <= lasting_delay { @lasting_delay() <= lasting_delay }
+    invariant every step: Size {
+      ceiling = delay_at(step, @settings)
+      if lasting_delay.micros() <= ceiling and lessons.all(each => each.micros() <= ceiling) {
+        @lasting_delay().micros() <= ceiling
+      }
+    }
 
     invariant identical(self, Estimator { ..sifted, histogram: @histogram, heard: @heard })
     invariant if at > 0 { @heard.items.last() == lessons[at - 1].micros() }
@@ -132,9 +137,11 @@ fn Estimator.learn(edit self, lateness: Duration) {
 
   claim identical(self, Estimator { ..old self, histogram: @histogram, heard: @heard })
   claim @heard.items == old @heard.items + [lateness.micros()]
-  claim if lateness <= before { @lasting_delay() <= before }
+  claim every step: Size {
+    ceiling = delay_at(step, @settings)
+    if max(before, lateness).micros() <= ceiling { @lasting_delay().micros() <= ceiling }
+  }
 
-  prove if lateness <= before { steps_in(lateness, @settings) <= @histogram.steps_needed() }
   @histogram.record(steps_in(lateness, @settings))
   @heard = proof_only(Heard { items: @heard.items + [lateness.micros()] })
 }
@@ -225,11 +232,55 @@ pub spec fn Estimator.has_measured(
       == if is_unplayable { some(before.unplayable_since else arrived) } else { none }
 }
 
-// There's been no recent outlier, no late item is waiting to be learned, and the last could play.
-pub spec fn Estimator.is_settled(self, now: Duration) -> Bool {
-  @filter.is_rising(now, 0, @settings) and @unplayable_since is none
+// The lasting delay and the suspects are within this step, but for a spike's onset since `start`.
+pub spec fn Estimator.is_under(self, step: Int, start: Duration?) -> Bool {
+  ceiling = delay_at(step, @settings)
+  @lasting_delay().micros() <= ceiling and @filter.is_under(ceiling, start)
 }
 
-pub spec fn Estimator.was_playable_until(self, time: Duration) -> Bool {
-  if @unplayable_since is some(since) { since >= time } else { true }
+// What one more item has done about spikes, unless it started afresh.
+pub spec fn Estimator.has_sifted(
+  self,
+  before: Estimator,
+  created: Duration,
+  arrived: Duration,
+) -> Bool {
+  if before.starts_afresh(created, arrived) { return not @is_in_spike(arrived) }
+  lateness = before.lateness_of(created, arrived)
+  is_outlier = lateness - before.lasting_delay() > @settings.spike_threshold
+  is_held = @lasting_delay() == before.lasting_delay()
+  if @filter.last_outlier != (if is_outlier { some(arrived) } else { before.filter.last_outlier }) {
+    return false
+  }
+
+  if before.is_in_spike(arrived) {
+    return is_held
+      and @filter.began == before.filter.began
+      and identical(@filter.suspects, before.filter.suspects)
+  }
+
+  if is_outlier and before.filter.is_calm(arrived, @settings) {
+    return is_held and @filter.began == arrived and @filter.suspects.size == 0
+  }
+
+  @filter.began == before.filter.began
+    and (is_outlier or every step: Size {
+      every start: Duration? {
+        if before.is_under(step, start) and before.fits_under(step, start, lateness, arrived) {
+          @is_under(step, start)
+        }
+      }
+    })
+}
+
+// An item is within this step, or else there's room and time for it in an onset since `start`.
+pub spec fn Estimator.fits_under(
+  self,
+  step: Int,
+  start: Duration?,
+  lateness: Duration,
+  arrived: Duration,
+) -> Bool {
+  time = start else return lateness.micros() <= delay_at(step, @settings)
+  0s <= arrived - time < @settings.spike_onset and @filter.suspects.size < @settings.capacity
 }

@@ -45,8 +45,8 @@ pub fn Histogram.record(edit self, steps: Int) {
     @later_than[delay] == faded(weight, @memory) + new_weight * Int(steps > delay)
   }
 
-  // An item that the delay already allows for never asks for a longer one.
-  claim if steps <= before.steps_needed() { @steps_needed() <= before.steps_needed() }
+  // An item never asks for a longer delay than its own lateness.
+  claim @steps_needed() <= max(before.steps_needed(), steps)
 
   for delay in 0..@later_than.size {
     @later_than[delay] = faded(@later_than[delay], @memory)
@@ -55,10 +55,8 @@ pub fn Histogram.record(edit self, steps: Int) {
 
   @total = faded(@total, @memory) + new_weight
 
-  spec needed = before.steps_needed()
-  prove if steps <= needed < @later_than.size {
-    @later_than[needed] * million <= @total * @target_loss
-  } by {
+  spec needed = max(before.steps_needed(), steps)
+  prove if needed < @later_than.size { @later_than[needed] * million <= @total * @target_loss } by {
     fading_keeps_share(before.later_than[needed], before.total, @memory, @target_loss)
   }
 }

@@ -66,6 +66,16 @@ pub fn SpikeFilter.sift(
     }
   }
 
+  // Only an outlier brings back what was set aside.
+  claim if not is_high {
+    every lesson in result {
+      before.may_clear(lesson, sample.arrived, settings)
+        or (lesson == sample.lateness and (lesson <= lasting_delay or settings.spike_onset == 0s))
+    }
+  }
+
+  claim every suspect in @suspects { suspect == sample or before.suspects.items().has(suspect) }
+
   was_calm = @is_calm(sample.arrived, settings)
   is_far_out = is_outlier(sample.lateness, lasting_delay, settings)
   if is_far_out { @last_outlier = sample.arrived }
@@ -114,8 +124,19 @@ fn SpikeFilter.begin_spike(edit self, outlier: Sample) {
 }
 
 fn SpikeFilter.clear_suspects(edit self, now: Duration, settings: ValidSettings) -> List<Duration> {
+  spec before = old self
+
+  claim identical(self, SpikeFilter { ..before, suspects: @suspects })
+  claim every lateness in result { before.may_clear(lateness, now, settings) }
+  claim every suspect in @suspects { before.suspects.items().has(suspect) }
+  claim if not before.can_clear_suspect(now, settings) {
+    result.size == 0 and identical(self, before)
+  }
+
   var cleared = List<Duration>()
   while @can_clear_suspect(now, settings) {
+    invariant @suspects.items() == before.suspects.items()[cleared.size..]
+    invariant every lateness in cleared { before.may_clear(lateness, now, settings) }
     invariant if not (old self).can_clear_suspect(now, settings) {
       cleared.size == 0 and identical(self, old self)
     }
@@ -145,17 +166,25 @@ pub spec fn SpikeFilter.is_no_later_than(self, before: SpikeFilter) -> Bool {
     }
 }
 
-// It was calm at `start`, and the only suspects are among the `count` items that came since.
-pub spec fn SpikeFilter.is_rising(
+// Each suspect is within the ceiling, in microseconds, or may be the onset of a spike since
+// `start`.
+pub spec fn SpikeFilter.is_under(self, ceiling: Int, start: Duration?) -> Bool {
+  every suspect in @suspects {
+    suspect.lateness.micros() <= ceiling or (start is some(time) and suspect.arrived >= time)
+  }
+}
+
+// This lateness is a suspect's, which may be cleared by now.
+spec fn SpikeFilter.may_clear(
   self,
-  start: Duration,
-  count: Int,
+  lateness: Duration,
+  now: Duration,
   settings: ValidSettings,
 ) -> Bool {
-  @is_calm(start, settings)
-    and not @is_in_spike(start, settings)
-    and @suspects.size <= count
-    and every suspect in @suspects { suspect.arrived >= start }
+  any suspect in @suspects {
+    suspect.lateness == lateness
+      and (now - suspect.arrived >= settings.spike_onset or @suspects.size >= settings.capacity)
+  }
 }
 
 // A spike has begun since `start`, and its onset has been set aside.
