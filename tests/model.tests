@@ -1,6 +1,6 @@
 // Works out each item's delay and fate from the calls alone, and holds the buffer to them.
 
-import playout { Buffer, Item, Receipt, Settings }
+import playout { Buffer, Gap, Item, Receipt, Settings }
 import random
 import ./meter { Meter, Trip }
 import ./traffic
@@ -123,6 +123,7 @@ fn Model.tick(edit self, now: Duration) {
   pace = @pace(now)
   expect (action is :stretch) == (pace is :stretch) and skipped.is_empty() == (pace is not :skip)
   expect (action is :play(_) | :skip(_, some(_))) == (pace is :play | :skip)
+  if action is :cover(gap) { expect gap == @gap() }
   if pace is :stretch | :skip { @promises.push(now + @settings.correction_spacing) }
 
   // Only one more may be skipped, to shorten a delay that's too long.
@@ -171,6 +172,16 @@ fn Model.delay_after_gap(self, next: Waiter, now: Duration) -> Duration {
 
   can_wait = @is_patient(now) and last.delay + @settings.interval >= lasting_delay
   if can_wait { last.delay - @settings.interval / 2 } else { lasting_delay }
+}
+
+// A pause begins once each missing item before it has had a tick.
+fn Model.gap(self) -> Gap {
+  last = @last else return :pause
+  reached = last.sequence + @covered + 1
+  is_shown = @waiting.first() is some(next)
+    and next.sequence <= reached
+    and @has_pause(last, next.sequence, next.created)
+  if is_shown or @has_mark_before(reached) { :pause } else { :missing }
 }
 
 fn Model.follows(self, from: Played, next: Waiter) -> Bool {

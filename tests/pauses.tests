@@ -75,6 +75,19 @@ test "a mark that comes after its pause changes nothing" {
   expect script.ticks(2) == "? 3"
 }
 
+test "a mark that comes just after its item has played still counts" {
+  var script = Script(spurt([0]))
+  expect script.ticks(4) == ". . . 0"
+  script.buffer.mark_pause(after: 0)
+  expect script.ticks(1) == "."
+}
+
+test "as many marks as the capacity are all kept" {
+  var script = Script(spurt([0, 0]), Settings { capacity: 2 })
+  for after in [0, 1] { script.buffer.mark_pause(after) }
+  expect script.ticks(6) == ". . . 0 1 ."
+}
+
 test "of too many marks, the nearest are kept" {
   var script = Script(spurt([0]), Settings { capacity: 2 })
   for after in [50, 60, 0, 70] { script.buffer.mark_pause(after) }

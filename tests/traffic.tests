@@ -34,7 +34,7 @@ pub fn pick<T: Copy>(edit rng: Rng, choices: [T]) -> T { choices[rng.below(choic
 data Timed { time: Duration, call: Call }
 
 // Items meet jitter, loss, copying, stalls and changes of route, and their clock jumps. The sender
-// marks most of its pauses, and some players miss ticks or tick unevenly.
+// marks most of its pauses, not always in time. Some players miss ticks or tick unevenly.
 pub fn draw_calls(edit rng: Rng, settings: Settings) -> List<Call> {
   calls = draw_arrivals(edit rng, settings)
   end = (calls.map(each => each.time).max() else 0s) + settings.max_delay + settings.interval
@@ -54,12 +54,17 @@ fn draw_arrivals(edit rng: Rng, settings: Settings) -> List<Timed> {
     if rng.chance(trouble) { stalled_until = sent + unit * rng.below(far) }
     if rng.chance(trouble / 3.0) { clock += unit * rng.between(-far, far) }
 
+    // Now and then an item has the creation time of the one before it.
+    if rng.chance(trouble / 3.0) { clock -= settings.interval }
     item = Item { sequence, created: clock + sent, value: sequence }
     ends_phrase = rng.chance(trouble)
     for _ in 0..if rng.chance(3.0 * trouble) { rng.below(3) } else { 1 } {
       time = max(sent, stalled_until) + route + unit * rng.below(jitter)
       calls.push(Timed { time, call: :receive(item, time) })
-      if ends_phrase and rng.chance(0.7) { calls.push(Timed { time, call: :mark_pause(sequence) }) }
+    }
+
+    if ends_phrase and rng.chance(0.7) {
+      calls.push(Timed { time: sent + route + unit * rng.below(30), call: :mark_pause(sequence) })
     }
 
     sent += settings.interval + if ends_phrase { unit * rng.below(40) } else { 0s }
