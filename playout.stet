@@ -277,12 +277,6 @@ fn Buffer.skip_expired(edit self, now: Duration) -> List<Item<T>> {
 
   var expired = List<Item<T>>()
   while @queue.first() is some(first) and now - @queue.earliest(first) > @settings().max_delay {
-    invariant if expired.size == 0 {
-      identical(@queue, old @queue)
-    } else {
-      (old @queue).first() is some(was) and now - (old @queue).earliest(was) > @settings().max_delay
-    }
-
     decreases @queue.items.size
 
     expired.push(@queue.release(:skipped))

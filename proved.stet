@@ -65,7 +65,6 @@ pub fn wait_for_pause(
   spec until = start + buffer.settings().patience
   spec var has_waited = true
   for call in calls {
-    invariant has_waited
     invariant every time: Duration {
       if has_to_wait and time < until { buffer.is_patient(time) }
     }

@@ -176,7 +176,6 @@ fn Estimator.lessen(edit self, steps: Int) {
 
   @histogram.shift_down(steps)
   @heard = proof_only(Heard { items: loss.lessened(was, most, rise) })
-  proof loss.lessening_keeps_total(was, most, rise, @settings.memory)
   prove every at, weight in @histogram.later_than {
     weight == loss.lost_weight(@heard.items, delay_at(at, @settings), @settings.memory)
   } by {

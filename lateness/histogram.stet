@@ -56,6 +56,8 @@ pub fn Histogram.record(edit self, steps: Int) {
   @total = faded(@total, @memory) + new_weight
 
   spec needed = max(before.steps_needed(), steps)
+
+  // A delay that allows for the new item, and met the target before it, still does.
   prove if needed < @later_than.size { @later_than[needed] * million <= @total * @target_loss } by {
     fading_keeps_share(before.later_than[needed], before.total, @memory, @target_loss)
   }

@@ -60,11 +60,3 @@ pub proof fn lessening_moves_weights(heard: [Int], most: Int, rise: Int, delay: 
     lessening_moves_weights(heard[..heard.size - 1], most, rise, delay, memory)
   }
 }
-
-pub proof fn lessening_keeps_total(heard: [Int], most: Int, rise: Int, memory: Int) {
-  claim total_weight(lessened(heard, most, rise), memory) == total_weight(heard, memory)
-
-  if heard.size > 0 {
-    lessening_keeps_total(heard[..heard.size - 1], most, rise, memory)
-  }
-}

@@ -106,14 +106,7 @@ pub fn SpikeFilter.shift_down(edit self, rise: Duration) {
   require rise >= 0s
   claim @is_no_later_than(old self)
 
-  for at in 0..@suspects.size {
-    invariant every other, was in old @suspects {
-      @suspects[other].lateness == if other < at { was.lateness - rise } else { was.lateness }
-    }
-
-    @suspects[at].lateness -= rise
-  }
-
+  for at in 0..@suspects.size { @suspects[at].lateness -= rise }
   for edit lateness in @set_aside { lateness -= rise }
 }
 
@@ -136,10 +129,6 @@ fn SpikeFilter.clear_suspects(edit self, now: Duration, settings: ValidSettings)
   var cleared = List<Duration>()
   while @can_clear_suspect(now, settings) {
     invariant @suspects.items() == before.suspects.items()[cleared.size..]
-    invariant every lateness in cleared { before.may_clear(lateness, now, settings) }
-    invariant if not (old self).can_clear_suspect(now, settings) {
-      cleared.size == 0 and identical(self, old self)
-    }
 
     decreases @suspects.size
 
