@@ -47,6 +47,12 @@ pub fn Buffer.new(settings: Settings = Settings {}) -> Buffer<T> fails InvalidSe
     identical(result.settings(), settings) and result.counts() == Counts {}
   }
 
+  claim if succeeds {
+    result.position() is none
+      and result.delay() is none
+      and every time: Duration { not result.is_patient(time) }
+  }
+
   valid = config.validate(settings)
   Buffer { estimator: Estimator(valid), queue: Queue.new(valid.capacity), pacer: Pacer() }
 }
