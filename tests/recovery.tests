@@ -1,7 +1,9 @@
 // A stream whose trips have got longer for good, by a slower route or a clock that jumped back.
 
-import playout { Counts, Settings }
+import playout { Buffer, Counts, Item, Settings }
+import random { Rng }
 import ./script { Arrival, Script, spurt }
+import ./traffic { pick }
 
 test "a cursor that moves now and then is seen again after its clock jumps back" {
   // Each move has 10 items, and is 15 seconds after the one before.
@@ -14,4 +16,51 @@ test "a cursor that moves now and then is seen again after its clock jumps back"
   var script = Script(arrivals)
   _ = script.ticks(4000)
   expect script.buffer.counts() == Counts { received: 60, played: 40, late: 20 }
+}
+
+data Packet { item: Item<Int>, arrived: Duration }
+
+// Items in bursts of any length, whose trips get longer by `rise` for good, early on.
+fn draw_packets(edit rng: Rng, settings: Settings, rise: Duration) -> List<Packet> {
+  Settings { interval, spike_length, spike_spacing, .. } = settings
+  burst = pick(edit rng, [1, 2, 5, 12, 150])
+  pause = pick(edit rng, [interval, spike_length, spike_spacing]).round_up(interval)
+  first_slow = 1 + rng.below(20)
+  List.filled_by(150, sequence => {
+    created = interval * sequence + pause * (sequence / burst)
+    trip = if sequence < first_slow { 0s } else { rise }
+    Packet { item: Item { sequence, created, value: 0 }, arrived: created + trip }
+  })
+}
+
+// The most items that arrive with none playing, when ticks come steadily from `start`.
+fn longest_silence(packets: [Packet], settings: Settings, start: Duration) -> Int {
+  var buffer = Buffer<Int>.new(settings), now = start, silence = 0, longest = 0
+  for packet in packets {
+    while now < packet.arrived {
+      if buffer.tick(now) is :play(_) | :skip(_, some(_)) { silence = 0 }
+      now += settings.interval
+    }
+
+    buffer.receive(packet.item, packet.arrived)
+    silence += 1
+    longest = max(longest, silence)
+  }
+
+  longest
+}
+
+test "a stream that gets slower for good is soon heard again, whatever its pauses" (seed: Int) {
+  var rng = random.new(seed)
+
+  // With a short `memory`, the baseline would catch up by itself.
+  settings = Settings { ..traffic.draw_settings(edit rng), memory: 500 }
+  Settings { interval, max_delay, spike_onset, spike_length, .. } = settings
+  unit = interval / 4
+  rise = max_delay + unit * pick(edit rng, [1, 2, 5, 40, 1000])
+  silence = longest_silence(draw_packets(edit rng, settings, rise), settings, unit * rng.below(4))
+
+  // It may pass for two spikes, and then an item has to wait for its delay.
+  in_spike = (spike_onset + spike_length) / interval + 1
+  expect silence <= 2 * in_spike + max_delay / interval + 1
 }
