@@ -4,6 +4,7 @@
 - Should an item that's over the maximum delay be skipped out of turn? It takes one that was made too early for its number, or a route that has just got slower, to leave such an item behind one that can still play. It never plays, but it's only skipped once it reaches the front, so that items leave in order and the playable one isn't lost.
 - What if a creation time jumps forward just at a marked pause, with items still waiting? That can't be told from a longer pause in which a slow queue cleared. The mark is believed and the pause keeps half its length, so this jump can cost more than the waiting items (README.md has the limits).
 - Should an item that was over the maximum delay still count as over it once the route's slowness has moved into the baseline? The histogram doesn't keep how far over it was, so it's taken to have been just at the maximum. The lasting delay can then be too short until such items come again, but keeping them at the maximum would hold every item that long after each big change of route.
+- Are three spikes still isolated if no playable item comes in or between them? That can't be told from a cursor that moves now and then, on a clock that has jumped back. The third starts measuring afresh, which may raise the lasting delay to `initial_lateness`. Otherwise such a stream would never play again.
 
 ## Rules that must always hold
 1. My items play in sequence order, and none plays twice.
@@ -30,4 +31,4 @@
 - The bounds come before patience: a tick stretches at once for the minimum, and skips at once for the maximum.
 - An item that's later than the lasting delay only counts once another arrives `spike_onset` or more after it, or once `capacity` such items are waiting to count. If that arrival begins a spike, the item is set aside with the spike, however long ago it came. If a spike does count, only about its first `capacity` items do.
 - When the fastest recent trip gets slower, the lateness that's been heard is lessened to match: by whole steps of `resolution` for what already counts, and exactly for what's set aside or waiting to count. Lateness over the maximum delay is first cut to the first step that reaches that.
-- If every item has been later than the maximum delay for longer than a spike lasts, measuring starts afresh, from `initial_lateness`. A route that's slower by less than that moves out of the delay, and into the baseline, within twice `memory` items.
+- If every item has been later than the maximum delay for longer than a spike lasts, measuring starts afresh, from `initial_lateness`. That waits for a spike that's on, and for one more to come and go, but not for a third. A route that's slower by less than that moves out of the delay, and into the baseline, within twice `memory` items.

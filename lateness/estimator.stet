@@ -126,10 +126,15 @@ fn Estimator.has_lost_track(self, created: Duration, arrived: Duration) -> Bool 
 
   since = @unplayable_since else return false
   lateness = @lateness_of(created, arrived)
+  if lateness <= @settings.max_delay or arrived - since <= @settings.spike_length { return false }
+  if @is_in_spike(arrived) { return false }
+
+  // Two spikes may have only a pause between them. If more could, each short burst of a stream
+  // would pass for another, and it would never play again.
+  if @filter.began is some(began) and began - since > @settings.spike_length { return true }
   begins_spike =
     @filter.is_calm(arrived, @settings) and spikes.is_outlier(lateness, @lasting_delay(), @settings)
-  if begins_spike or @is_in_spike(arrived) { return false }
-  lateness > @settings.max_delay and arrived - since > @settings.spike_length
+  not begins_spike
 }
 
 fn Estimator.learn(edit self, lateness: Duration) {
@@ -202,14 +207,17 @@ pub spec fn Estimator.fastest_trip_with(self, created: Duration, arrived: Durati
 }
 
 // With this item, every one has been later than the maximum delay for longer than a spike lasts,
-// and it neither begins a spike nor is in one.
+// and it isn't in a spike. Nor does it begin one, unless another has begun since they lasted that
+// long.
 pub spec fn Estimator.starts_afresh(self, created: Duration, arrived: Duration) -> Bool {
   Settings { max_delay, spike_threshold, spike_length, spike_spacing, .. } = @settings
   lateness = arrived - created - @fastest_trip()
   is_soon_after_outlier = @filter.last_outlier is some(time) and arrived - time <= spike_spacing
+  since = @unplayable_since else return false
+  has_had_spike = @filter.began is some(last) and last - since > spike_length
   lateness > max_delay
-    and (@unplayable_since is some(since) and arrived - since > spike_length)
-    and (lateness - @lasting_delay() <= spike_threshold or is_soon_after_outlier)
+    and arrived - since > spike_length
+    and (lateness - @lasting_delay() <= spike_threshold or is_soon_after_outlier or has_had_spike)
     and not (@filter.began is some(began) and arrived - began <= spike_length)
 }
 

@@ -61,10 +61,13 @@ fn Meter.judge(self, length: Duration, arrived: Duration, lasting_delay: Duratio
   Trip { length, arrived, lateness, is_outlier, begins_spike, is_in_spike, block: @block() }
 }
 
-// Every item has been later than the maximum delay for longer than a spike lasts.
+// Every item has been later than the maximum delay for longer than a spike lasts. After that, one
+// more spike may begin.
 fn Meter.starts_afresh(self, next: Trip) -> Bool {
-  if next.is_in_spike or next.lateness <= @settings.max_delay { return false }
-  since = @trips.find_last_where(trip => trip.arrived < next.arrived - @settings.spike_length)
-    else return false
-  @trips[since..].all(trip => trip.lateness > @settings.max_delay)
+  if next.lateness <= @settings.max_delay { return false }
+  last_playable = @trips.find_last_where(trip => trip.lateness <= @settings.max_delay) else -1
+  run = @trips[last_playable + 1..] + [next]
+  overtime = run.filter(trip => trip.arrived > run[0].arrived + @settings.spike_length)
+  if next.begins_spike { return overtime.count(trip => trip.begins_spike) > 1 }
+  not overtime.is_empty() and not next.is_in_spike
 }
