@@ -43,3 +43,13 @@ test "nothing is skipped until a spike is over" {
   var script = Script(spurt([0, 80, 60, 40, 20, 0, 0, 0, 0, 0]), settings)
   expect script.ticks(12) == "0 ? ? ? ? 1 2 3 4 5 6 [7]8"
 }
+
+test "a spike's onset after a pause leaves the lasting delay alone, even over the maximum" {
+  // One item that's 600 ms late ends the first phrase, half a minute before this spike.
+  arrivals = spurt([0; 99]) + spurt([600], 99, 1980) + spurt([45, 80, 60, 40, 20, 0], 100, 32_000)
+  var script = Script(arrivals, Settings { max_delay: 40ms })
+  _ = script.ticks(1600)
+  expect script.buffer.lasting_delay() == 0ms
+  _ = script.ticks(10)
+  expect script.buffer.lasting_delay() == 0ms
+}
