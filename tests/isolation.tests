@@ -37,7 +37,7 @@ fn Twins.spike(edit self, edit rng: Rng) {
   settings = @tall.settings()
   last_in_onset = (settings.spike_onset - 1us) / settings.interval
   for _ in 0..rng.below(min(last_in_onset, settings.capacity - 1) + 1) {
-    trip = @jitter(edit rng, settings.max_delay)
+    trip = @jitter(edit rng, settings.max_delay + settings.spike_threshold)
     @receive(trip, trip)
   }
 
@@ -70,11 +70,15 @@ test "amid jitter, an isolated spike's height and shape make no difference to th
   var twins = Twins { tall: Buffer.new(settings), mild: Buffer.new(settings) }
   twins.flow(edit rng, 1 + rng.below(60), ceiling)
 
-  // The second spike comes as soon as it can and still be isolated.
-  for _ in 0..2 {
-    twins.spike(edit rng)
-    twins.flow(edit rng, settings.spike_spacing / settings.interval, ceiling)
+  // The second spike comes as soon as it can and still be isolated, after items or just a pause.
+  spacing = settings.spike_spacing / settings.interval
+  twins.spike(edit rng)
+  if each(true, false) {
+    twins.flow(edit rng, spacing, ceiling)
+  } else {
+    twins.now += settings.spike_spacing
   }
 
-  twins.flow(edit rng, 40, ceiling)
+  twins.spike(edit rng)
+  twins.flow(edit rng, spacing + 40, ceiling)
 }
