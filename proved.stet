@@ -101,7 +101,7 @@ pub fn remember_trip(
   for call in calls {
     invariant identical(buffer.settings(), settings) and 0 <= age < settings.memory
     invariant buffer.estimator.baseline.remembers(trip, age)
-    invariant buffer.estimator.unplayable_since == over_since
+    invariant buffer.estimator.outage?.since == over_since
 
     match call {
       :receive(item, arrived) => {
@@ -160,7 +160,10 @@ pub fn ride_out_spike(
   after: [Call],
 ) -> Bool {
   proved require buffer.estimator.is_under(step, none)
-  proved require buffer.estimator.unplayable_since is none
+  proved require if buffer.estimator.outage is some(outage) {
+    outage.spikes < 2 and outage.onset is none
+  }
+
   require buffer.estimator.filter.is_calm(start, buffer.settings())
     and not buffer.is_in_spike(start)
   require every call in spike {
@@ -174,7 +177,10 @@ pub fn ride_out_spike(
   var at_peak: Duration? = none
   for call in spike {
     invariant identical(buffer.settings(), settings) and buffer.lasting_delay().micros() <= ceiling
-    invariant if buffer.estimator.unplayable_since is some(since) { since >= start }
+    invariant if at_peak is none and buffer.estimator.outage is some(outage) {
+      outage.spikes < 2 and (outage.onset else start) >= start
+    }
+
     invariant if at_peak is some(delay) {
       buffer.lasting_delay() == delay and buffer.estimator.filter.has_peaked(start)
     } else {

@@ -11,9 +11,7 @@ pub type Estimator {
   pub readonly baseline: Baseline,
   histogram: Histogram,
   pub readonly filter: SpikeFilter,
-
-  // Every item since this time has been later than the maximum delay.
-  pub readonly unplayable_since: Duration? = none,
+  pub readonly outage: Outage? = none,
 
   // Each lateness that the histogram has learned.
   pub readonly heard: ProofOnly<Heard>,
@@ -31,12 +29,24 @@ pub type Estimator {
     weight == loss.lost_weight(@heard.items, delay_at(steps, @settings), @settings.memory)
   }
 
+// A run of items that were all too late to play, up to the last one that arrived.
+pub data Outage {
+  since: Duration,
+
+  // How many spikes have begun in it.
+  spikes: Int = 0,
+
+  // The first arrival since it outlasted a spike's length, and since its last spike. That item may
+  // be the onset of another.
+  onset: Duration? = none,
+}
+
 // An item's lateness counts from `fastest_trip`, the fastest recent trip, which may be its own.
 pub data Reading { fastest_trip: Duration, lateness: Duration, is_outlier: Bool }
 
 pub fn Estimator.new(settings: ValidSettings) -> Estimator {
   claim identical(result.settings, settings)
-  claim result.baseline == Baseline(settings.memory) and result.unplayable_since is none
+  claim result.baseline == Baseline(settings.memory) and result.outage is none
   claim result.heard.items == [settings.initial_lateness.micros()]
 
   target_loss = (settings.target_loss * 1e6).round().to_int(0, 1_000_000)
@@ -89,14 +99,15 @@ pub fn Estimator.observe(edit self, created: Duration, arrived: Duration) -> Rea
   if @has_lost_track(created, arrived) { self = Estimator(@settings) }
   lateness = @baseline.measure(arrived - created)
   fastest_trip = @baseline.fastest
-  @unplayable_since = if lateness > @settings.max_delay {
-    @unplayable_since else arrived
+  lasting_delay = @lasting_delay()
+  was_in_spike = @is_in_spike(arrived)
+  lessons = @filter.sift(Sample { lateness, arrived }, lasting_delay, @settings)
+  if lateness > @settings.max_delay {
+    @note_unplayable(arrived, was_in_spike)
   } else {
-    none
+    @outage = none
   }
 
-  lasting_delay = @lasting_delay()
-  lessons = @filter.sift(Sample { lateness, arrived }, lasting_delay, @settings)
   spec sifted = self
   for at, lesson in lessons {
     invariant if at == 0 { identical(self, sifted) }
@@ -124,17 +135,29 @@ pub fn Estimator.observe(edit self, created: Duration, arrived: Duration) -> Rea
 fn Estimator.has_lost_track(self, created: Duration, arrived: Duration) -> Bool {
   claim result == @starts_afresh(created, arrived)
 
-  since = @unplayable_since else return false
+  outage = @outage else return false
   lateness = @lateness_of(created, arrived)
-  if lateness <= @settings.max_delay or arrived - since <= @settings.spike_length { return false }
-  if @is_in_spike(arrived) { return false }
+  if lateness <= @settings.max_delay or @is_in_spike(arrived) { return false }
+  if arrived - outage.since <= @settings.spike_length { return false }
 
   // Two spikes may have only a pause between them. If more could, each short burst of a stream
   // would pass for another, and it would never play again.
-  if @filter.began is some(began) and began - since > @settings.spike_length { return true }
-  begins_spike =
-    @filter.is_calm(arrived, @settings) and spikes.is_outlier(lateness, @lasting_delay(), @settings)
-  not begins_spike
+  if outage.spikes >= 2 or not @filter.is_calm(arrived, @settings) { return true }
+  may_be_onset = arrived - (outage.onset else arrived) < @settings.spike_onset
+  not may_be_onset and not spikes.is_outlier(lateness, @lasting_delay(), @settings)
+}
+
+// Adds an item that has just been sifted to the outage.
+fn Estimator.note_unplayable(edit self, arrived: Duration, was_in_spike: Bool) {
+  var outage = @outage else Outage { since: arrived }
+  if @is_in_spike(arrived) {
+    outage.onset = none
+    if not was_in_spike { outage.spikes += 1 }
+  } else if arrived - outage.since > @settings.spike_length {
+    outage.onset = outage.onset else arrived
+  }
+
+  @outage = outage
 }
 
 fn Estimator.learn(edit self, lateness: Duration) {
@@ -153,7 +176,7 @@ fn Estimator.learn(edit self, lateness: Duration) {
 
 fn Estimator.advance_baseline(edit self) {
   claim @lasting_delay() <= (old self).lasting_delay()
-  claim identical(@settings, old @settings) and @unplayable_since == old @unplayable_since
+  claim identical(@settings, old @settings) and @outage == old @outage
   claim @filter.is_no_later_than(old @filter)
   claim @baseline.has_advanced(old @baseline)
   claim @fastest_trip() >= (old self).fastest_trip()
@@ -206,18 +229,18 @@ pub spec fn Estimator.fastest_trip_with(self, created: Duration, arrived: Durati
   if @starts_afresh(created, arrived) { trip } else { min(@fastest_trip(), trip) }
 }
 
-// With this item, every one has been later than the maximum delay for longer than a spike lasts,
-// and it isn't in a spike. Nor does it begin one, unless another has begun since they lasted that
-// long.
+// With this item, every one has been later than the maximum delay for longer than a spike lasts.
+// It isn't in a spike, and can't be the onset or the start of their first or second.
 pub spec fn Estimator.starts_afresh(self, created: Duration, arrived: Duration) -> Bool {
-  Settings { max_delay, spike_threshold, spike_length, spike_spacing, .. } = @settings
+  Settings { max_delay, spike_threshold, spike_onset, spike_length, spike_spacing, .. } = @settings
+  outage = @outage else return false
   lateness = arrived - created - @fastest_trip()
   is_soon_after_outlier = @filter.last_outlier is some(time) and arrived - time <= spike_spacing
-  since = @unplayable_since else return false
-  has_had_spike = @filter.began is some(last) and last - since > spike_length
+  may_be_spike = lateness - @lasting_delay() > spike_threshold
+    or arrived - (outage.onset else arrived) < spike_onset
   lateness > max_delay
-    and arrived - since > spike_length
-    and (lateness - @lasting_delay() <= spike_threshold or is_soon_after_outlier or has_had_spike)
+    and arrived - outage.since > spike_length
+    and (not may_be_spike or is_soon_after_outlier or outage.spikes >= 2)
     and not (@filter.began is some(began) and arrived - began <= spike_length)
 }
 
@@ -230,13 +253,25 @@ pub spec fn Estimator.has_measured(
 ) -> Bool {
   trip = arrived - created
   if before.starts_afresh(created, arrived) {
-    return @fastest_trip() == trip and @baseline.remembers(trip, 0) and @unplayable_since is none
+    return @fastest_trip() == trip and @baseline.remembers(trip, 0) and @outage is none
   }
 
   is_unplayable = trip - before.fastest_trip() > @settings.max_delay
   @baseline.follows(before.baseline, trip, not @is_in_spike(arrived))
-    and @unplayable_since
-      == if is_unplayable { some(before.unplayable_since else arrived) } else { none }
+    and if is_unplayable { @has_extended_outage(before, arrived) } else { @outage is none }
+}
+
+spec fn Estimator.has_extended_outage(self, before: Estimator, arrived: Duration) -> Bool {
+  outage = @outage else return false
+  was = before.outage else Outage { since: arrived }
+  if outage.since != was.since { return false }
+  if @is_in_spike(arrived) {
+    return outage.onset is none
+      and outage.spikes == was.spikes + Int(not before.is_in_spike(arrived))
+  }
+
+  is_first = was.onset is none and arrived - was.since > @settings.spike_length
+  outage.spikes == was.spikes and outage.onset == if is_first { some(arrived) } else { was.onset }
 }
 
 // The lasting delay and the suspects are within this step, but for a spike's onset since `start`.

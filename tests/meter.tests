@@ -47,6 +47,10 @@ pub fn Meter.is_in_spike(self, now: Duration) -> Bool {
   @trips.any(trip => trip.begins_spike and now - trip.arrived <= @settings.spike_length)
 }
 
+fn Meter.is_calm(self, now: Duration) -> Bool {
+  @trips.all(trip => not trip.is_outlier or now > trip.arrived + @settings.spike_spacing)
+}
+
 fn Meter.block(self) -> Int {
   @trips.count(trip => not trip.is_in_spike) / @settings.memory
 }
@@ -54,20 +58,22 @@ fn Meter.block(self) -> Int {
 fn Meter.judge(self, length: Duration, arrived: Duration, lasting_delay: Duration) -> Trip {
   lateness = max(length - (@fastest_recent_trip() else length), 0s)
   is_outlier = lateness > lasting_delay + @settings.spike_threshold
-  is_calm =
-    @trips.all(trip => not trip.is_outlier or arrived > trip.arrived + @settings.spike_spacing)
-  begins_spike = is_outlier and is_calm and not @is_in_spike(arrived)
+  begins_spike = is_outlier and @is_calm(arrived) and not @is_in_spike(arrived)
   is_in_spike = begins_spike or @is_in_spike(arrived)
   Trip { length, arrived, lateness, is_outlier, begins_spike, is_in_spike, block: @block() }
 }
 
-// Every item has been later than the maximum delay for longer than a spike lasts. After that, one
-// more spike may begin.
+// Every item has been later than the maximum delay for longer than a spike lasts, and this one
+// can't be part of their first or second spike.
 fn Meter.starts_afresh(self, next: Trip) -> Bool {
-  if next.lateness <= @settings.max_delay { return false }
+  if next.lateness <= @settings.max_delay or @is_in_spike(next.arrived) { return false }
   last_playable = @trips.find_last_where(trip => trip.lateness <= @settings.max_delay) else -1
-  run = @trips[last_playable + 1..] + [next]
-  overtime = run.filter(trip => trip.arrived > run[0].arrived + @settings.spike_length)
-  if next.begins_spike { return overtime.count(trip => trip.begins_spike) > 1 }
-  not overtime.is_empty() and not next.is_in_spike
+  run = @trips[last_playable + 1..]
+  deadline = (run.first() else next).arrived + @settings.spike_length
+  if next.arrived <= deadline { return false }
+  if run.count(trip => trip.begins_spike) >= 2 or not @is_calm(next.arrived) { return true }
+
+  last_in_spike = run.find_last_where(trip => trip.is_in_spike) else -1
+  first = run[last_in_spike + 1..].first_where(trip => trip.arrived > deadline) else next
+  not next.is_outlier and first.arrived + @settings.spike_onset <= next.arrived
 }
