@@ -53,3 +53,10 @@ test "a spike's onset after a pause leaves the lasting delay alone, even over th
   _ = script.ticks(10)
   expect script.buffer.lasting_delay() == 0ms
 }
+
+test "a spike that builds up slowly leaves the lasting delay alone, in a small buffer" {
+  arrivals = spurt([0; 20]) + spurt([8, 16, 24, 32, 40, 48, 56, 65, 45, 25, 5, 0], 20, 400)
+  var script = Script(arrivals, Settings { ..prompt, max_delay: 100ms, capacity: 6 })
+  _ = script.ticks(40)
+  expect script.buffer.lasting_delay() == 0ms
+}
