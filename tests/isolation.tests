@@ -36,7 +36,7 @@ fn Twins.flow(edit self, edit rng: Rng, count: Int, ceiling: Duration) {
 fn Twins.spike(edit self, edit rng: Rng) {
   settings = @tall.settings()
   last_in_onset = (settings.spike_onset - 1us) / settings.interval
-  for _ in 0..rng.below(min(last_in_onset, settings.capacity - 1) + 1) {
+  for _ in 0..rng.below(last_in_onset + 1) {
     trip = @jitter(edit rng, settings.max_delay + settings.spike_threshold)
     @receive(trip, trip)
   }
