@@ -38,7 +38,8 @@ pub data Settings {
   patience: Duration = 2s,
   correction_spacing: Duration = 200ms,
 
-  // The most items that may wait. It also bounds each list that the buffer remembers.
+  // The most items that may wait. It also bounds each list that the buffer remembers, except
+  // that there's always room for a spike's onset.
   capacity: Int = 1000,
 }
 

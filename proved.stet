@@ -192,9 +192,12 @@ pub fn ride_out_spike(
     before = buffer.lasting_delay()
     match call {
       :receive(item, arrived) => {
-        // A rise isn't a spike unless it passes the threshold within the onset, and the capacity.
+        // A rise isn't a spike unless it passes the threshold within the onset. Nor can that
+        // have more items than the capacity, unless they could have been made an interval apart.
+        count = buffer.estimator.filter.suspects.size
+        span = settings.spike_onset + settings.max_delay + settings.spike_threshold
         is_too_slow = arrived - start >= settings.spike_onset
-          or buffer.estimator.filter.suspects.size >= settings.capacity
+          or (count >= settings.capacity and settings.interval * count >= span)
         is_outlier =
           buffer.estimator.lateness_of(item.created, arrived) - before > settings.spike_threshold
         if at_peak is none and not is_outlier and is_too_slow { return true }

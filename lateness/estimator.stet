@@ -324,5 +324,5 @@ pub spec fn Estimator.fits_under(
   arrived: Duration,
 ) -> Bool {
   time = start else return lateness.micros() <= delay_at(step, @settings)
-  0s <= arrived - time < @settings.spike_onset and @filter.suspects.size < @settings.capacity
+  0s <= arrived - time < @settings.spike_onset and not @filter.is_full(@settings)
 }

@@ -141,7 +141,14 @@ fn SpikeFilter.clear_suspects(edit self, now: Duration, settings: ValidSettings)
 // The oldest suspect is cleared once no spike has followed it, or to make room for another.
 fn SpikeFilter.can_clear_suspect(self, now: Duration, settings: ValidSettings) -> Bool {
   oldest = @suspects.first() else return false
-  now - oldest.arrived >= settings.spike_onset or @suspects.size >= settings.capacity
+  now - oldest.arrived >= settings.spike_onset or @is_full(settings)
+}
+
+// However small the capacity, there's room for all the evenly made items that an onset can have.
+// They arrive within `spike_onset`, and none is later than the maximum plus the threshold.
+pub fn SpikeFilter.is_full(self, settings: ValidSettings) -> Bool {
+  span = settings.spike_onset + settings.max_delay + settings.spike_threshold
+  @suspects.size >= settings.capacity and settings.interval * @suspects.size >= span
 }
 
 // It knows of the same spikes and suspects, and none of those has got any later.
@@ -172,7 +179,7 @@ spec fn SpikeFilter.may_clear(
 ) -> Bool {
   any suspect in @suspects {
     suspect.lateness == lateness
-      and (now - suspect.arrived >= settings.spike_onset or @suspects.size >= settings.capacity)
+      and (now - suspect.arrived >= settings.spike_onset or @is_full(settings))
   }
 }
 

@@ -33,9 +33,10 @@ fn Record.add(edit self, trip: Trip, lasting_delay: Duration) {
     return
   }
 
+  Settings { interval, max_delay, spike_threshold, spike_onset, capacity, .. } = @settings
+  room = max(capacity, (spike_onset + max_delay + spike_threshold).round_up(interval) / interval)
   while @suspects.first() is some(oldest)
-      and (oldest.arrived + @settings.spike_onset <= trip.arrived
-        or @suspects.size == @settings.capacity) {
+      and (oldest.arrived + spike_onset <= trip.arrived or @suspects.size == room) {
     @learned.push(@suspects.remove(0).lateness)
   }
 
