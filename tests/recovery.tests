@@ -18,6 +18,14 @@ test "a cursor that moves now and then is seen again after its clock jumps back"
   expect script.buffer.counts() == Counts { received: 60, played: 40, late: 20 }
 }
 
+test "a route that gets slower by just under the maximum costs about a second" {
+  // Ticks come 3 ms after items are made, so an item that's 490 ms late would play 503 ms late.
+  var script = Script(spurt([0; 100]) + spurt([490; 900], 100, 2000), Settings { min_delay: 60ms })
+  script.now = 3
+  _ = script.ticks(1100)
+  expect script.buffer.counts() == Counts { received: 1000, played: 948, skipped: 52 }
+}
+
 data Packet { item: Item<Int>, arrived: Duration }
 
 // Items in bursts of any length, whose trips get longer by `rise` for good, early on.
