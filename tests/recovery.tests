@@ -65,7 +65,12 @@ test "a stream that gets slower for good is soon heard again, whatever its pause
   settings = Settings { ..traffic.draw_settings(edit rng), memory: 500 }
   Settings { interval, max_delay, spike_onset, spike_length, .. } = settings
   unit = interval / 4
-  rise = max_delay + unit * pick(edit rng, [1, 2, 5, 40, 1000])
+  rise = each(
+    max_delay + unit * pick(edit rng, [1, 2, 5, 40, 1000]),
+    max_delay - unit * rng.below(5),
+    unit * rng.below(max_delay / unit),
+  )
+
   silence = longest_silence(draw_packets(edit rng, settings, rise), settings, unit * rng.below(4))
 
   // It may pass for two spikes, and then an item has to wait for its delay.
