@@ -50,6 +50,7 @@ pub fn Buffer.new(settings: Settings = Settings {}) -> Buffer<T> fails InvalidSe
   claim if succeeds {
     result.position() is none
       and result.delay() is none
+      and not result.is_expiring()
       and every time: Duration { not result.is_patient(time) }
   }
 
@@ -59,6 +60,8 @@ pub fn Buffer.new(settings: Settings = Settings {}) -> Buffer<T> fails InvalidSe
 
 // Takes in an item, and says how it was counted. It's only skipped here if the buffer is full.
 pub fn Buffer.receive(edit self, take item: Item<T>, arrived: Duration) -> ignorable Receipt {
+  spec was_expiring = (old self).is_expiring()
+
   claim waiting.is_counted(result, (old self).counts(), @counts())
   claim @position() == (old self).position() and identical(@settings(), (old self).settings())
   claim result == (old self).receipt_for(old item.sequence, old item.created, arrived)
@@ -71,8 +74,8 @@ pub fn Buffer.receive(edit self, take item: Item<T>, arrived: Duration) -> ignor
   claim if result is :duplicate {
     identical(@estimator, old @estimator)
   } else {
-    @estimator.has_measured(old @estimator, old item.created, arrived)
-      and @estimator.has_sifted(old @estimator, old item.created, arrived)
+    @estimator.has_measured(old @estimator, old item.created, arrived, was_expiring)
+      and @estimator.has_sifted(old @estimator, old item.created, arrived, was_expiring)
   }
 
   claim every other: Int {
@@ -83,7 +86,8 @@ pub fn Buffer.receive(edit self, take item: Item<T>, arrived: Duration) -> ignor
   claim if result is :waiting {
     @earliest(old item.sequence) == min(
       arrived,
-      old item.created + (old @estimator).fastest_trip_with(old item.created, arrived),
+      old item.created
+        + (old @estimator).fastest_trip_with(old item.created, arrived, was_expiring),
     )
   }
 
@@ -100,7 +104,8 @@ pub fn Buffer.receive(edit self, take item: Item<T>, arrived: Duration) -> ignor
   // Only the first copy says how long the item took.
   if @queue.has_seen(item.sequence) { return @queue.add(Held.new(item, arrived), false) }
 
-  Reading { fastest_trip, lateness, is_outlier } = @estimator.observe(item.created, arrived)
+  Reading { fastest_trip, lateness, is_outlier } =
+    @estimator.observe(item.created, arrived, @is_expiring())
   @queue.set_fastest_trip(fastest_trip)
   prove lateness == (old self).lateness(item.created, arrived)
   prove not @queue.has_seen(item.sequence)
@@ -171,6 +176,10 @@ pub fn Buffer.tick(edit self, now: Duration) -> Action<T> {
     } else {
       before.pacer.covered + Int(result is not :stretch)
     }
+
+  // Items are expiring from a tick that only skips, until one plays.
+  claim @is_expiring()
+    == (played(result) is none and (result is :skip(_, _) or before.is_expiring()))
 
   // The items that are left keep their delays.
   claim @queue.is_rest_of(before.queue)
@@ -245,6 +254,9 @@ pub fn Buffer.counts(self) -> Counts {
 }
 
 pub fn Buffer.settings(self) -> ValidSettings { @estimator.settings }
+
+// Whether a tick has skipped an item that was over the maximum delay, and none has played since.
+internal fn Buffer.is_expiring(self) -> Bool { @queue.position != @pacer.last_played?.sequence }
 
 fn Buffer.is_overdue(self, arrival: Timing, is_outlier: Bool) -> Bool {
   claim if waiting.is_after(arrival.sequence, @position()) {
@@ -324,7 +336,7 @@ internal spec fn Buffer.has_seen(self, sequence: Int) -> Bool { @queue.has_seen(
 
 // How much longer an arriving item took than the fastest recent one.
 spec fn Buffer.lateness(self, created: Duration, arrived: Duration) -> Duration {
-  arrived - created - @estimator.fastest_trip_with(created, arrived)
+  arrived - created - @estimator.fastest_trip_with(created, arrived, @is_expiring())
 }
 
 // How an arriving item has to be counted.

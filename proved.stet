@@ -84,7 +84,7 @@ pub fn wait_for_pause(
 }
 
 // Once an item has been kept, nothing plays past the maximum delay by its trip, until `memory` more
-// have come outside spikes, or all have been over the maximum for longer than a spike lasts.
+// have come outside spikes, or all have been unplayable for longer than a spike lasts.
 pub fn remember_trip(
   edit buffer: Buffer<Text>,
   first: Item<Text>,
@@ -95,9 +95,10 @@ pub fn remember_trip(
 
   settings = buffer.settings()
   trip = start - first.created
+  is_first_over = is_unplayable(buffer, first, start)
   if buffer.receive(first, start) is not :waiting { return true }
   var age = 0
-  var over_since: Duration? = none
+  var over_since = if is_first_over { buffer.estimator.outage?.since } else { none }
   for call in calls {
     invariant identical(buffer.settings(), settings) and 0 <= age < settings.memory
     invariant buffer.estimator.baseline.remembers(trip, age)
@@ -105,7 +106,7 @@ pub fn remember_trip(
 
     match call {
       :receive(item, arrived) => {
-        is_over = buffer.estimator.lateness_of(item.created, arrived) > settings.max_delay
+        is_over = is_unplayable(buffer, item, arrived)
         if buffer.receive(item, arrived) is :duplicate { continue }
         over_since = if is_over { over_since else arrived } else { none }
         if over_since is some(since) and arrived - since > settings.spike_length { break }
@@ -120,6 +121,12 @@ pub fn remember_trip(
   }
 
   true
+}
+
+// An item is over the maximum delay, or within an interval of it while items are expiring.
+fn is_unplayable(buffer: Buffer<Text>, item: Item<Text>, arrived: Duration) -> Bool {
+  spare = buffer.settings().max_delay - buffer.estimator.lateness_of(item.created, arrived)
+  spare < if buffer.is_expiring() { buffer.settings().interval } else { 0s }
 }
 
 // Once twice `memory` items have come outside spikes, no trip from before them counts any longer.
@@ -226,6 +233,18 @@ pub fn ride_out_spike(
           and lateness <= settings.max_delay
           and lateness - buffer.lasting_delay() <= settings.spike_threshold
         if not is_jitter and not buffer.is_in_spike(arrived) { break }
+
+        // Jitter that has been unplayable for this long, outside spikes, is a slower route.
+        onset = if buffer.estimator.outage is some(outage) {
+          outage.onset else arrived
+        } else {
+          arrived
+        }
+
+        if is_unplayable(buffer, item, arrived) and arrived - onset > settings.spike_length {
+          break
+        }
+
         _ = buffer.receive(item, arrived)
       }
       :mark_pause(last) => buffer.mark_pause(last)

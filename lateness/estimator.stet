@@ -33,11 +33,11 @@ pub type Estimator {
 pub data Outage {
   since: Duration,
 
-  // How many spikes have begun in it.
+  // How many spikes its items have been in.
   spikes: Int = 0,
 
   // The first arrival since it outlasted a spike's length, and since its last spike. That item may
-  // be the onset of another.
+  // be jitter, or the onset of another.
   onset: Duration? = none,
 }
 
@@ -78,17 +78,23 @@ pub fn Estimator.lateness_of(self, created: Duration, arrived: Duration) -> Dura
   max(arrived - created - @baseline.fastest, 0s)
 }
 
-// Takes in an item's times, and says how late it was.
-pub fn Estimator.observe(edit self, created: Duration, arrived: Duration) -> Reading {
+// Takes in an item's times, and says how late it was. `is_expiring` says that the last item to
+// leave the buffer had passed the maximum delay.
+pub fn Estimator.observe(
+  edit self,
+  created: Duration,
+  arrived: Duration,
+  is_expiring: Bool = false,
+) -> Reading {
   claim result.lateness >= 0s and identical(@settings, old @settings)
-  claim result.fastest_trip == (old self).fastest_trip_with(created, arrived)
+  claim result.fastest_trip == (old self).fastest_trip_with(created, arrived, is_expiring)
   claim result.fastest_trip <= @fastest_trip()
   claim result.lateness == arrived - created - result.fastest_trip
   claim result.is_outlier
     == (result.lateness - (old self).lasting_delay() > @settings.spike_threshold)
 
-  claim @has_measured(old self, created, arrived)
-  claim @has_sifted(old self, created, arrived)
+  claim @has_measured(old self, created, arrived, is_expiring)
+  claim @has_sifted(old self, created, arrived, is_expiring)
 
   // Outside a spike, an item counts with its real lateness, now or once it's no longer a suspect.
   claim if not @is_in_spike(arrived) and @fastest_trip() == result.fastest_trip {
@@ -96,13 +102,13 @@ pub fn Estimator.observe(edit self, created: Duration, arrived: Duration) -> Rea
       or @filter.suspects.last() == Sample { lateness: result.lateness, arrived }
   }
 
-  if @has_lost_track(created, arrived) { self = Estimator(@settings) }
+  if @has_lost_track(created, arrived, is_expiring) { self = Estimator(@settings) }
   lateness = @baseline.measure(arrived - created)
   fastest_trip = @baseline.fastest
   lasting_delay = @lasting_delay()
   was_in_spike = @is_in_spike(arrived)
   lessons = @filter.sift(Sample { lateness, arrived }, lasting_delay, @settings)
-  if lateness > @settings.max_delay {
+  if lateness > @playable_lateness(is_expiring) {
     @note_unplayable(arrived, was_in_spike)
   } else {
     @outage = none
@@ -130,21 +136,35 @@ pub fn Estimator.observe(edit self, created: Duration, arrived: Duration) -> Rea
   Reading { fastest_trip, lateness, is_outlier }
 }
 
+// An item that's within an interval of the maximum delay may pass it before the next tick. Once
+// that's happening, such items are no more playable than later ones.
+fn Estimator.playable_lateness(self, is_expiring: Bool) -> Duration {
+  if is_expiring { @settings.max_delay - @settings.interval } else { @settings.max_delay }
+}
+
 // If nothing has been playable for longer than a spike lasts, the sender's clock has jumped or the
 // route has changed. Waiting for the baseline to catch up would lose many seconds of items.
-fn Estimator.has_lost_track(self, created: Duration, arrived: Duration) -> Bool {
-  claim result == @starts_afresh(created, arrived)
+fn Estimator.has_lost_track(self, created: Duration, arrived: Duration, is_expiring: Bool) -> Bool {
+  claim result == @starts_afresh(created, arrived, is_expiring)
 
   outage = @outage else return false
   lateness = @lateness_of(created, arrived)
-  if lateness <= @settings.max_delay or @is_in_spike(arrived) { return false }
+  if lateness <= @playable_lateness(is_expiring) or @is_in_spike(arrived) { return false }
   if arrived - outage.since <= @settings.spike_length { return false }
+
+  // What could be mere jitter has to go on by itself, or a spike before it would raise the delay.
+  // It gets the threshold's time as well, since a gap's first items lose their turns anyway.
+  is_outlier = spikes.is_outlier(lateness, @lasting_delay(), @settings)
+  overtime = arrived - (outage.onset else arrived)
+  may_be_jitter = not is_outlier and lateness <= @settings.max_delay
+  if may_be_jitter and overtime <= @settings.spike_length + @settings.spike_threshold {
+    return false
+  }
 
   // Two spikes may have only a pause between them. If more could, each short burst of a stream
   // would pass for another, and it would never play again.
   if outage.spikes >= 2 or not @filter.is_calm(arrived, @settings) { return true }
-  may_be_onset = arrived - (outage.onset else arrived) < @settings.spike_onset
-  not may_be_onset and not spikes.is_outlier(lateness, @lasting_delay(), @settings)
+  not is_outlier and overtime >= @settings.spike_onset
 }
 
 // Adds an item that has just been sifted to the outage.
@@ -152,7 +172,7 @@ fn Estimator.note_unplayable(edit self, arrived: Duration, was_in_spike: Bool) {
   var outage = @outage else Outage { since: arrived }
   if @is_in_spike(arrived) {
     outage.onset = none
-    if not was_in_spike { outage.spikes += 1 }
+    if not was_in_spike or @outage is none { outage.spikes += 1 }
   } else if arrived - outage.since > @settings.spike_length {
     outage.onset = outage.onset else arrived
   }
@@ -224,22 +244,42 @@ fn steps_in(lateness: Duration, settings: ValidSettings) -> Int {
 pub spec fn Estimator.fastest_trip(self) -> Duration { @baseline.fastest }
 
 // The fastest recent trip, once an item with these times has arrived.
-pub spec fn Estimator.fastest_trip_with(self, created: Duration, arrived: Duration) -> Duration {
+pub spec fn Estimator.fastest_trip_with(
+  self,
+  created: Duration,
+  arrived: Duration,
+  is_expiring: Bool,
+) -> Duration {
   trip = arrived - created
-  if @starts_afresh(created, arrived) { trip } else { min(@fastest_trip(), trip) }
+  if @starts_afresh(created, arrived, is_expiring) { trip } else { min(@fastest_trip(), trip) }
 }
 
-// With this item, every one has been later than the maximum delay for longer than a spike lasts.
-// It isn't in a spike, and can't be the onset or the start of their first or second.
-pub spec fn Estimator.starts_afresh(self, created: Duration, arrived: Duration) -> Bool {
-  Settings { max_delay, spike_threshold, spike_onset, spike_length, spike_spacing, .. } = @settings
+// It's over the maximum delay, or items are expiring and it would be within an interval.
+pub spec fn is_unplayable(lateness: Duration, is_expiring: Bool, settings: ValidSettings) -> Bool {
+  lateness > settings.max_delay
+    or (is_expiring and settings.max_delay - lateness < settings.interval)
+}
+
+// With this item, every one has been unplayable for longer than a spike lasts.
+// It isn't in a spike, and can't be jitter, or the onset or the start of their first or second.
+pub spec fn Estimator.starts_afresh(
+  self,
+  created: Duration,
+  arrived: Duration,
+  is_expiring: Bool,
+) -> Bool {
+  Settings { spike_threshold, spike_onset, spike_length, spike_spacing, .. } = @settings
   outage = @outage else return false
   lateness = arrived - created - @fastest_trip()
   is_soon_after_outlier = @filter.last_outlier is some(time) and arrived - time <= spike_spacing
-  may_be_spike = lateness - @lasting_delay() > spike_threshold
-    or arrived - (outage.onset else arrived) < spike_onset
-  lateness > max_delay
+  overtime = arrived - (outage.onset else arrived)
+  may_be_spike = lateness - @lasting_delay() > spike_threshold or overtime < spike_onset
+  may_be_jitter = lateness - @lasting_delay() <= spike_threshold
+    and lateness <= @settings.max_delay
+    and overtime <= spike_length + spike_threshold
+  is_unplayable(lateness, is_expiring, @settings)
     and arrived - outage.since > spike_length
+    and not may_be_jitter
     and (not may_be_spike or is_soon_after_outlier or outage.spikes >= 2)
     and not (@filter.began is some(began) and arrived - began <= spike_length)
 }
@@ -250,15 +290,16 @@ pub spec fn Estimator.has_measured(
   before: Estimator,
   created: Duration,
   arrived: Duration,
+  is_expiring: Bool,
 ) -> Bool {
   trip = arrived - created
-  if before.starts_afresh(created, arrived) {
+  if before.starts_afresh(created, arrived, is_expiring) {
     return @fastest_trip() == trip and @baseline.remembers(trip, 0) and @outage is none
   }
 
-  is_unplayable = trip - before.fastest_trip() > @settings.max_delay
+  is_lost = is_unplayable(trip - before.fastest_trip(), is_expiring, @settings)
   @baseline.follows(before.baseline, trip, not @is_in_spike(arrived))
-    and if is_unplayable { @has_extended_outage(before, arrived) } else { @outage is none }
+    and if is_lost { @has_extended_outage(before, arrived) } else { @outage is none }
 }
 
 spec fn Estimator.has_extended_outage(self, before: Estimator, arrived: Duration) -> Bool {
@@ -266,8 +307,8 @@ spec fn Estimator.has_extended_outage(self, before: Estimator, arrived: Duration
   was = before.outage else Outage { since: arrived }
   if outage.since != was.since { return false }
   if @is_in_spike(arrived) {
-    return outage.onset is none
-      and outage.spikes == was.spikes + Int(not before.is_in_spike(arrived))
+    is_counted = before.outage is not none and before.is_in_spike(arrived)
+    return outage.onset is none and outage.spikes == was.spikes + Int(not is_counted)
   }
 
   is_first = was.onset is none and arrived - was.since > @settings.spike_length
@@ -286,8 +327,9 @@ pub spec fn Estimator.has_sifted(
   before: Estimator,
   created: Duration,
   arrived: Duration,
+  is_expiring: Bool,
 ) -> Bool {
-  if before.starts_afresh(created, arrived) { return not @is_in_spike(arrived) }
+  if before.starts_afresh(created, arrived, is_expiring) { return not @is_in_spike(arrived) }
   lateness = before.lateness_of(created, arrived)
   is_outlier = lateness - before.lasting_delay() > @settings.spike_threshold
   is_held = @lasting_delay() == before.lasting_delay()

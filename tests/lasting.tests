@@ -104,7 +104,7 @@ test "the lasting delay is the shortest that meets the target loss, with any set
         record.rebase(fastest - (trip.length - trip.lateness))
       }
       :mark_pause(after) => buffer.mark_pause(after)
-      :tick(now) => _ = buffer.tick(now)
+      :tick(now) => meter.watch(buffer.tick(now))
     }
 
     record.check(buffer.lasting_delay())

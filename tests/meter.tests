@@ -1,12 +1,13 @@
 // A slow model of how lateness is measured, from the words of README.md and NOTES.md. It keeps a
 // list of every trip, and shares no code with the buffer.
 
-import playout { Settings }
+import playout { Action, Settings }
 
 pub data Trip {
   length: Duration,
   arrived: Duration,
   lateness: Duration,
+  is_playable: Bool,
 
   // Whether it was later than the lasting delay by more than the spike threshold.
   is_outlier: Bool,
@@ -18,7 +19,15 @@ pub data Trip {
 }
 
 // It holds each trip since the last fresh start, but for those of duplicates.
-pub data Meter { settings: Settings, trips: List<Trip> = [] }
+pub data Meter { settings: Settings, trips: List<Trip> = [], is_expiring: Bool = false }
+
+pub fn Meter.watch(edit self, action: Action<Int>) {
+  match action {
+    :play(_) | :skip(_, some(_)) => @is_expiring = false
+    :skip(_, none) => @is_expiring = true
+    :stretch | :cover(_) => {}
+  }
+}
 
 // The lasting delay is the buffer's, from just before this item.
 pub fn Meter.measure(
@@ -60,20 +69,37 @@ fn Meter.judge(self, length: Duration, arrived: Duration, lasting_delay: Duratio
   is_outlier = lateness > lasting_delay + @settings.spike_threshold
   begins_spike = is_outlier and @is_calm(arrived) and not @is_in_spike(arrived)
   is_in_spike = begins_spike or @is_in_spike(arrived)
-  Trip { length, arrived, lateness, is_outlier, begins_spike, is_in_spike, block: @block() }
+  wait = if @is_expiring { @settings.interval } else { 0s }
+  is_playable = lateness + wait <= @settings.max_delay
+  Trip {
+    length,
+    arrived,
+    lateness,
+    is_playable,
+    is_outlier,
+    begins_spike,
+    is_in_spike,
+    block: @block(),
+  }
 }
 
-// Every item has been later than the maximum delay for longer than a spike lasts, and this one
-// can't be part of their first or second spike.
+// Every item has been unplayable for longer than a spike lasts, and this one can't be part of
+// their first or second spike.
 fn Meter.starts_afresh(self, next: Trip) -> Bool {
-  if next.lateness <= @settings.max_delay or @is_in_spike(next.arrived) { return false }
-  last_playable = @trips.find_last_where(trip => trip.lateness <= @settings.max_delay) else -1
+  if next.is_playable or @is_in_spike(next.arrived) { return false }
+  last_playable = @trips.find_last_where(trip => trip.is_playable) else -1
   run = @trips[last_playable + 1..]
   deadline = (run.first() else next).arrived + @settings.spike_length
   if next.arrived <= deadline { return false }
-  if run.count(trip => trip.begins_spike) >= 2 or not @is_calm(next.arrived) { return true }
 
   last_in_spike = run.find_last_where(trip => trip.is_in_spike) else -1
   first = run[last_in_spike + 1..].first_where(trip => trip.arrived > deadline) else next
+  if not next.is_outlier and next.lateness <= @settings.max_delay {
+    grace = @settings.spike_length + @settings.spike_threshold
+    if next.arrived <= first.arrived + grace { return false }
+  }
+
+  spikes = Int(run[0].is_in_spike) + run[1..].count(trip => trip.begins_spike)
+  if spikes >= 2 or not @is_calm(next.arrived) { return true }
   not next.is_outlier and first.arrived + @settings.spike_onset <= next.arrived
 }

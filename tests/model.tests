@@ -108,6 +108,7 @@ fn Model.mark_pause(edit self, after: Int) {
 
 fn Model.tick(edit self, now: Duration) {
   action = @buffer.tick(now)
+  @meter.watch(action)
   var skipped: List<Int> = if action is :skip(items, _) {
     items.map(item => item.sequence)
   } else {

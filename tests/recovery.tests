@@ -18,12 +18,21 @@ test "a cursor that moves now and then is seen again after its clock jumps back"
   expect script.buffer.counts() == Counts { received: 60, played: 40, late: 20 }
 }
 
-test "a route that gets slower by just under the maximum costs about a second" {
+test "a route that gets slower by just under the maximum costs about two seconds" {
   // Ticks come 3 ms after items are made, so an item that's 490 ms late would play 503 ms late.
   var script = Script(spurt([0; 100]) + spurt([490; 900], 100, 2000), Settings { min_delay: 60ms })
   script.now = 3
   _ = script.ticks(1100)
-  expect script.buffer.counts() == Counts { received: 1000, played: 948, skipped: 52 }
+  expect script.buffer.counts() == Counts { received: 1000, played: 894, skipped: 106 }
+}
+
+test "a cursor whose route gets slower by just under the maximum loses only two moves" {
+  var arrivals = spurt([0; 10])
+  for move in 1..6 { arrivals += spurt([490; 10], 10 * move, 15_000 * move) }
+  var script = Script(arrivals)
+  script.now = 3
+  _ = script.ticks(4000)
+  expect script.buffer.counts() == Counts { received: 60, played: 40, skipped: 20 }
 }
 
 data Packet { item: Item<Int>, arrived: Duration }
@@ -63,7 +72,7 @@ test "a stream that gets slower for good is soon heard again, whatever its pause
 
   // With a short `memory`, the baseline would catch up by itself.
   settings = Settings { ..traffic.draw_settings(edit rng), memory: 500 }
-  Settings { interval, max_delay, spike_onset, spike_length, .. } = settings
+  Settings { interval, max_delay, spike_threshold, spike_onset, spike_length, .. } = settings
   unit = interval / 4
   rise = each(
     max_delay + unit * pick(edit rng, [1, 2, 5, 40, 1000]),
@@ -75,5 +84,14 @@ test "a stream that gets slower for good is soon heard again, whatever its pause
 
   // It may pass for two spikes, and then an item has to wait for its delay.
   in_spike = (spike_onset + spike_length) / interval + 1
-  expect silence <= 2 * in_spike + max_delay / interval + 1
+
+  // Items within the maximum may also lose the first turns of a gap, and pass for jitter.
+  turns = max(spike_threshold / interval, 1)
+  extra = if rise <= max_delay {
+    turns + (spike_length + spike_threshold) / interval + 1
+  } else {
+    0
+  }
+
+  expect silence <= 2 * in_spike + max_delay / interval + 1 + extra
 }

@@ -60,3 +60,17 @@ test "a spike that builds up slowly leaves the lasting delay alone, in a small b
   _ = script.ticks(40)
   expect script.buffer.lasting_delay() == 0ms
 }
+
+test "jitter near the maximum, just after a spike that nothing played in, isn't a slower route" {
+  var trips: List<Int?> = List.filled_by(100, n => some(25 * (n % 2)))
+
+  // The spike's first item passes the maximum as it waits for its tick.
+  trips += [none, none, none, some(39)] + List.filled(51, some(100))
+  trips += [none, none, none, some(25), some(25), some(25)]
+  var script = Script(spurt(trips), Settings { max_delay: 40ms })
+  script.now = 10
+  _ = script.ticks(100)
+  expect script.buffer.lasting_delay() == 25ms
+  _ = script.ticks(70)
+  expect script.buffer.lasting_delay() == 25ms
+}
