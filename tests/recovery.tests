@@ -35,6 +35,15 @@ test "a cursor whose route gets slower by just under the maximum loses only two 
   expect script.buffer.counts() == Counts { received: 60, played: 40, skipped: 20 }
 }
 
+test "an item that's lost just as a slower route moves into the baseline costs one tick" {
+  arrivals = spurt([0; 100]) + spurt([200; 1400], 100, 2000)
+  var script = Script(arrivals.filter(each => each.sequence != 1051))
+  _ = script.ticks(1060)
+  expect script.ticks(4) == "1050 ? 1052 1053"
+  _ = script.ticks(500)
+  expect script.buffer.counts() == Counts { received: 1499, played: 1499 }
+}
+
 data Packet { item: Item<Int>, arrived: Duration }
 
 // Items in bursts of any length, whose trips get longer by `rise` for good, early on.
