@@ -104,3 +104,27 @@ test "a stream that gets slower for good is soon heard again, whatever its pause
 
   expect silence <= 2 * in_spike + max_delay / interval + 1 + extra
 }
+
+// This goes by the time since an item was made, which no change of baseline can disguise.
+test "a gap only adds to the real delay if the lasting delay calls for it" (seed: Int) {
+  var rng = random.new(seed)
+  settings = traffic.draw_settings(edit rng)
+  unit = settings.interval / 4
+  rise = unit * rng.below((settings.max_delay - settings.interval) / unit + 1)
+  var buffer = Buffer<Int>.new(settings), now = unit * rng.below(4)
+  var last_age = 0s, lasting_delay = buffer.lasting_delay()
+  for packet in draw_packets(edit rng, settings, rise) {
+    while now < packet.arrived {
+      if buffer.tick(now) is :play(item) | :skip(_, some(item)) {
+        expect now - item.created < max(last_age, rise + lasting_delay) + settings.interval
+        last_age = now - item.created
+      }
+
+      lasting_delay = buffer.lasting_delay()
+      now += settings.interval
+    }
+
+    if not rng.chance(0.2) { buffer.receive(packet.item, packet.arrived) }
+    if rng.chance(0.1) { buffer.mark_pause(after: packet.item.sequence) }
+  }
+}
