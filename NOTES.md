@@ -25,7 +25,7 @@
 - A full buffer skips the item that's arriving. Of more than `capacity` pause marks, the nearest are kept.
 - Creation times that leave a whole interval unaccounted for show a pause, even with no mark. Until the next item arrives, an unmarked pause is covered as `:missing`, and so is the end of a stream.
 - A pause gives up at most half its length, or one tick if that's more. An unmarked pause may be a clock that jumped, so it also gives up any delay that faster trips added to the item before it. A mark with no pause in the creation times lets the delay grow, but not shrink.
-- Missing items leave the delay as it was, unless patience has run out or it's over an interval too short.
+- Missing items leave the delay as it was, unless patience has run out or it's over an interval too short. Any gap leaves out the part of the last item's delay that has since moved into the baseline.
 - A delay is only too long, and worth a skip, at one and a half intervals over the lasting delay. In a spike, only the maximum delay makes a tick skip.
 - The delay waits `patience` from the last item that was the first, followed a pause of an interval or more, or played at the right delay. So a gap that outlasts that leaves no wait for the delay that it added.
 - The bounds come before patience: a tick stretches at once for the minimum, and skips at once for the maximum.

@@ -9,7 +9,10 @@ pub data Timing {
   created: Duration,
   delay: Duration,
 
-  // The part of that delay which faster trips added while the item waited.
+  // The trip that the delay counts from.
+  fastest_trip: Duration,
+
+  // The part of the delay which faster trips added while the item waited.
   added_delay: Duration = 0s,
 } where added_delay >= 0s
 
@@ -191,6 +194,12 @@ fn Pacer.resuming_delay(
   settings: ValidSettings,
 ) -> Duration {
   last = @last_played else return outlook.lasting_delay
+
+  // If the baseline has risen between the two items, that much of the last one's delay is in it.
+  // A rise that's too big for that delay to have held or grown to is a fresh start, and takes none.
+  rise = first.fastest_trip - last.fastest_trip
+  is_in_delay = 0s < rise <= max(last.delay, settings.max_delay - settings.interval)
+  kept = if is_in_delay { last.delay - rise } else { last.delay }
   if @has_pause(last, first, settings) {
     // A pause keeps half its length, so that phrases don't run together. It can always give up one
     // tick, or waiting for the next tick would add to the delay at every short pause.
@@ -198,14 +207,14 @@ fn Pacer.resuming_delay(
 
     // An unmarked pause may be a clock that jumped forward, which looks like a faster trip too.
     // Carrying on the delay that it added would cost skips, long after the jump.
-    carried = if @has_mark_before(first) { last.delay } else { last.delay - last.added_delay }
+    carried = if @has_mark_before(first) { kept } else { min(kept, last.delay - last.added_delay) }
     return max(outlook.lasting_delay, carried - spare)
   }
 
   // Missing items leave the delay as it was, to the nearest tick, unless it can't wait for a pause.
-  is_urgent = outlook.lasting_delay - last.delay > settings.interval
+  is_urgent = outlook.lasting_delay - kept > settings.interval
   if @is_patient(outlook.now) and not is_urgent {
-    last.delay - settings.interval / 2
+    kept - settings.interval / 2
   } else {
     outlook.lasting_delay
   }

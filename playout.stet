@@ -110,7 +110,7 @@ pub fn Buffer.receive(edit self, take item: Item<T>, arrived: Duration) -> ignor
   prove lateness == (old self).lateness(item.created, arrived)
   prove not @queue.has_seen(item.sequence)
   prove @queue.has_before(item.sequence) == (old @queue).has_before(item.sequence)
-  arrival = Timing { sequence: item.sequence, created: item.created, delay: lateness }
+  arrival = Timing { sequence: item.sequence, created: item.created, delay: lateness, fastest_trip }
   earliest = min(arrived, item.created + fastest_trip)
   @queue.add(Held.new(item, earliest), @is_overdue(arrival, is_outlier))
 }
@@ -318,6 +318,7 @@ fn Buffer.timing(self, held: Held<T>, now: Duration) -> Timing {
     sequence: held.item.sequence,
     created: held.item.created,
     delay: now - @queue.earliest(held),
+    fastest_trip: @queue.earliest(held) - held.item.created,
     added_delay: held.earliest_on_arrival - @queue.earliest(held),
   }
 }
@@ -370,10 +371,16 @@ internal spec fn Buffer.is_patient(self, time: Duration) -> Bool { @pacer.is_pat
 // The item that follows the last one played without a break, if it's waiting and within the bounds.
 internal spec fn Buffer.next_in_flow(self, now: Duration) -> Timing? {
   Held { item, .. } = try @queue.first()
-  delay = now - try @earliest(item.sequence)
+  from = try @earliest(item.sequence)
+  delay = now - from
   if not @pacer.is_next_in_flow(item.sequence, item.created, @settings()) { return none }
   if not (@settings().min_delay <= delay <= @settings().max_delay) { return none }
-  Timing { sequence: item.sequence, created: item.created, delay }
+  Timing {
+    sequence: item.sequence,
+    created: item.created,
+    delay,
+    fastest_trip: from - item.created,
+  }
 }
 
 // Whether this waiting item would follow a pause, or have the right delay, if it played now.

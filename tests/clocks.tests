@@ -39,3 +39,11 @@ test "one item from the far past costs only itself" {
   script = played_with_error(sequence => if sequence == 200 { -hour } else { 0 })
   expect script.buffer.counts() == Counts { received: 500, played: 499, late: 1 }
 }
+
+test "a sender's clock that jumps back leaves the delay that the jitter called for" {
+  jitter = spurt(List.filled_by(290, n => some(100 * (n % 2)))) + spurt([0; 10], 290, 5800)
+  jumped = spurt([0; 100], 300, 6000).map(each => Arrival { ..each, created: each.created - hour })
+  var script = Script(jitter + jumped)
+  _ = script.ticks(355)
+  expect script.ticks(2) == "? 351" and script.buffer.delay() == 100ms
+}

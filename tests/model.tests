@@ -14,11 +14,18 @@ fn Waiter.as_played(self, now: Duration) -> Played {
     sequence: @sequence,
     created: @created,
     delay: @delay(now),
+    fastest: @fastest,
     from_faster_trips: @fastest_on_arrival - @fastest,
   }
 }
 
-data Played { sequence: Int, created: Duration, delay: Duration, from_faster_trips: Duration }
+data Played {
+  sequence: Int,
+  created: Duration,
+  delay: Duration,
+  fastest: Duration,
+  from_faster_trips: Duration,
+}
 
 // What a tick does with the first item that's within the maximum delay.
 type Pace = play | stretch | skip | cover
@@ -165,14 +172,19 @@ fn Model.pace(self, now: Duration) -> Pace {
 fn Model.delay_after_gap(self, next: Waiter, now: Duration) -> Duration {
   lasting_delay = @buffer.lasting_delay()
   last = @last else return lasting_delay
+  var rise = max(next.fastest - last.fastest, 0s)
+  if rise > last.delay and rise + @settings.interval > @settings.max_delay { rise = 0s }
   if @has_pause(last, next.sequence, next.created) {
     length = next.created - last.created - @settings.interval
     given_back = if @has_mark_before(next.sequence) { 0s } else { last.from_faster_trips }
-    return max(last.delay - given_back - max(length / 2, @settings.interval), lasting_delay)
+    return max(
+      last.delay - max(given_back, rise) - max(length / 2, @settings.interval),
+      lasting_delay,
+    )
   }
 
-  can_wait = @is_patient(now) and last.delay + @settings.interval >= lasting_delay
-  if can_wait { last.delay - @settings.interval / 2 } else { lasting_delay }
+  can_wait = @is_patient(now) and last.delay - rise + @settings.interval >= lasting_delay
+  if can_wait { last.delay - rise - @settings.interval / 2 } else { lasting_delay }
 }
 
 // A pause begins once each missing item before it has had a tick.
