@@ -2,9 +2,13 @@
 
 ## Open questions
 - Should an item that's over the maximum delay be skipped out of turn? It takes one that was made too early for its number, or a route that has just got slower, to leave such an item behind one that can still play. It never plays, but it's only skipped once it reaches the front, so that items leave in order and the playable one isn't lost.
-- What if a creation time jumps forward just at a marked pause, with items still waiting? That can't be told from a longer pause in which a slow queue cleared. The mark is believed and the pause keeps half its length, so this jump can cost more than the waiting items (README.md has the limits).
+- What if a creation time jumps forward just at a marked pause, with items still waiting? That can't be told from a longer pause in which a slow queue cleared. The mark is believed and the pause keeps half its length, so this jump can cost more than the waiting items (README.md has the limits). With no items waiting it's the other way round: the jump costs nothing, but a pause in which the route gets faster may lose over half its length.
 - Should an item that was over the maximum delay still count as over it once the route's slowness has moved into the baseline? The histogram doesn't keep how far over it was, so it's taken to have been just at the maximum. The lasting delay can then be too short until such items come again, but keeping them at the maximum would hold every item that long after each big change of route.
 - Are three spikes still isolated if no playable item comes in or between them? That can't be told from a cursor that moves now and then, on a clock that has jumped back. The third starts measuring afresh, which may raise the lasting delay to `initial_lateness`. Otherwise such a stream would never play again.
+- Should pauses count toward `spike_spacing`? They do, so in a stream of bursts that are under a second long and over 10 seconds apart, jitter past the threshold is never learned. With up to 200 ms of it, such a stream loses 15% for good, against a target of 2%. Counting only the time in which items flow would mend that, but two stalls with a long pause between them would then count.
+- Should measuring start afresh when a slower route puts most items over the maximum delay, but not all? It doesn't, since the maximum counts from a trip that's still recent. A route that's 470 ms slower, with 40 ms of jitter, loses about two items in three for up to 20 seconds. Starting afresh would save them, but would let lasting congestion take the real delay past the maximum.
+- Should the delay that a long stall adds get its own wait for a pause? It doesn't, so after a stall of a second or more, skips begin as soon as the spike is over, a second sooner than `patience`. A new wait would save a few skips, and keep the delay long for that second.
+- Should a mark with no pause in the creation times keep the item before it from being skipped? It does, so a sender that marks every item keeps a stall's delay for good. Frequent short pauses put off skips too, and one of 21 ms gives back only 1 ms. Skipping once patience runs out would mend both, but could cut the last item of a phrase.
 
 ## Rules that must always hold
 1. My items play in sequence order, and none plays twice.
@@ -18,7 +22,7 @@
 
 ## Other rules
 - A trip is recent for `memory` to twice `memory` items, not counting those in a spike. The trip of an item that's late or finds the buffer full counts too.
-- A faster trip changes the delay of the waiting items without moving them, so it isn't a change that waits for a pause. The next gap may then be cut short, since it goes by the delay that was reported for the last item played.
+- A faster trip changes the delay of the waiting items without moving them, so it isn't a change that waits for a pause. The next gap or pause may then be cut short by as much as the trip was faster, even past half its length, since it goes by the delay that was reported for the last item played.
 - An item is late if it's later than the maximum delay, if a higher number has been played or skipped by a tick, or if a tick has covered its turn. Each tick that's covered after an item plays is the turn of the next number.
 - A covered turn is forgiven, so long as the order and the maximum allow, for an item that's past the spike threshold, is no later than the last item's delay, follows a pause, has an earlier item waiting, or is more than the spike threshold into a gap and not its first. The delay grows to fit it.
 - A copy is a duplicate if the original is waiting, or is among the `capacity` highest numbers received. An older copy is treated as a new arrival, and so is late if the original has played. Duplicates don't affect the delay.
