@@ -39,6 +39,8 @@ pub fn Script.tick(edit self) -> Action<Int> {
   action
 }
 
+pub fn Script.is_over(self) -> Bool { @arrivals.is_empty() and @buffer.counts().waiting == 0 }
+
 // A word for each tick: "7" plays, "~" stretches, "[5, 6]7" skips, "?" covers for a missing item
 // and "." covers a pause.
 pub fn Script.ticks(edit self, count: Size) -> Text {

@@ -1,0 +1,72 @@
+// Spikes that come back, with pauses or calm items between them.
+
+import playout { Settings }
+import ./script { Arrival, Script }
+
+// Item n is made at 20n plus the pauses before it, and `arrival` is given n and that time.
+fn stream(count: Size, pauses: fn(Int) -> Int, arrival: fn(Int, Int) -> Int) -> List<Arrival> {
+  List.filled_by(count, sequence => {
+    created = 20 * sequence + pauses(sequence)
+    Arrival { sequence, created, arrived: arrival(sequence, created) }
+  })
+}
+
+// Holds the lasting delay to this from item 100 on, and returns how many of those items played.
+fn play_with_lasting_delay(arrivals: [Arrival], lasting_delay: Duration) -> Int {
+  var script = Script(arrivals), played = 0
+  while not script.is_over() {
+    has_begun = script.now >= arrivals[100].arrived
+    if script.tick() is :play(item) | :skip(_, some(item)) and item.sequence >= 100 { played += 1 }
+    if has_begun { expect script.buffer.lasting_delay() == lasting_delay }
+  }
+
+  played
+}
+
+test "a cursor that moves for half a second in every 15 learns its jitter" {
+  arrivals = stream(500, n => 15_000 * (n / 25), (n, created) => created + 200 * (n % 2))
+  expect play_with_lasting_delay(arrivals, 200ms) == 400
+}
+
+test "a third spike only begins after a calm run" {
+  (last, is_spike) = each((699, false), (700, true))
+  arrivals = stream(
+    last + 1,
+    n => 15_000 * min(n / 100, 2),
+    (n, created) => if [99, 199, last].has(n) { created + 100 } else { created },
+  )
+
+  // A copy neither counts in the run, if it's on time, nor breaks it, if it's late.
+  lags: List<Int> = each([], [0], [300])
+  copies = lags.map(lag => Arrival { ..arrivals[400], arrived: arrivals[400].arrived + lag })
+  var script = Script(arrivals + copies)
+  for (sequence, expected) in [(99, true), (199, true), (last, is_spike)] {
+    arrived = arrivals[sequence].arrived
+    while script.now <= arrived { _ = script.tick() }
+    expect script.buffer.is_in_spike(1ms * arrived) == expected
+  }
+}
+
+test "two stalls with only a pause between them leave the lasting delay alone" {
+  arrivals = stream(
+    2000,
+    n => 60_000 * (n / 1000),
+    (n, created) => match n {
+      985..=999 => 20_000
+      1000..=1014 => 80_300
+      else => created
+    },
+  )
+  _ = play_with_lasting_delay(arrivals, 0ms)
+}
+
+test "a stall in every 11 seconds leaves the lasting delay alone" {
+  arrivals = stream(
+    6000,
+    _ => 0,
+    (_, created) => {
+      if created < 11_000 { created } else { max(created, created / 11_000 * 11_000 + 300) }
+    },
+  )
+  _ = play_with_lasting_delay(arrivals, 0ms)
+}
