@@ -1,7 +1,9 @@
 // Spikes that come back, with pauses or calm items between them.
 
-import playout { Settings }
+import playout { Buffer, Item, Settings }
+import random
 import ./script { Arrival, Script }
+import ./traffic { pick }
 
 // Item n is made at 20n plus the pauses before it, and `arrival` is given n and that time.
 fn stream(count: Size, pauses: fn(Int) -> Int, arrival: fn(Int, Int) -> Int) -> List<Arrival> {
@@ -69,4 +71,35 @@ test "a stall in every 11 seconds leaves the lasting delay alone" {
     },
   )
   _ = play_with_lasting_delay(arrivals, 0ms)
+}
+
+test "jitter that keeps coming back is learned, however long the pauses" (seed: Int) {
+  var rng = random.new(seed)
+  drawn = traffic.draw_settings(edit rng)
+
+  // Every second item is late. These make that too many to lose, and too close to be isolated.
+  settings = Settings {
+    ..drawn,
+    target_loss: min(drawn.target_loss, 0.1),
+    memory: max(drawn.memory, 30),
+    spike_spacing: max(drawn.spike_spacing, drawn.interval * 15),
+  }
+
+  Settings { interval, max_delay, spike_length, spike_spacing, .. } = settings
+  jitter = 1us * rng.below(max_delay.micros() + 1)
+  burst = pick(edit rng, [1, 2, 5, 12, 25])
+  pauses = [spike_spacing, spike_spacing + max_delay, 1h, spike_length, 0s]
+  kinds = pick(edit rng, [3, 5])
+  var arrivals = List<(Duration, Int, Duration)>(), sent = 0s
+  for sequence in 0..300 {
+    arrivals.push((sent + jitter * (sequence % 2), sequence, sent))
+    sent += interval
+      + if (sequence + 1) % burst == 0 { pick(edit rng, pauses[..kinds]) } else { 0s }
+  }
+
+  var buffer = Buffer<Int>.new(settings)
+  for (arrived, sequence, created) in arrivals.sorted() {
+    buffer.receive(Item { sequence, created, value: 0 }, arrived)
+    if sequence >= 150 { expect buffer.lasting_delay() >= jitter }
+  }
 }
