@@ -35,6 +35,27 @@ test "a cursor whose route gets slower by just under the maximum loses only two 
   expect script.buffer.counts() == Counts { received: 60, played: 40, skipped: 20 }
 }
 
+test "earlier spikes don't make a cursor wait any longer after its clock jumps back" {
+  spikes = each(0, 1, 2)
+  jump = each(490, 540, 600, 3_600_000)
+  (period, most_lost) = each((5000, 25), (10_400, 25), (15_000, 50))
+  var arrivals = List<Arrival>()
+  for move in 0..2 {
+    last_trip = if move < spikes { 200 } else { 0 }
+    arrivals += spurt([0; 24] + [last_trip], 25 * move, 15_000 * move)
+  }
+
+  for move in 0..3 {
+    items = spurt([0; 25], 50 + 25 * move, 30_000 + period * move)
+    arrivals += items.map(each => Arrival { ..each, created: each.created - jump })
+  }
+
+  var script = Script(arrivals)
+  script.now = 3
+  while not script.is_over() { _ = script.tick() }
+  expect script.buffer.counts().played >= arrivals.size - most_lost
+}
+
 test "an item that's lost just as a slower route moves into the baseline costs one tick" {
   arrivals = spurt([0; 100]) + spurt([200; 1400], 100, 2000)
   var script = Script(arrivals.filter(each => each.sequence != 1051))
