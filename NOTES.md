@@ -4,8 +4,6 @@
 - Should an item that's over the maximum delay be skipped out of turn? It takes one that was made too early for its number, or a route that has just got slower, to leave such an item behind one that can still play. It never plays, but it's only skipped once it reaches the front, so that items leave in order and the playable one isn't lost.
 - What if a creation time jumps forward just at a marked pause, with items still waiting? That can't be told from a longer pause in which a slow queue cleared. The mark is believed and the pause keeps half its length, so this jump can cost more than the waiting items (README.md has the limits). With no items waiting it's the other way round: the jump costs nothing, but a pause in which the route gets faster may lose over half its length.
 - Should an item that was over the maximum delay still count as over it once the route's slowness has moved into the baseline? The histogram doesn't keep how far over it was, so it's taken to have been just at the maximum. The lasting delay can then be too short until such items come again, but keeping them at the maximum would hold every item that long after each big change of route.
-- Are three spikes still isolated if no playable item comes in or between them? That can't be told from a cursor that moves now and then, on a clock that has jumped back. The third starts measuring afresh, which may raise the lasting delay to `initial_lateness`. Otherwise such a stream would never play again.
-- Should pauses count toward `spike_spacing`? They do, so in a stream of bursts that are under a second long and over 10 seconds apart, jitter past the threshold is never learned. With up to 200 ms of it, such a stream loses 15% for good, against a target of 2%. Counting only the time in which items flow would mend that, but two stalls with a long pause between them would then count.
 - Should measuring start afresh when a slower route puts most items over the maximum delay, but not all? It doesn't, since the maximum counts from a trip that's still recent. A route that's 470 ms slower, with 40 ms of jitter, loses about two items in three for up to 20 seconds. Starting afresh would save them, but would let lasting congestion take the real delay past the maximum.
 - Should the delay that a long stall adds get its own wait for a pause? It doesn't, so after a stall of a second or more, skips begin as soon as the spike is over, a second sooner than `patience`. A new wait would save a few skips, and keep the delay long for that second.
 - Should a mark with no pause in the creation times keep the item before it from being skipped? It does, so a sender that marks every item keeps a stall's delay for good. Frequent short pauses put off skips too, and one of 21 ms gives back only 1 ms. Skipping once patience runs out would mend both, but could cut the last item of a phrase.
@@ -19,6 +17,7 @@
 6. Playing never gets stuck: the next item isn't held back once it has waited as long as the lasting delay, and as long as the item before it.
 7. While items flow without a break, the delay waits for a pause before it changes.
 8. The reported delay is the one with which the item really played.
+9. Jitter that keeps coming back is learned, however long the pauses between my items.
 
 ## Other rules
 - A trip is recent for `memory` to twice `memory` items, not counting those in a spike. The trip of an item that's late or finds the buffer full counts too.
@@ -34,6 +33,8 @@
 - The delay waits `patience` from the last item that was the first, followed a pause of an interval or more, or played at the right delay. So a gap that outlasts that leaves no wait for the delay that it added.
 - The bounds come before patience: a tick stretches at once for the minimum, and skips at once for the maximum.
 - An item that's later than the lasting delay only counts once another arrives `spike_onset` or more after it, or to make room for another. There's room for `capacity` of them, or for as many as are made in `spike_onset + max_delay + spike_threshold` if that's more. If that arrival begins a spike, the item is set aside with the spike, however long ago it came. If a spike does count, only about its first `capacity` items do.
+- A calm run is `spike_spacing / interval` arrivals, rounded down, so that in a steady stream it takes no longer than `spike_spacing`. Items in a spike count in it, as do late ones, unless they're past the threshold.
 - When the fastest recent trip gets slower, the lateness that's been heard is lessened to match: by whole steps of `resolution` for what already counts, and exactly for what's set aside or waiting to count. Lateness over the maximum delay is first cut to the first step that reaches that.
 - An item is unplayable if it's later than the maximum delay. From a tick that skips and plays nothing, until one plays, so is an item that's less than an interval under the maximum, though it's still kept.
 - If every item has been unplayable for longer than a spike lasts, measuring starts afresh, from `initial_lateness`. That waits out a spike, and in a calm time waits `spike_onset` to see whether one begins, unless those items have been in two already. An item that's within both the maximum and the threshold may be jitter, so it waits a further `spike_length + spike_threshold`. A route that's slower by less than that moves out of the delay, and into the baseline, within twice `memory` items.
+- While no spike can begin for want of a calm run, an item past the threshold has neither of those two further waits. If the unplayable items began with such an item, and none was in a spike, it's enough to be past the threshold of the lasting delay from before them, since they may have raised it.

@@ -11,6 +11,7 @@ must only panic explicitly
 import ./config
 import ./lateness/estimator { Estimator, Reading }
 import ./lateness/loss
+import ./lateness/spikes { SpikeFilter }
 import ./pacing { Outlook, Pacer, Timing }
 import ./waiting { Held, Queue }
 
@@ -51,6 +52,7 @@ pub fn Buffer.new(settings: Settings = Settings {}) -> Buffer<T> fails InvalidSe
     result.position() is none
       and result.delay() is none
       and not result.is_expiring()
+      and identical(result.estimator.filter, SpikeFilter())
       and every time: Duration { not result.is_patient(time) }
   }
 

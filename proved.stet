@@ -157,6 +157,54 @@ pub fn forget_trips(edit buffer: Buffer<Text>, fastest: Duration, calls: [Call])
   age < 2 * memory or buffer.estimator.baseline.fastest >= fastest
 }
 
+// Whatever calls are made, an item past the threshold begins a spike just when no other has come
+// within `spike_spacing`, and fewer than two spikes have begun since a calm run or a fresh start.
+pub fn count_spikes(settings: Settings, calls: [Call]) -> ProofOnly<Bool> fails InvalidSettings {
+  claim if succeeds { result }
+
+  var buffer = Buffer<Text>.new(settings)
+  spec var spikes = 0
+  spec var run = 0
+  spec var last_outlier: Duration? = none
+  spec var is_right = true
+  for call in calls {
+    invariant identical(buffer.settings(), settings) and is_right
+    invariant buffer.estimator.filter.recent_spikes == spikes
+    invariant buffer.estimator.filter.calm_items == run
+    invariant buffer.estimator.filter.last_outlier == last_outlier
+
+    match call {
+      :receive(item, arrived) => {
+        spec is_fresh = buffer.estimator.starts_afresh(item.created, arrived, buffer.is_expiring())
+        lateness = buffer.estimator.lateness_of(item.created, arrived)
+        is_outlier = lateness - buffer.lasting_delay() > settings.spike_threshold
+        was_in_spike = buffer.is_in_spike(arrived)
+        if buffer.receive(item, arrived) is :duplicate { continue }
+
+        spec is_high = is_outlier and not is_fresh
+        spec is_soon = last_outlier is some(time) and arrived - time <= settings.spike_spacing
+        spec begins = is_high and not was_in_spike and not is_soon and spikes < 2
+        spec is_right = is_right and buffer.is_in_spike(arrived) == (was_in_spike or begins)
+        spec last_outlier = if is_high {
+          some(arrived)
+        } else if is_fresh {
+          none
+        } else {
+          last_outlier
+        }
+
+        spec run = if is_high { 0 } else if is_fresh { 1 } else { run + 1 }
+        spec is_calm_run = run >= settings.spike_spacing / settings.interval
+        spec spikes = if is_fresh or is_calm_run { 0 } else { spikes + Int(begins) }
+      }
+      :mark_pause(after) => buffer.mark_pause(after)
+      :tick(now) => _ = buffer.tick(now)
+    }
+  }
+
+  proof_only(is_right)
+}
+
 // One isolated spike, of any height and shape, never takes the lasting delay above a step that
 // allows for the jitter before and after it. While it lasts, it doesn't move the delay at all.
 pub fn ride_out_spike(
@@ -168,7 +216,9 @@ pub fn ride_out_spike(
 ) -> Bool {
   proved require buffer.estimator.is_under(step, none)
   proved require if buffer.estimator.outage is some(outage) {
-    outage.spikes < 2 and outage.onset is none
+    outage.spikes < 2
+      and outage.onset is none
+      and (outage.delay_before is none or not buffer.estimator.filter.needs_calm_run())
   }
 
   require buffer.estimator.filter.is_calm(start, buffer.settings())
@@ -185,11 +235,15 @@ pub fn ride_out_spike(
   for call in spike {
     invariant identical(buffer.settings(), settings) and buffer.lasting_delay().micros() <= ceiling
     invariant if at_peak is none and buffer.estimator.outage is some(outage) {
-      outage.spikes < 2 and (outage.onset else start) >= start
+      outage.spikes < 2
+        and (outage.onset else start) >= start
+        and (outage.delay_before is none or not buffer.estimator.filter.needs_calm_run())
     }
 
     invariant if at_peak is some(delay) {
-      buffer.lasting_delay() == delay and buffer.estimator.filter.has_peaked(start)
+      buffer.lasting_delay() == delay
+        and buffer.estimator.filter.has_peaked(start)
+        and buffer.estimator.outage?.delay_before is none
     } else {
       buffer.estimator.is_under(step, start)
         and buffer.estimator.filter.is_calm(start, settings)
@@ -208,6 +262,12 @@ pub fn ride_out_spike(
         is_outlier =
           buffer.estimator.lateness_of(item.created, arrived) - before > settings.spike_threshold
         if at_peak is none and not is_outlier and is_too_slow { return true }
+
+        // Nor is it one if two have begun since the last calm run.
+        if at_peak is none and is_outlier and buffer.estimator.filter.needs_calm_run() {
+          return true
+        }
+
         if buffer.receive(item, arrived) is not :duplicate and is_outlier {
           at_peak = at_peak else before
         }
@@ -223,6 +283,7 @@ pub fn ride_out_spike(
   if at_peak is none { return true }
   for call in after {
     invariant identical(buffer.settings(), settings) and buffer.estimator.is_under(step, none)
+    invariant buffer.estimator.outage?.delay_before is none
 
     match call {
       :receive(item, arrived) => {

@@ -33,6 +33,9 @@ pub type Estimator {
 pub data Outage {
   since: Duration,
 
+  // The lasting delay from before it, if it began with an outlier and has been in no spike.
+  delay_before: Duration?,
+
   // How many spikes its items have been in.
   spikes: Int = 0,
 
@@ -47,6 +50,7 @@ pub data Reading { fastest_trip: Duration, lateness: Duration, is_outlier: Bool 
 pub fn Estimator.new(settings: ValidSettings) -> Estimator {
   claim identical(result.settings, settings)
   claim result.baseline == Baseline(settings.memory) and result.outage is none
+  claim identical(result.filter, SpikeFilter())
   claim result.heard.items == [settings.initial_lateness.micros()]
 
   target_loss = (settings.target_loss * 1e6).round().to_int(0, 1_000_000)
@@ -106,10 +110,11 @@ pub fn Estimator.observe(
   lateness = @baseline.measure(arrived - created)
   fastest_trip = @baseline.fastest
   lasting_delay = @lasting_delay()
+  is_outlier = spikes.is_outlier(lateness, lasting_delay, @settings)
   was_in_spike = @is_in_spike(arrived)
   lessons = @filter.sift(Sample { lateness, arrived }, lasting_delay, @settings)
   if lateness > @playable_lateness(is_expiring) {
-    @note_unplayable(arrived, was_in_spike)
+    @note_unplayable(arrived, is_outlier, was_in_spike)
   } else {
     @outage = none
   }
@@ -132,7 +137,6 @@ pub fn Estimator.observe(
 
   // A spike mustn't raise the baseline either, since every item would be held that much longer.
   if not @is_in_spike(arrived) { @advance_baseline() }
-  is_outlier = spikes.is_outlier(lateness, lasting_delay, @settings)
   Reading { fastest_trip, lateness, is_outlier }
 }
 
@@ -152,9 +156,14 @@ fn Estimator.has_lost_track(self, created: Duration, arrived: Duration, is_expir
   if lateness <= @playable_lateness(is_expiring) or @is_in_spike(arrived) { return false }
   if arrived - outage.since <= @settings.spike_length { return false }
 
+  // If no spike can begin, an outlier has none to wait for. And with no spike to hold the lasting
+  // delay down, these items may have raised it themselves, so the one before them counts too.
+  is_outlier = spikes.is_outlier(lateness, @lasting_delay(), @settings)
+  was_outlier = outage.delay_before is some(delay) and spikes.is_outlier(lateness, delay, @settings)
+  if (is_outlier or was_outlier) and @filter.needs_calm_run() { return true }
+
   // What could be mere jitter has to go on by itself, or a spike before it would raise the delay.
   // It gets the threshold's time as well, since a gap's first items lose their turns anyway.
-  is_outlier = spikes.is_outlier(lateness, @lasting_delay(), @settings)
   overtime = arrived - (outage.onset else arrived)
   may_be_jitter = not is_outlier and lateness <= @settings.max_delay
   if may_be_jitter and overtime <= @settings.spike_length + @settings.spike_threshold {
@@ -168,9 +177,11 @@ fn Estimator.has_lost_track(self, created: Duration, arrived: Duration, is_expir
 }
 
 // Adds an item that has just been sifted to the outage.
-fn Estimator.note_unplayable(edit self, arrived: Duration, was_in_spike: Bool) {
-  var outage = @outage else Outage { since: arrived }
+fn Estimator.note_unplayable(edit self, arrived: Duration, is_outlier: Bool, was_in_spike: Bool) {
+  delay_before = if is_outlier { some(@lasting_delay()) } else { none }
+  var outage = @outage else Outage { since: arrived, delay_before }
   if @is_in_spike(arrived) {
+    outage.delay_before = none
     outage.onset = none
     if not was_in_spike or @outage is none { outage.spikes += 1 }
   } else if arrived - outage.since > @settings.spike_length {
@@ -262,6 +273,7 @@ pub spec fn is_unplayable(lateness: Duration, is_expiring: Bool, settings: Valid
 
 // With this item, every one has been unplayable for longer than a spike lasts.
 // It isn't in a spike, and can't be jitter, or the onset or the start of their first or second.
+// While a calm run is needed, an item past the threshold is taken for none of those.
 pub spec fn Estimator.starts_afresh(
   self,
   created: Duration,
@@ -277,10 +289,13 @@ pub spec fn Estimator.starts_afresh(
   may_be_jitter = lateness - @lasting_delay() <= spike_threshold
     and lateness <= @settings.max_delay
     and overtime <= spike_length + spike_threshold
+  is_one_too_many = @filter.recent_spikes >= 2
+    and (lateness - @lasting_delay() > spike_threshold
+      or (outage.delay_before is some(delay) and lateness - delay > spike_threshold))
   is_unplayable(lateness, is_expiring, @settings)
     and arrived - outage.since > spike_length
-    and not may_be_jitter
-    and (not may_be_spike or is_soon_after_outlier or outage.spikes >= 2)
+    and (is_one_too_many
+      or (not may_be_jitter and (not may_be_spike or is_soon_after_outlier or outage.spikes >= 2)))
     and not (@filter.began is some(began) and arrived - began <= spike_length)
 }
 
@@ -299,13 +314,25 @@ pub spec fn Estimator.has_measured(
 
   is_lost = is_unplayable(trip - before.fastest_trip(), is_expiring, @settings)
   @baseline.follows(before.baseline, trip, not @is_in_spike(arrived))
-    and if is_lost { @has_extended_outage(before, arrived) } else { @outage is none }
+    and if is_lost { @has_extended_outage(before, trip, arrived) } else { @outage is none }
 }
 
-spec fn Estimator.has_extended_outage(self, before: Estimator, arrived: Duration) -> Bool {
+spec fn Estimator.has_extended_outage(
+  self,
+  before: Estimator,
+  trip: Duration,
+  arrived: Duration,
+) -> Bool {
   outage = @outage else return false
-  was = before.outage else Outage { since: arrived }
+  delay = before.lasting_delay()
+  is_outlier = trip - before.fastest_trip() - delay > @settings.spike_threshold
+  delay_before = if is_outlier { some(delay) } else { none }
+  was = before.outage else Outage { since: arrived, delay_before }
   if outage.since != was.since { return false }
+  if outage.delay_before != (if @is_in_spike(arrived) { none } else { was.delay_before }) {
+    return false
+  }
+
   if @is_in_spike(arrived) {
     is_counted = before.outage is not none and before.is_in_spike(arrived)
     return outage.onset is none and outage.spikes == was.spikes + Int(not is_counted)
@@ -321,7 +348,7 @@ pub spec fn Estimator.is_under(self, step: Int, start: Duration?) -> Bool {
   @lasting_delay().micros() <= ceiling and @filter.is_under(ceiling, start)
 }
 
-// What one more item has done about spikes, unless it started afresh.
+// What one more item has done about spikes. A fresh start forgets them.
 pub spec fn Estimator.has_sifted(
   self,
   before: Estimator,
@@ -329,7 +356,13 @@ pub spec fn Estimator.has_sifted(
   arrived: Duration,
   is_expiring: Bool,
 ) -> Bool {
-  if before.starts_afresh(created, arrived, is_expiring) { return not @is_in_spike(arrived) }
+  if before.starts_afresh(created, arrived, is_expiring) {
+    return @filter.began is none
+      and @filter.last_outlier is none
+      and @filter.recent_spikes == 0
+      and @filter.calm_items == 1
+  }
+
   lateness = before.lateness_of(created, arrived)
   is_outlier = lateness - before.lasting_delay() > @settings.spike_threshold
   is_held = @lasting_delay() == before.lasting_delay()
@@ -337,13 +370,14 @@ pub spec fn Estimator.has_sifted(
     return false
   }
 
+  if not @filter.has_counted(before.filter, is_outlier, arrived, @settings) { return false }
   if before.is_in_spike(arrived) {
     return is_held
       and @filter.began == before.filter.began
       and identical(@filter.suspects, before.filter.suspects)
   }
 
-  if is_outlier and before.filter.is_calm(arrived, @settings) {
+  if is_outlier and before.filter.may_begin_spike(arrived, @settings) {
     return is_held and @filter.began == arrived and @filter.suspects.size == 0
   }
 

@@ -3,6 +3,9 @@
 // An outlier is an item that's later than the lasting delay by more than the spike threshold. One
 // that comes in a calm time begins a spike, and everything around it is set aside. That's only
 // learned from if another outlier shows that the spike wasn't brief, or wasn't isolated.
+//
+// Pauses alone may keep two spikes apart, but a third needs a calm run of items before it.
+// Otherwise each short burst's jitter would pass for another spike, and never be learned.
 
 import ../config { ValidSettings }
 
@@ -16,6 +19,10 @@ pub type SpikeFilter {
   // When the last spike began, and the lateness of its items.
   pub readonly began: Duration? = none,
   set_aside: List<Duration> = [],
+
+  // The items that have come since the last outlier, and the spikes since the last calm run.
+  pub readonly calm_items: Int = 0,
+  pub readonly recent_spikes: Int = 0,
 }
 
 pub fn SpikeFilter.new() -> SpikeFilter { SpikeFilter {} }
@@ -32,6 +39,9 @@ pub fn SpikeFilter.is_calm(self, now: Duration, settings: ValidSettings) -> Bool
   if @last_outlier is some(time) { now - time > settings.spike_spacing } else { true }
 }
 
+// Whether no spike may begin, however long it's been since the last outlier.
+pub fn SpikeFilter.needs_calm_run(self) -> Bool { @recent_spikes >= 2 }
+
 // Takes in an item, and returns each lateness that the histogram should now learn.
 pub fn SpikeFilter.sift(
   edit self,
@@ -43,9 +53,10 @@ pub fn SpikeFilter.sift(
   spec is_high = sample.lateness - lasting_delay > settings.spike_threshold
 
   claim @last_outlier == if is_high { some(sample.arrived) } else { before.last_outlier }
+  claim @has_counted(before, is_high, sample.arrived, settings)
   claim if before.is_in_spike(sample.arrived, settings) {
     result.size == 0 and @began == before.began and identical(@suspects, before.suspects)
-  } else if is_high and before.is_calm(sample.arrived, settings) {
+  } else if is_high and before.may_begin_spike(sample.arrived, settings) {
     result.size == 0 and @began == sample.arrived and @suspects.size == 0
   } else {
     @began == before.began
@@ -78,14 +89,20 @@ pub fn SpikeFilter.sift(
 
   was_calm = @is_calm(sample.arrived, settings)
   is_far_out = is_outlier(sample.lateness, lasting_delay, settings)
-  if is_far_out { @last_outlier = sample.arrived }
+  if is_far_out {
+    @last_outlier = sample.arrived
+    @calm_items = 0
+  } else {
+    @calm_items += 1
+    if @calm_items >= settings.spike_spacing / settings.interval { @recent_spikes = 0 }
+  }
 
   if @is_in_spike(sample.arrived, settings) {
     if @set_aside.size < settings.capacity { @set_aside.push(sample.lateness) }
     return []
   }
 
-  if is_far_out and was_calm {
+  if is_far_out and was_calm and not @needs_calm_run() {
     @begin_spike(sample)
     return []
   }
@@ -112,6 +129,7 @@ pub fn SpikeFilter.shift_down(edit self, rise: Duration) {
 
 fn SpikeFilter.begin_spike(edit self, outlier: Sample) {
   @began = outlier.arrived
+  @recent_spikes += 1
   @set_aside = @suspects.map(suspect => suspect.lateness) + [outlier.lateness]
   @suspects.clear()
 }
@@ -151,10 +169,35 @@ pub fn SpikeFilter.is_full(self, settings: ValidSettings) -> Bool {
   @suspects.size >= settings.capacity and settings.interval * @suspects.size >= span
 }
 
+// An outlier that arrived now would begin a spike.
+pub spec fn SpikeFilter.may_begin_spike(self, now: Duration, settings: ValidSettings) -> Bool {
+  @is_calm(now, settings) and not @is_in_spike(now, settings) and @recent_spikes < 2
+}
+
+// What one more item has done to the calm run, and to the count of spikes since the last one.
+pub spec fn SpikeFilter.has_counted(
+  self,
+  before: SpikeFilter,
+  is_high: Bool,
+  arrived: Duration,
+  settings: ValidSettings,
+) -> Bool {
+  if is_high {
+    return @calm_items == 0
+      and @recent_spikes == before.recent_spikes + Int(before.may_begin_spike(arrived, settings))
+  }
+
+  is_calm_run = @calm_items >= settings.spike_spacing / settings.interval
+  @calm_items == before.calm_items + 1
+    and @recent_spikes == if is_calm_run { 0 } else { before.recent_spikes }
+}
+
 // It knows of the same spikes and suspects, and none of those has got any later.
 pub spec fn SpikeFilter.is_no_later_than(self, before: SpikeFilter) -> Bool {
   @began == before.began
     and @last_outlier == before.last_outlier
+    and @calm_items == before.calm_items
+    and @recent_spikes == before.recent_spikes
     and @suspects.size == before.suspects.size
     and every at, suspect in @suspects {
       suspect.arrived == before.suspects[at].arrived

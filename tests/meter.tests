@@ -9,7 +9,8 @@ pub data Trip {
   lateness: Duration,
   is_playable: Bool,
 
-  // Whether it was later than the lasting delay by more than the spike threshold.
+  // The lasting delay as it came, and whether it was later than that by more than the threshold.
+  lasting_delay: Duration,
   is_outlier: Bool,
   begins_spike: Bool,
   is_in_spike: Bool,
@@ -60,6 +61,18 @@ fn Meter.is_calm(self, now: Duration) -> Bool {
   @trips.all(trip => not trip.is_outlier or now > trip.arrived + @settings.spike_spacing)
 }
 
+// Two spikes have begun since the last calm run, or since measuring began.
+fn Meter.has_had_two_spikes(self) -> Bool {
+  var spikes = 0, run = 0
+  for trip in reverse @trips {
+    run = if trip.is_outlier { 0 } else { run + 1 }
+    if run == @settings.spike_spacing / @settings.interval { break }
+    if trip.begins_spike { spikes += 1 }
+  }
+
+  spikes >= 2
+}
+
 fn Meter.block(self) -> Int {
   @trips.count(trip => not trip.is_in_spike) / @settings.memory
 }
@@ -67,7 +80,8 @@ fn Meter.block(self) -> Int {
 fn Meter.judge(self, length: Duration, arrived: Duration, lasting_delay: Duration) -> Trip {
   lateness = max(length - (@fastest_recent_trip() else length), 0s)
   is_outlier = lateness > lasting_delay + @settings.spike_threshold
-  begins_spike = is_outlier and @is_calm(arrived) and not @is_in_spike(arrived)
+  begins_spike =
+    is_outlier and @is_calm(arrived) and not @is_in_spike(arrived) and not @has_had_two_spikes()
   is_in_spike = begins_spike or @is_in_spike(arrived)
   wait = if @is_expiring { @settings.interval } else { 0s }
   is_playable = lateness + wait <= @settings.max_delay
@@ -76,6 +90,7 @@ fn Meter.judge(self, length: Duration, arrived: Duration, lasting_delay: Duratio
     arrived,
     lateness,
     is_playable,
+    lasting_delay,
     is_outlier,
     begins_spike,
     is_in_spike,
@@ -92,6 +107,13 @@ fn Meter.starts_afresh(self, next: Trip) -> Bool {
   deadline = (run.first() else next).arrived + @settings.spike_length
   if next.arrived <= deadline { return false }
 
+  spikes = Int(run[0].is_in_spike) + run[1..].count(trip => trip.begins_spike)
+  is_past_threshold = next.is_outlier
+    or (spikes == 0
+      and run[0].is_outlier
+      and next.lateness > run[0].lasting_delay + @settings.spike_threshold)
+  if is_past_threshold and @has_had_two_spikes() { return true }
+
   last_in_spike = run.find_last_where(trip => trip.is_in_spike) else -1
   first = run[last_in_spike + 1..].first_where(trip => trip.arrived > deadline) else next
   if not next.is_outlier and next.lateness <= @settings.max_delay {
@@ -99,7 +121,6 @@ fn Meter.starts_afresh(self, next: Trip) -> Bool {
     if next.arrived <= first.arrived + grace { return false }
   }
 
-  spikes = Int(run[0].is_in_spike) + run[1..].count(trip => trip.begins_spike)
   if spikes >= 2 or not @is_calm(next.arrived) { return true }
   not next.is_outlier and first.arrived + @settings.spike_onset <= next.arrived
 }

@@ -37,7 +37,7 @@ test "a cursor whose route gets slower by just under the maximum loses only two 
 
 test "earlier spikes don't make a cursor wait any longer after its clock jumps back" {
   spikes = each(0, 1, 2)
-  jump = each(490, 540, 600, 3_600_000)
+  jump = each(490, 499, 540, 600, 3_600_000)
   (period, most_lost) = each((5000, 25), (10_400, 25), (15_000, 50))
   var arrivals = List<Arrival>()
   for move in 0..2 {
