@@ -69,6 +69,15 @@ test "an unmarked pause in a backlog gives back the delay that the faster trips 
   expect script.ticks(3) == "0 1 2" and script.buffer.delay() == 180ms
 }
 
+test "a pause in a backlog plays for as long unmarked as marked" {
+  (pause, said) = each((300, "4 . . . . . . . . 5"), (100, "4 . . . 5"))
+  arrivals = spurt([0; 5]) + spurt([0; 95], 5, 100 + pause)
+  var script = Script(arrivals.map(each => Arrival { ..each, arrived: max(each.created, 440) }))
+  if each(true, false) { script.buffer.mark_pause(after: 4) }
+  _ = script.ticks(520 / 20)
+  expect script.ticks(said.words().count()) == said
+}
+
 test "an item that's put over the maximum behind a playable one is skipped in its turn" {
   // Item 1 says that it was made a second later than it was, and is overtaken by item 2.
   arrivals = spurt([0, none, 0]) + [Arrival { sequence: 1, created: 1020, arrived: 40 }]
