@@ -1,5 +1,7 @@
-import playout { Settings }
+import playout { Buffer, Item, Settings }
+import random
 import ./script { Script, spurt }
+import ./traffic { Call }
 
 test "a marked pause is covered as one, and keeps its length" {
   var script = Script(spurt([0, 0]) + spurt([0, 0], 2, 160))
@@ -92,4 +94,41 @@ test "of too many marks, the nearest are kept" {
   var script = Script(spurt([0]), Settings { capacity: 2 })
   for after in [50, 60, 0, 70] { script.buffer.mark_pause(after) }
   expect script.ticks(5) == ". . . 0 ."
+}
+
+// The items after which the creation times leave a whole interval unaccounted for.
+fn ends_of_phrases(calls: [Call], interval: Duration) -> List<Int> {
+  var times = Map<Int, Duration>()
+  for call in calls {
+    if call is :receive(item, _) { times[item.sequence] = item.created }
+  }
+
+  times.filter_map((sequence, created) => {
+    if (try times.get(sequence + 1)) - created >= interval * 2 { some(sequence) } else { none }
+  })
+}
+
+test "marking the pauses that the creation times show never changes when an item plays" (
+  seed: Int,
+) {
+  var rng = random.new(seed)
+  settings = Settings { ..traffic.draw_settings(edit rng), capacity: 1000 }
+
+  // A clock that goes back can hide a pause from the items around it, if those between are lost.
+  calls = traffic.draw_calls(edit rng, settings, can_go_back: false)
+  var marked = Buffer<Int>.new(settings), unmarked = Buffer<Int>.new(settings)
+  for after in ends_of_phrases(calls, settings.interval) { marked.mark_pause(after) }
+  for call in calls {
+    match call {
+      :receive(item, arrived) =>
+        expect marked.receive(item, arrived) == unmarked.receive(item, arrived)
+      :mark_pause(_) => {}
+      :tick(now) => {
+        with_marks = marked.tick(now)
+        without = unmarked.tick(now)
+        expect with_marks == without
+          or (with_marks is :cover(:pause) and without is :cover(:missing))
+      }
+    }
+  }
 }

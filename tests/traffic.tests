@@ -35,14 +35,14 @@ data Timed { time: Duration, call: Call }
 
 // Items meet jitter, loss, copying, stalls and changes of route, and their clock jumps. The sender
 // marks most of its pauses, not always in time. Some players miss ticks or tick unevenly.
-pub fn draw_calls(edit rng: Rng, settings: Settings) -> List<Call> {
-  calls = draw_arrivals(edit rng, settings)
+pub fn draw_calls(edit rng: Rng, settings: Settings, can_go_back: Bool = true) -> List<Call> {
+  calls = draw_arrivals(edit rng, settings, can_go_back)
   end = (calls.map(each => each.time).max() else 0s) + settings.max_delay + settings.interval
   in_order = (calls + draw_ticks(edit rng, settings, end)).sorted_by(each => each.time)
   in_order.map(each => each.call)
 }
 
-fn draw_arrivals(edit rng: Rng, settings: Settings) -> List<Timed> {
+fn draw_arrivals(edit rng: Rng, settings: Settings, can_go_back: Bool) -> List<Timed> {
   unit = settings.interval / 4
   far = 2 * (settings.max_delay / unit)
   trouble = pick(edit rng, [0.005, 0.02, 0.05])
@@ -52,10 +52,10 @@ fn draw_arrivals(edit rng: Rng, settings: Settings) -> List<Timed> {
     if sequence == 0 or rng.chance(trouble) { jitter = pick(edit rng, [1, 4, 10, 25]) }
     if rng.chance(trouble) { route = unit * rng.below(far) }
     if rng.chance(trouble) { stalled_until = sent + unit * rng.below(far) }
-    if rng.chance(trouble / 3.0) { clock += unit * rng.between(-far, far) }
+    if rng.chance(trouble / 3.0) { clock += unit * rng.between(if can_go_back { -far } else { 0 }, far) }
 
     // Now and then an item has the creation time of the one before it.
-    if rng.chance(trouble / 3.0) { clock -= settings.interval }
+    if can_go_back and rng.chance(trouble / 3.0) { clock -= settings.interval }
     item = Item { sequence, created: clock + sent, value: sequence }
     ends_phrase = rng.chance(trouble)
     for _ in 0..if rng.chance(3.0 * trouble) { rng.below(3) } else { 1 } {
