@@ -11,10 +11,7 @@ pub data Timing {
 
   // The trip that the delay counts from.
   fastest_trip: Duration,
-
-  // The part of the delay which faster trips added while the item waited.
-  added_delay: Duration = 0s,
-} where added_delay >= 0s
+}
 
 // What a tick has to go on, which includes the first two items that are waiting.
 pub data Outlook {
@@ -204,11 +201,7 @@ fn Pacer.resuming_delay(
     // A pause keeps half its length, so that phrases don't run together. It can always give up one
     // tick, or waiting for the next tick would add to the delay at every short pause.
     spare = max(silence(last, first, settings) / 2, settings.interval)
-
-    // An unmarked pause may be a clock that jumped forward, which looks like a faster trip too.
-    // Carrying on the delay that it added would cost skips, long after the jump.
-    carried = if @has_mark_before(first) { kept } else { min(kept, last.delay - last.added_delay) }
-    return max(outlook.lasting_delay, carried - spare)
+    return max(outlook.lasting_delay, kept - spare)
   }
 
   // Missing items leave the delay as it was, to the nearest tick, unless it can't wait for a pause.
@@ -303,6 +296,22 @@ fn silence(from: Timing, to: Timing, settings: ValidSettings) -> Duration {
 
 fn distance(from: Int, to: Int) -> i128 { i128(to) - from }
 
+// A pause that the creation times show ends at the same tick, whatever has been marked.
+pub proof fn marks_leave_pauses_alone(
+  one: Pacer,
+  other: Pacer,
+  outlook: Outlook,
+  settings: ValidSettings,
+) {
+  require identical(one, Pacer { ..other, pauses: one.pauses })
+  require outlook.first is some(first)
+    and one.last_played is some(last)
+    and last.sequence < first.sequence
+    and shows_pause(last, first.sequence, first.created, settings)
+  claim outlook.played_by(one.choose(outlook, settings))
+    == outlook.played_by(other.choose(outlook, settings))
+}
+
 // The claims are written in these terms.
 
 // A tick has covered this item's turn, and the item isn't forgiven for its lateness, its place in
@@ -323,6 +332,16 @@ pub spec fn Pacer.has_lost_turn(
     and not @pauses_before(sequence, created, settings)
 }
 
+// The creation times leave a whole interval to spare between these two items.
+spec fn shows_pause(
+  from: Timing,
+  sequence: Int,
+  created: Duration,
+  settings: ValidSettings,
+) -> Bool {
+  (created - from.created).micros() >= (sequence - from.sequence + 1) * settings.interval.micros()
+}
+
 // Since the last item played, there's a mark before this one, or a whole interval to spare.
 pub spec fn Pacer.pauses_before(
   self,
@@ -331,7 +350,7 @@ pub spec fn Pacer.pauses_before(
   settings: ValidSettings,
 ) -> Bool {
   last = @last_played else return true
-  (created - last.created).micros() >= (sequence - last.sequence + 1) * settings.interval.micros()
+  shows_pause(last, sequence, created, settings)
     or any mark in @pauses.entries() { mark.key < sequence }
 }
 

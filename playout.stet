@@ -321,7 +321,6 @@ fn Buffer.timing(self, held: Held<T>, now: Duration) -> Timing {
     created: held.item.created,
     delay: now - @queue.earliest(held),
     fastest_trip: @queue.earliest(held) - held.item.created,
-    added_delay: held.earliest_on_arrival - @queue.earliest(held),
   }
 }
 

@@ -17,13 +17,10 @@ pub data Held<T: Owned> {
 
   // An item's delay is the time since `Queue.earliest`, which is never after this.
   earliest_at_most: Duration,
-
-  // What that time was before any faster trip moved it.
-  earliest_on_arrival: Duration,
-} where earliest_at_most <= earliest_on_arrival
+}
 
 pub fn Held.new(take item: Item<T>, earliest: Duration) -> Held<T> {
-  Held { item, earliest_at_most: earliest, earliest_on_arrival: earliest }
+  Held { item, earliest_at_most: earliest }
 }
 
 pub type Receipt = waiting | late | skipped | duplicate

@@ -51,22 +51,12 @@ test "a slow queue that clears in mid-call has its stale items skipped" {
   expect script.ticks(1) == skipping(97, 109) and script.buffer.delay() == 500ms
 }
 
-// Two phrases with 120 ms between them, all of which arrives at 300.
-fn backlog_with_pause() -> Script {
-  Script(spurt([300, 280]) + spurt([140, 120, 100, 80, 60, 40, 20, 0], 2, 160))
-}
-
-test "a marked pause in a backlog keeps half its length" {
-  var script = backlog_with_pause()
-  script.buffer.mark_pause(after: 1)
+test "a pause in a backlog keeps half its length" {
+  // Two phrases with 120 ms between them, all of which arrives at 300.
+  var script = Script(spurt([300, 280]) + spurt([140, 120, 100, 80, 60, 40, 20, 0], 2, 160))
+  if each(true, false) { script.buffer.mark_pause(after: 1) }
   _ = script.ticks(15)
   expect script.ticks(6) == "0 1 . . . 2" and script.buffer.delay() == 240ms
-}
-
-test "an unmarked pause in a backlog gives back the delay that the faster trips added" {
-  var script = backlog_with_pause()
-  _ = script.ticks(15)
-  expect script.ticks(3) == "0 1 2" and script.buffer.delay() == 180ms
 }
 
 test "a pause in a backlog plays for as long unmarked as marked" {

@@ -8,7 +8,7 @@ fn played_with_error(error: fn(Int) -> Int) -> Script {
   arrivals =
     spurt([0; 500]).map(each => Arrival { ..each, created: each.created + error(each.sequence) })
   var script = Script(arrivals, Settings { min_delay: 60ms })
-  _ = script.ticks(503)
+  while not script.is_over() { _ = script.tick() }
   script
 }
 
@@ -17,11 +17,15 @@ test "a sender's clock that jumps forward costs the items that are waiting" {
   expect script.buffer.counts() == Counts { received: 500, played: 497, skipped: 3 }
 }
 
-test "a smaller jump forward costs no more than those, and leaves no delay behind" {
+test "a smaller jump forward costs no more than those and half its own length" {
   jump = 13 * each(0..50)
   script = played_with_error(sequence => if sequence >= 200 { jump } else { 0 })
-  expect script.buffer.counts().played >= if jump <= 440 { 500 } else { 497 }
-  expect script.buffer.delay() == 60ms
+  waiting = if jump <= 440 { 0 } else { 3 }
+  in_half = if jump <= 500 { jump / 2 / 20 } else { 0 }
+  expect script.buffer.counts().played >= 500 - waiting - in_half
+
+  // One tick over the lasting delay isn't worth a skip.
+  expect script.buffer.delay() == if 20 < jump <= 480 { 80ms } else { 60ms }
 }
 
 test "a sender's clock that jumps back costs the length of a spike" {

@@ -5,27 +5,15 @@ import random
 import ./meter { Meter, Trip }
 import ./traffic
 
-data Waiter { sequence: Int, created: Duration, fastest: Duration, fastest_on_arrival: Duration }
+data Waiter { sequence: Int, created: Duration, fastest: Duration }
 
 fn Waiter.delay(self, now: Duration) -> Duration { now - @created - @fastest }
 
 fn Waiter.as_played(self, now: Duration) -> Played {
-  Played {
-    sequence: @sequence,
-    created: @created,
-    delay: @delay(now),
-    fastest: @fastest,
-    from_faster_trips: @fastest_on_arrival - @fastest,
-  }
+  Played { sequence: @sequence, created: @created, delay: @delay(now), fastest: @fastest }
 }
 
-data Played {
-  sequence: Int,
-  created: Duration,
-  delay: Duration,
-  fastest: Duration,
-  from_faster_trips: Duration,
-}
+data Played { sequence: Int, created: Duration, delay: Duration, fastest: Duration }
 
 // What a tick does with the first item that's within the maximum delay.
 type Pace = play | stretch | skip | cover
@@ -74,7 +62,7 @@ fn Model.receive(edit self, sequence: Int, created: Duration, arrived: Duration)
   for edit waiter in @waiting { waiter.fastest = min(waiter.fastest, trip.length) }
   if receipt is :waiting {
     fastest = trip.length - trip.lateness
-    @waiting.push(Waiter { sequence, created, fastest, fastest_on_arrival: fastest })
+    @waiting.push(Waiter { sequence, created, fastest })
     @waiting.sort_by(waiter => waiter.sequence)
   }
 }
@@ -176,11 +164,7 @@ fn Model.delay_after_gap(self, next: Waiter, now: Duration) -> Duration {
   if rise > last.delay and rise + @settings.interval > @settings.max_delay { rise = 0s }
   if @has_pause(last, next.sequence, next.created) {
     length = next.created - last.created - @settings.interval
-    given_back = if @has_mark_before(next.sequence) { 0s } else { last.from_faster_trips }
-    return max(
-      last.delay - max(given_back, rise) - max(length / 2, @settings.interval),
-      lasting_delay,
-    )
+    return max(last.delay - rise - max(length / 2, @settings.interval), lasting_delay)
   }
 
   can_wait = @is_patient(now) and last.delay - rise + @settings.interval >= lasting_delay

@@ -52,7 +52,9 @@ fn draw_arrivals(edit rng: Rng, settings: Settings, can_go_back: Bool) -> List<T
     if sequence == 0 or rng.chance(trouble) { jitter = pick(edit rng, [1, 4, 10, 25]) }
     if rng.chance(trouble) { route = unit * rng.below(far) }
     if rng.chance(trouble) { stalled_until = sent + unit * rng.below(far) }
-    if rng.chance(trouble / 3.0) { clock += unit * rng.between(if can_go_back { -far } else { 0 }, far) }
+    if rng.chance(trouble / 3.0) {
+      clock += unit * rng.between(if can_go_back { -far } else { 0 }, far)
+    }
 
     // Now and then an item has the creation time of the one before it.
     if can_go_back and rng.chance(trouble / 3.0) { clock -= settings.interval }
