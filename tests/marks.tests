@@ -1,6 +1,9 @@
 // Marks that have no pause behind them.
 
-import ./script { Arrival, Script, spurt }
+import playout { Buffer, Item, Settings }
+import random
+import ./script { Script, spurt }
+import ./traffic { pick }
 
 test "a stall's delay is taken back, though the sender marks every item or every second one" {
   step = each(1, 2)
@@ -20,4 +23,36 @@ test "a stall's delay is taken back, though the sender marks every item or every
 
   // They begin `patience` after item 499 played, and are `correction_spacing` apart.
   expect skips == List.filled_by(14, n => 11_980 + 200 * n)
+}
+
+test "marks with no pause never keep a delay too long, even with losses and uneven times" (
+  seed: Int,
+) {
+  var rng = random.new(seed)
+  settings = Settings { ..traffic.draw_settings(edit rng), initial_lateness: 0s, capacity: 1000 }
+  Settings { interval, min_delay, max_delay, patience, correction_spacing, .. } = settings
+  mark_step = pick(edit rng, [1, 2, 3])
+  loss_step = pick(edit rng, [7, 10, 1000])
+  wobble = pick(edit rng, [0s, interval / 4])
+  ticks_at_once = pick(edit rng, [1, 2])
+
+  // Every item is on time, so the lasting delay is the minimum, but the player starts late.
+  start = rng.below(max_delay / interval)
+
+  // Each skip takes back a tick, and a lost item can put one off by three.
+  deadline = max_delay + patience + (correction_spacing + interval * 4) * (start + 1)
+  too_long = min_delay + interval / 2 + interval * ticks_at_once + wobble
+  var buffer = Buffer<Int>.new(settings)
+  for sequence in 0..400 {
+    now = interval * sequence
+    created = now - wobble * rng.below(2)
+    if (sequence + 1) % loss_step != 0 {
+      buffer.receive(Item { sequence, created, value: 0 }, created)
+    }
+
+    if sequence % mark_step == 0 { buffer.mark_pause(after: sequence) }
+    if sequence < start or sequence % ticks_at_once != 0 { continue }
+    for _ in 0..ticks_at_once { _ = buffer.tick(now) }
+    if now > deadline { expect buffer.delay() is some(delay) and delay < too_long }
+  }
 }
