@@ -5,7 +5,6 @@
 - Should an item that was over the maximum delay still count as over it once the route's slowness has moved into the baseline? The histogram doesn't keep how far over it was, so it's taken to have been just at the maximum. The lasting delay can then be too short until such items come again, but keeping them at the maximum would hold every item that long after each big change of route.
 - Should measuring start afresh when a slower route puts most items over the maximum delay, but not all? It doesn't, since the maximum counts from a trip that's still recent. A route that's 470 ms slower, with 40 ms of jitter, loses about two items in three for up to 20 seconds. Starting afresh would save them, but would let lasting congestion take the real delay past the maximum.
 - Should the delay that a long stall adds get its own wait for a pause? It doesn't, so after a stall of a second or more, skips begin as soon as the spike is over, a second sooner than `patience`. A new wait would save a few skips, and keep the delay long for that second.
-- Should a mark with no pause in the creation times keep the item before it from being skipped? It does, so a sender that marks every item keeps a stall's delay for good. Frequent short pauses put off skips too, and one of 21 ms gives back only 1 ms. Skipping once patience runs out would mend both, but could cut the last item of a phrase.
 
 ## Rules that must always hold
 1. My items play in sequence order, and none plays twice.
@@ -18,6 +17,7 @@
 8. The reported delay is the one with which the item really played.
 9. Jitter that keeps coming back is learned, however long the pauses between my items.
 10. A pause that the creation times show plays for just as long unmarked as marked.
+11. Marks with no pause behind them never keep a delay too long for good.
 
 ## Other rules
 - A trip is recent for `memory` to twice `memory` items, not counting those in a spike. The trip of an item that's late or finds the buffer full counts too.
@@ -27,7 +27,9 @@
 - A copy is a duplicate if the original is waiting, or is among the `capacity` highest numbers received. An older copy is treated as a new arrival, and so is late if the original has played. Duplicates don't affect the delay.
 - A full buffer skips the item that's arriving. Of more than `capacity` pause marks, the nearest are kept.
 - Creation times that leave a whole interval unaccounted for show a pause, even with no mark. A forward jump of the clock is taken for a pause, at a mark too. Until the next item arrives, an unmarked pause is covered as `:missing`, and so is the end of a stream.
-- A pause gives up at most half its length, or one tick if that's more. A mark with no pause in the creation times lets the delay grow, but not shrink.
+- A pause gives up at most half its length, or one tick if that's more.
+- A mark with no pause in the creation times lets the delay grow to the lasting delay at once, by a gap. While items flow, it holds none back beyond that, even at an early tick, and the item on either side of it may be skipped. Only a pause that the times show protects the item before it.
+- A mark just before missing items counts as a pause, since the numbers may run on through one. But it doesn't renew the wait for a pause if a mark with no gap behind it has come since that was last renewed.
 - Missing items leave the delay as it was, unless patience has run out or it's over an interval too short. Any gap leaves out the part of the last item's delay that has since moved into the baseline.
 - A delay is only too long, and worth a skip, at one and a half intervals over the lasting delay. In a spike, only the maximum delay makes a tick skip.
 - The delay waits `patience` from the last item that was the first, followed a pause of an interval or more, or played at the right delay. So a gap that outlasts that leaves no wait for the delay that it added.

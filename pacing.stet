@@ -39,6 +39,9 @@ pub type Pacer {
 
   // Until this time, only the bounds can make a tick stretch or skip.
   next_correction: Duration? = none,
+
+  // Whether a mark has turned out to have no gap behind it, since patience was last renewed.
+  has_had_empty_mark: Bool = false,
 }
   claim @pauses.is_valid() and @covered >= 0
 
@@ -79,23 +82,16 @@ pub fn Pacer.tick(edit self, outlook: Outlook, settings: ValidSettings) -> Choic
     :cover(_) => before.covered + 1
   }
 
-  claim if result is :skip {
-    outlook.first is some(first)
-      and outlook.second is some(second)
-      and second.sequence == first.sequence + 1
-      and is_worth_a_skip(first.delay, second.delay, outlook.lasting_delay, settings)
-      and not outlook.is_in_spike
-  }
-
   // While the delay waits for a pause, only its minimum can disturb the flow.
   claim if outlook.first is some(first)
       and before.flows_into(first, settings)
+      and not before.has_mark_before(first)
       and before.is_patient(outlook.now) {
     result is :play or first.delay < settings.min_delay
   }
 
   // These say the same without the code's helpers, and what happens once patience runs out.
-  claim if result is :stretch | :skip {
+  claim if result is :stretch {
     outlook.first is some(first) and before.is_next_in_flow(first.sequence, first.created, settings)
   }
 
@@ -112,17 +108,46 @@ pub fn Pacer.tick(edit self, outlook: Outlook, settings: ValidSettings) -> Choic
       and not (result is :skip and before.is_patient(outlook.now))
   }
 
+  // A mark with no pause behind it lets the delay grow at once, but has no say in a skip.
+  claim if outlook.first is some(first)
+      and before.runs_on_to(first.sequence, first.created, settings) {
+    (result is :cover(_))
+      == (before.pauses_before(first.sequence, first.created, settings)
+        and first.delay < wanted_delay(outlook.lasting_delay, settings))
+  }
+
+  claim (result is :skip)
+    == (outlook.first is some(first)
+      and outlook.second is some(second)
+      and before.runs_on_to(first.sequence, first.created, settings)
+      and second.sequence == first.sequence + 1
+      and not shows_pause(first, second.sequence, second.created, settings)
+      and is_worth_a_skip(first.delay, second.delay, outlook.lasting_delay, settings)
+      and not outlook.is_in_spike
+      and not before.is_patient(outlook.now))
+
   // Patience is never taken back, and only a correction, a pause or the right delay adds to it.
+  spec is_renewed = outlook.played_by(result) is some(played)
+    and before.renews_patience(
+      played.sequence,
+      played.created,
+      played.delay,
+      result is :skip,
+      outlook.lasting_delay,
+      settings,
+    )
   claim every time: Duration {
     @is_patient(time)
       == (before.is_patient(time)
         or (result is :stretch | :skip and time < outlook.now + settings.correction_spacing)
-        or (outlook.played_by(result) is some(played)
-          and before.renews_patience(
-            played.sequence, played.created, played.delay, outlook.lasting_delay, settings,
-          )
-          and time < outlook.now + settings.patience))
+        or (is_renewed and time < outlook.now + settings.patience))
   }
+
+  spec passes_empty_mark = outlook.played_by(result) is some(played)
+    and before.last_played is some(last)
+    and played.sequence == last.sequence + 1 + Int(result is :skip)
+    and before.pauses_before(played.sequence, played.created, settings)
+  claim @has_had_empty_mark == (not is_renewed and (before.has_had_empty_mark or passes_empty_mark))
 
   choice = @choose(outlook, settings)
   if choice is :cover(_) { @covered += 1 }
@@ -130,7 +155,7 @@ pub fn Pacer.tick(edit self, outlook: Outlook, settings: ValidSettings) -> Choic
     @put_off_correction(outlook.now + settings.correction_spacing)
   }
 
-  if outlook.played_by(choice) is some(played) { @note_played(played, outlook, settings) }
+  if outlook.played_by(choice) is some(played) { @note_played(played, choice, outlook, settings) }
   choice
 }
 
@@ -142,16 +167,31 @@ pub fn Outlook.played_by(self, choice: Choice) -> Timing? {
   }
 }
 
-fn Pacer.note_played(edit self, played: Timing, outlook: Outlook, settings: ValidSettings) {
-  // A pause with no length can't shorten the delay, so it's no reason to wait for another.
+fn Pacer.note_played(
+  edit self,
+  played: Timing,
+  choice: Choice,
+  outlook: Outlook,
+  settings: ValidSettings,
+) {
   follows_pause = if @last_played is some(last) {
-    @has_pause(last, played, settings) and silence(last, played, settings) >= settings.interval
+    is_marked = @has_mark_before(played)
+    is_unbroken = choice is :skip or distance(last.sequence, played.sequence) == 1
+    if is_marked and is_unbroken { @has_had_empty_mark = true }
+
+    // The numbers may run on through a marked pause. But if the sender also marks where there's no
+    // gap, each lost item would pass for one, and put off the skips again.
+    is_pause = times_show_pause(last, played, settings) or (is_marked and not @has_had_empty_mark)
+
+    // A pause with no length can't shorten the delay, so it's no reason to wait for another.
+    is_pause and silence(last, played, settings) >= settings.interval
   } else {
     true
   }
 
   if follows_pause or fit(played, outlook, settings) is :right {
     @put_off_correction(outlook.now + settings.patience)
+    @has_had_empty_mark = false
   }
 
   @last_played = played
@@ -170,12 +210,15 @@ fn Pacer.choose(self, outlook: Outlook, settings: ValidSettings) -> Choice {
     return if first.delay >= due { :play } else { :cover(@gap(first, settings)) }
   }
 
+  // A mark with no pause behind it only interrupts the flow to let the delay grow.
+  how_it_fits = fit(first, outlook, settings)
+  if how_it_fits is :short and @has_mark_before(first) { return :cover(:pause) }
   if first.delay < settings.min_delay { return :stretch }
   if @is_patient(outlook.now) { return :play }
-  match fit(first, outlook, settings) {
+  match how_it_fits {
     :short => :stretch
     :right => :play
-    :long => if @can_skip(first, outlook, settings) { :skip } else { :play }
+    :long => if can_skip(first, outlook, settings) { :skip } else { :play }
   }
 }
 
@@ -215,20 +258,20 @@ fn Pacer.resuming_delay(
 
 // A skip only helps if the next item can take the tick, with less delay. Before a pause, it would
 // be a waste, and in a spike, the delay may yet be needed.
-fn Pacer.can_skip(self, first: Timing, outlook: Outlook, settings: ValidSettings) -> Bool {
+fn can_skip(first: Timing, outlook: Outlook, settings: ValidSettings) -> Bool {
   if outlook.is_in_spike { return false }
   second = outlook.second else return false
-  @are_adjacent(first, second, settings)
+  are_adjacent(first, second, settings)
     and second.delay < first.delay
     and fit(second, outlook, settings) is not :short
 }
 
 fn Pacer.flows_into(self, next: Timing, settings: ValidSettings) -> Bool {
-  @covered == 0 and @last_played is some(last) and @are_adjacent(last, next, settings)
+  @covered == 0 and @last_played is some(last) and are_adjacent(last, next, settings)
 }
 
-fn Pacer.are_adjacent(self, from: Timing, to: Timing, settings: ValidSettings) -> Bool {
-  distance(from.sequence, to.sequence) == 1 and not @has_pause(from, to, settings)
+fn are_adjacent(from: Timing, to: Timing, settings: ValidSettings) -> Bool {
+  distance(from.sequence, to.sequence) == 1 and not times_show_pause(from, to, settings)
 }
 
 // Whether any pause lies ahead of `to`. Marks can be lost, so the creation times count as well.
@@ -354,8 +397,8 @@ pub spec fn Pacer.pauses_before(
     or any mark in @pauses.entries() { mark.key < sequence }
 }
 
-// The last tick that didn't stretch played the item before this one, and no pause lies between.
-pub spec fn Pacer.is_next_in_flow(
+// The last tick that didn't stretch played the item before this one, and their times show no pause.
+pub spec fn Pacer.runs_on_to(
   self,
   sequence: Int,
   created: Duration,
@@ -364,20 +407,33 @@ pub spec fn Pacer.is_next_in_flow(
   @last_played is some(last)
     and sequence == last.sequence + 1
     and @covered == 0
-    and not @pauses_before(sequence, created, settings)
+    and not shows_pause(last, sequence, created, settings)
+}
+
+// The same, with no mark between them either.
+pub spec fn Pacer.is_next_in_flow(
+  self,
+  sequence: Int,
+  created: Duration,
+  settings: ValidSettings,
+) -> Bool {
+  @runs_on_to(sequence, created, settings) and not @pauses_before(sequence, created, settings)
 }
 
 // This item is the first, or follows a pause of an interval or more, or plays at the right delay.
+// A mark isn't such a pause if a skip has crossed it, or an empty one has come before it.
 pub spec fn Pacer.renews_patience(
   self,
   sequence: Int,
   created: Duration,
   delay: Duration,
+  is_skip: Bool,
   lasting_delay: Duration,
   settings: ValidSettings,
 ) -> Bool {
   last = @last_played else return true
   (@pauses_before(sequence, created, settings)
+      and (shows_pause(last, sequence, created, settings) or not (is_skip or @has_had_empty_mark))
       and created - last.created - settings.interval >= settings.interval)
     or (delay >= wanted_delay(lasting_delay, settings)
       and not is_too_long(delay, lasting_delay, settings))

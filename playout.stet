@@ -200,14 +200,18 @@ pub fn Buffer.tick(edit self, now: Duration) -> Action<T> {
     }
   }
 
+  // A delay that's too long is then shortened, whatever has been marked.
+  claim if before.queue.first() is some(first)
+      and now - before.queue.earliest(first) <= @settings().max_delay {
+    (result is :skip(_, _)) == before.is_skip_due(first.item, now)
+  }
+
   // It waits after a pause, after an item that plays at the right delay, and after a correction.
   claim every time: Duration {
     @is_patient(time)
       == (before.is_patient(time)
         or (before.is_correction(result, now) and time < now + @settings().correction_spacing)
-        or (played(result) is some(item)
-          and before.renews_patience(item, now)
-          and time < now + @settings().patience))
+        or (before.renews_patience(result, now) and time < now + @settings().patience))
   }
 
   var left_out = @skip_expired(now)
@@ -366,6 +370,16 @@ spec fn Buffer.may_skip_to(self, sequence: Int, now: Duration) -> Bool {
     and not @is_in_spike(now)
 }
 
+// A skip of the first item would help and can't wait, and the times show no pause on either side.
+spec fn Buffer.is_skip_due(self, first: Item<T>, now: Duration) -> Bool {
+  Held { item: second, .. } = @queue.second() else return false
+  @pacer.runs_on_to(first.sequence, first.created, @settings())
+    and second.sequence == first.sequence + 1
+    and (second.created - first.created).micros() < 2 * @settings().interval.micros()
+    and @may_skip_to(second.sequence, now)
+    and not @is_patient(now)
+}
+
 // Whether the delay is still waiting for a pause at this time.
 internal spec fn Buffer.is_patient(self, time: Duration) -> Bool { @pacer.is_patient(time) }
 
@@ -384,13 +398,15 @@ internal spec fn Buffer.next_in_flow(self, now: Duration) -> Timing? {
   }
 }
 
-// Whether this waiting item would follow a pause, or have the right delay, if it played now.
-internal spec fn Buffer.renews_patience(self, item: Item<T>, now: Duration) -> Bool {
+// Whether this action plays an item that follows a pause, or has the right delay.
+internal spec fn Buffer.renews_patience(self, action: Action<T>, now: Duration) -> Bool {
+  item = played(action) else return false
   @earliest(item.sequence) is some(from)
     and @pacer.renews_patience(
       item.sequence,
       item.created,
       now - from,
+      @is_correction(action, now),
       @lasting_delay(),
       @settings(),
     )

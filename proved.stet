@@ -61,7 +61,7 @@ pub fn wait_for_pause(
 
   spec first = buffer
   opening = buffer.tick(start)
-  spec has_to_wait = playout.played(opening) is some(item) and first.renews_patience(item, start)
+  spec has_to_wait = first.renews_patience(opening, start)
   spec until = start + buffer.settings().patience
   spec var has_waited = true
   for call in calls {

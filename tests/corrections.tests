@@ -21,9 +21,25 @@ test "a delay that's too short waits for a pause, and then stretches now and the
 }
 
 test "the last item before a pause isn't skipped" {
+  var script = Script(spurt([0; 8]) + spurt([0; 12], 8, 180), shrinking)
+  if each(true, false) { script.buffer.mark_pause(after: 7) }
+  expect script.ticks(17) == ". . . 0 1 2 3 4 5 6 7 8 9 10 11 12 [13]14"
+}
+
+test "a mark with no pause behind it doesn't prevent a skip, or put off the next" {
   var script = Script(spurt([0; 20]), shrinking)
-  script.buffer.mark_pause(after: 7)
-  expect script.ticks(17) == ". . . 0 1 2 3 4 5 6 7 8 [9]10 11 12 [13]14 15"
+  script.buffer.mark_pause(after: each(6, 7, 8))
+  expect script.ticks(18) == ". . . 0 1 2 3 4 5 6 [7]8 9 10 [11]12 13 14 15 16"
+}
+
+test "a marked gap in the numbers puts off a skip, unless a mark with no gap came before it" {
+  (has_empty_mark, said) = each((false, "5 6 7 8 [9]10"), (true, "5 [6]7 8 9 [10]11"))
+  var script =
+    Script(spurt([0; 3]) + spurt([0; 16], 4, 80), Settings { ..eager, initial_lateness: 0s })
+  script.buffer.mark_pause(after: 2)
+  if has_empty_mark { script.buffer.mark_pause(after: 1) }
+  script.now = 200
+  expect script.ticks(9) == "0 1 2 4 {said}"
 }
 
 test "a lost item leaves the delay alone while that waits for a pause" {

@@ -21,8 +21,8 @@ test "a stall's delay is taken back, though the sender marks every item or every
     if now >= 16_000 { expect script.buffer.delay() == 20ms }
   }
 
-  // They begin `patience` after item 499 played, and are `correction_spacing` apart.
-  expect skips == List.filled_by(14, n => 11_980 + 200 * n)
+  // The first two take back the initial delay. The rest begin `patience` after item 499 played.
+  expect skips == [2900, 3100] + List.filled_by(14, n => 12_000 + 200 * n)
 }
 
 test "marks with no pause never keep a delay too long, even with losses and uneven times" (

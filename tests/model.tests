@@ -37,6 +37,9 @@ type Model {
 
   // Each time until which the delay has been told to wait for a pause.
   promises: List<Duration> = [],
+
+  // The marks that the very next item has followed, since the last promise of `patience`.
+  empty_marks: List<Int> = [],
 }
 
 fn Model.new(settings: Settings) -> Model {
@@ -85,10 +88,14 @@ fn Model.has_lost_turn(self, sequence: Int, created: Duration, trip: Trip) -> Bo
   place <= @covered and not is_forgiven
 }
 
-// Whether a pause is marked before an item, or its creation time leaves a whole interval spare.
-fn Model.has_pause(self, from: Played, sequence: Int, created: Duration) -> Bool {
+// Whether an item's creation time leaves a whole interval spare.
+fn Model.shows_pause(self, from: Played, sequence: Int, created: Duration) -> Bool {
   spare = created - from.created - @settings.interval * (sequence - from.sequence)
-  spare >= @settings.interval or @has_mark_before(sequence)
+  spare >= @settings.interval
+}
+
+fn Model.has_pause(self, from: Played, sequence: Int, created: Duration) -> Bool {
+  @shows_pause(from, sequence, created) or @has_mark_before(sequence)
 }
 
 fn Model.has_mark_before(self, sequence: Int) -> Bool { @marks.any(after => after < sequence) }
@@ -129,7 +136,7 @@ fn Model.tick(edit self, now: Duration) {
   }
 
   if action is :play(item) | :skip(_, some(item)) {
-    @note_played(item, now)
+    @note_played(item, skipped.size, now)
   } else {
     if action is not :stretch { @covered += 1 }
     if @waiting.first() is some(first) {
@@ -148,6 +155,7 @@ fn Model.pace(self, now: Duration) -> Pace {
     return if delay >= @reachable(@delay_after_gap(first, now)) { :play } else { :cover }
   }
 
+  if delay < @wanted() and @has_mark_before(first.sequence) { return :cover }
   if delay < @settings.min_delay { return :stretch }
   if @is_patient(now) { return :play }
   if delay < @wanted() { return :stretch }
@@ -182,7 +190,7 @@ fn Model.gap(self) -> Gap {
 }
 
 fn Model.follows(self, from: Played, next: Waiter) -> Bool {
-  next.sequence == from.sequence + 1 and not @has_pause(from, next.sequence, next.created)
+  next.sequence == from.sequence + 1 and not @shows_pause(from, next.sequence, next.created)
 }
 
 fn Model.is_patient(self, now: Duration) -> Bool { @promises.any(until => now < until) }
@@ -195,7 +203,7 @@ fn Model.wanted(self) -> Duration { @reachable(@buffer.lasting_delay()) }
 
 fn Model.too_long(self) -> Duration { @wanted() + @settings.interval * 3 / 2 }
 
-fn Model.note_played(edit self, item: Item<Int>, now: Duration) {
+fn Model.note_played(edit self, item: Item<Int>, skips: Int, now: Duration) {
   played = @release()
   expect item.sequence == played.sequence
   expect @settings.min_delay <= played.delay(now) <= @settings.max_delay
@@ -203,14 +211,18 @@ fn Model.note_played(edit self, item: Item<Int>, now: Duration) {
     and now - item.created - trip <= @settings.max_delay
 
   follows_pause = if @last is some(last) {
-    @has_pause(last, item.sequence, item.created)
-      and item.created - last.created >= @settings.interval * 2
+    passed = @marks.filter(after => after < item.sequence)
+    if item.sequence == last.sequence + 1 + skips { @empty_marks += passed }
+    has_length = item.created - last.created >= @settings.interval * 2
+    @shows_pause(last, item.sequence, item.created)
+      or (has_length and not passed.is_empty() and @empty_marks.is_empty())
   } else {
     true
   }
 
   if follows_pause or @wanted() <= played.delay(now) < @too_long() {
     @promises.push(now + @settings.patience)
+    @empty_marks.clear()
   }
 
   @last = played.as_played(now)
