@@ -1,10 +1,7 @@
 # Notes
 
 ## Open questions
-- Should an item that's over the maximum delay be skipped out of turn? It takes one that was made too early for its number, or a route that has just got slower, to leave such an item behind one that can still play. It never plays, but it's only skipped once it reaches the front, so that items leave in order and the playable one isn't lost.
-- Should an item that was over the maximum delay still count as over it once the route's slowness has moved into the baseline? The histogram doesn't keep how far over it was, so it's taken to have been just at the maximum. The lasting delay can then be too short until such items come again, but keeping them at the maximum would hold every item that long after each big change of route.
-- Should measuring start afresh when a slower route puts most items over the maximum delay, but not all? It doesn't, since the maximum counts from a trip that's still recent. A route that's 470 ms slower, with 40 ms of jitter, loses about two items in three for up to 20 seconds. Starting afresh would save them, but would let lasting congestion take the real delay past the maximum.
-- Should the delay that a long stall adds get its own wait for a pause? It doesn't, so after a stall of a second or more, skips begin as soon as the spike is over, a second sooner than `patience`. A new wait would save a few skips, and keep the delay long for that second.
+None.
 
 ## Rules that must always hold
 1. My items play in sequence order, and none plays twice.
@@ -32,11 +29,13 @@
 - A mark just before missing items counts as a pause, since the numbers may run on through one. But it doesn't renew the wait for a pause if a mark with no gap behind it has come since that was last renewed.
 - Missing items leave the delay as it was, unless patience has run out or it's over an interval too short. Any gap leaves out the part of the last item's delay that has since moved into the baseline.
 - A delay is only too long, and worth a skip, at one and a half intervals over the lasting delay. In a spike, only the maximum delay makes a tick skip.
-- The delay waits `patience` from the last item that was the first, followed a pause of an interval or more, or played at the right delay. So a gap that outlasts that leaves no wait for the delay that it added.
+- The delay waits `patience` from the last item that was the first, followed a pause of an interval or more, or played at the right delay. So a gap that outlasts that leaves no wait for the delay that it added, and a long stall's delay gets no new wait: skips may begin as soon as the spike is over.
 - The bounds come before patience: a tick stretches at once for the minimum, and skips at once for the maximum.
+- An item that's over the maximum delay, behind one that can still play, is skipped in its turn.
 - An item that's later than the lasting delay only counts once another arrives `spike_onset` or more after it, or to make room for another. There's room for `capacity` of them, or for as many as are made in `spike_onset + max_delay + spike_threshold` if that's more. If that arrival begins a spike, the item is set aside with the spike, however long ago it came. If a spike does count, only about its first `capacity` items do.
 - A calm run is `spike_spacing / interval` arrivals, rounded down, so that in a steady stream it takes no longer than `spike_spacing`. Items in a spike count in it, as do late ones, unless they're past the threshold.
-- When the fastest recent trip gets slower, the lateness that's been heard is lessened to match: by whole steps of `resolution` for what already counts, and exactly for what's set aside or waiting to count. Lateness over the maximum delay is first cut to the first step that reaches that.
+- When the fastest recent trip gets slower, the lateness that's been heard is lessened to match: by whole steps of `resolution` for what already counts, and exactly for what's set aside or waiting to count. Lateness over the maximum delay is first cut to the first step that reaches that, so the lasting delay may be too short until such items come again.
 - An item is unplayable if it's later than the maximum delay. From a tick that skips and plays nothing, until one plays, so is an item that's less than an interval under the maximum, though it's still kept.
+- A slower route that leaves some items playable doesn't start measuring afresh, since the maximum counts from a trip that's still recent.
 - If every item has been unplayable for longer than a spike lasts, measuring starts afresh, from `initial_lateness`. That waits out a spike, and in a calm time waits `spike_onset` to see whether one begins, unless those items have been in two already. An item that's within both the maximum and the threshold may be jitter, so it waits a further `spike_length + spike_threshold`. A route that's slower by less than that moves out of the delay, and into the baseline, within twice `memory` items.
 - While no spike can begin for want of a calm run, an item past the threshold has neither of those two further waits. If the unplayable items began with such an item, and none was in a spike, it's enough to be past the threshold of the lasting delay from before them, since they may have raised it.
