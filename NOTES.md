@@ -1,7 +1,7 @@
 # Notes
 
 ## Open questions
-None.
+- Should bursts start measuring afresh sooner if spikes that count have already taken the lasting delay to within the threshold of a jump back? Their items then aren't past the threshold, so they wait as jitter does, which can cost a second burst where the pauses are under `spike_spacing`. By default that takes spikes of over 420 ms, and a jump of 481 to 560 ms. Not waiting would let jitter near the maximum delay wipe out what's been learned, at any pause.
 
 ## Rules that must always hold
 1. My items play in sequence order, and none plays twice.

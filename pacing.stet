@@ -270,6 +270,7 @@ fn Pacer.flows_into(self, next: Timing, settings: ValidSettings) -> Bool {
   @covered == 0 and @last_played is some(last) and are_adjacent(last, next, settings)
 }
 
+// A mark alone doesn't keep two items apart.
 fn are_adjacent(from: Timing, to: Timing, settings: ValidSettings) -> Bool {
   distance(from.sequence, to.sequence) == 1 and not times_show_pause(from, to, settings)
 }
