@@ -1,7 +1,7 @@
 # Notes
 
 ## Open questions
-- Should bursts start measuring afresh sooner if spikes that count have already taken the lasting delay to within the threshold of a jump back? Their items then aren't past the threshold, so they wait as jitter does, which can cost a second burst where the pauses are under `spike_spacing`. By default that takes spikes of over 420 ms, and a jump of 481 to 560 ms. Not waiting would let jitter near the maximum delay wipe out what's been learned, at any pause.
+- Should an RTP stream inherit what the one before it learned, if they have the same source? Each is a new buffer, as asked, so rules 4 and 9 only hold within one. After an outage of 100 packets, or a stall that's 100 packets longer than a trip may differ by, the lasting delay starts again from `initial_lateness`, which may be higher than it was.
 
 ## Rules that must always hold
 1. My items play in sequence order, and none plays twice.
@@ -15,6 +15,12 @@
 9. Jitter that keeps coming back is learned, however long the pauses between my items.
 10. A pause that the creation times show plays for just as long unmarked as marked.
 11. Marks with no pause behind them never keep a delay too long for good.
+
+In an RTP receiver, rule 2 holds across drops and takeovers, and the others hold within each stream, once it gets the ticks.
+
+12. An RTP stream whose packets all fit plays just as it would, unwrapped, in a plain buffer, but for the names of gaps, wherever its numbers and timestamps start.
+13. Strangers that never take over change nothing about how the current stream plays, or its delay.
+14. No header can crash the receiver.
 
 ## Other rules
 - A trip is recent for `memory` to twice `memory` items, not counting those in a spike. The trip of an item that's late or finds the buffer full counts too.
@@ -39,3 +45,13 @@
 - A slower route that leaves some items playable doesn't start measuring afresh, since the maximum counts from a trip that's still recent.
 - If every item has been unplayable for longer than a spike lasts, measuring starts afresh, from `initial_lateness`. That waits out a spike, and in a calm time waits `spike_onset` to see whether one begins, unless those items have been in two already. An item that's within both the maximum and the threshold may be jitter, so it waits a further `spike_length + spike_threshold`. A route that's slower by less than that moves out of the delay, and into the baseline, within twice `memory` items.
 - While no spike can begin for want of a calm run, an item past the threshold has neither of those two further waits. If the unplayable items began with such an item, and none was in a spike, it's enough to be past the threshold of the lasting delay from before them, since they may have raised it.
+- If spikes that count have already taken the lasting delay to within the threshold of a jump back, the items after the jump aren't past the threshold, so even short bursts wait as jitter does.
+
+### RTP
+- A stream's highest packet is the first to come with its highest number, even if that one was late or found the buffer full.
+- A packet's marker and flag mark pauses in the stream that it joins, even if it's late or a duplicate.
+- Late and skipped packets count toward a newcomer's three numbers, and toward the lowest that it had at its takeover. A packet below that is late each time it comes, and marks no pause.
+- A stray is a packet that was waiting in a newcomer when that was dropped. One that found the newcomer full is only skipped.
+- The lasting delay and the spike that are reported are the current stream's. Before the first packet, they're a new buffer's.
+- Each tick adds one `interval` toward the concealment limit, whenever it's called. A tick that skips and plays nothing counts too, but its gap has no name to change.
+- A packet doesn't fit a stream if its creation time would be beyond a Duration's 36,000 years.
