@@ -1,0 +1,40 @@
+// Turns RTP's wrapping numbers and timestamps into a plain buffer's sequence numbers and times.
+
+// Timestamp units in a second.
+pub type ClockRate = Int where 1000 <= it <= 1_000_000
+
+// What a packet says of where it belongs, and when it came.
+pub data Header { source: u32, number: u16, timestamp: u32, arrived: Duration }
+
+// Where a packet falls in a stream.
+pub data Place {
+  header: Header,
+  sequence: Int,
+
+  // The timestamp units since the stream's first packet. Each creation time is worked out from
+  // these, and not from the last one, so that rounding can't build up.
+  elapsed: Int,
+  created: Duration,
+}
+
+pub fn Place.first(header: Header) -> Place {
+  Place { header, sequence: header.number, elapsed: 0, created: 0s }
+}
+
+// The nearest place to this one that has the header's number and timestamp, or none if its creation
+// time is beyond what a Duration can hold.
+pub fn Place.unwrap(self, header: Header, rate: ClockRate) -> Place? {
+  sequence = @sequence.checked_add(shortest_step(@header.number, header.number, 1 << 16))
+    else panic("no stream has enough packets to run out of sequence numbers")
+  elapsed = try @elapsed.checked_add(shortest_step(@header.timestamp, header.timestamp, 1 << 32))
+  created = try Duration.checked_from_micros(try elapsed.mul_div(1_000_000, rate, :floor))
+  Place { header, sequence, elapsed, created }
+}
+
+// The shortest way between two readings of a counter that wraps, which is forward on a tie.
+fn shortest_step(from: u32, to: u32, cycle: Size) -> Int {
+  require cycle > 0
+
+  forward = (Int(to) - from).floor_mod(cycle)
+  if forward <= cycle / 2 { forward } else { forward - cycle }
+}
