@@ -56,8 +56,11 @@ pub fn Buffer.new(settings: Settings = Settings {}) -> Buffer<T> fails InvalidSe
       and every time: Duration { not result.is_patient(time) }
   }
 
-  valid = config.validate(settings)
-  Buffer { estimator: Estimator(valid), queue: Queue.new(valid.capacity), pacer: Pacer() }
+  Buffer.empty(config.validate(settings))
+}
+
+internal fn Buffer.empty(settings: ValidSettings) -> Buffer<T> {
+  Buffer { estimator: Estimator(settings), queue: Queue.new(settings.capacity), pacer: Pacer() }
 }
 
 // Takes in an item, and says how it was counted. It's only skipped here if the buffer is full.
