@@ -1,0 +1,137 @@
+// Takes RTP packets as they come off the wire, and plays each stream of them through a plain
+// buffer.
+//
+// A packet that doesn't fit the current stream is a stranger. Strangers wait in a second stream,
+// the newcomer, where they can't disturb what's playing.
+
+pub module
+
+must only panic explicitly
+
+import ./config
+import ./playout { Counts, Gap, InvalidSettings, Item, Receipt, Settings, ValidSettings }
+import ./stream { Stream }
+import ./unwrapping { ClockRate, Place }
+
+pub type Packet<T: Owned> = stream.Packet<T>
+
+// What to do for the length of one tick. The cases mean what a plain buffer's do.
+pub type Action<T: Owned> =
+  | play(Packet<T>)
+  | stretch
+  | skip(List<Packet<T>>, Packet<T>?)
+  | cover(Gap)
+
+pub table InvalidRtpSettings | message: Str {
+  clock_rate                 | "clock_rate must be from 1,000 to 1,000,000 Hz"
+}
+
+InvalidRtpSettings is Shown {
+  fn text(self) -> Text { @message }
+}
+
+// One call's packets, whose values are of type T.
+pub type Receiver<T: Owned> {
+  current: Stream<T>,
+  newcomer: Stream<T>? = none,
+
+  // These run on across streams.
+  tally: Counts = Counts {},
+  stray_count: Int = 0,
+}
+
+// `clock_rate` is how many timestamp units make a second.
+pub fn Receiver.new(clock_rate: Int, settings: Settings = Settings {}) -> Receiver<T>
+    fails InvalidSettings | InvalidRtpSettings {
+  valid = config.validate(settings)
+  rate = ClockRate.of(clock_rate) else fail InvalidRtpSettings.clock_rate
+  Receiver { current: Stream.new(valid, rate) }
+}
+
+// Takes in a packet, and says how it was counted. A stranger may be `:waiting` and never play.
+pub fn Receiver.receive(edit self, take packet: Packet<T>) -> ignorable Receipt {
+  receipt = if @current.place_of(packet.header()) is some(place) {
+    @receive_in_current(packet, place)
+  } else {
+    @receive_stranger(packet)
+  }
+
+  @tally.received += 1
+  match receipt {
+    :waiting => @tally.waiting += 1
+    :late => @tally.late += 1
+    :skipped => @tally.skipped += 1
+    :duplicate => @tally.duplicate += 1
+  }
+
+  receipt
+}
+
+// Says what to do now. Call it once in each interval, in pauses too.
+pub fn Receiver.tick(edit self, now: Duration) -> Action<T> {
+  match @current.tick(now) {
+    :play(item) => :play(@hand_back(item))
+    :stretch => :stretch
+    :skip(items, next) => {
+      @count_skipped(items.size)
+      var packets = List<Packet<T>>()
+      for item in take items { packets.push(take item.value) }
+      :skip(packets, if take next is some(item) { @hand_back(item) } else { none })
+    }
+    :cover(gap) => :cover(gap)
+  }
+}
+
+// The current stream's lasting delay.
+pub fn Receiver.lasting_delay(self) -> Duration { @current.buffer.lasting_delay() }
+
+// The delay with which the last packet played, or none before the first.
+pub fn Receiver.delay(self) -> Duration? { @current.buffer.delay() }
+
+// Whether the current stream is in a spike.
+pub fn Receiver.is_in_spike(self, now: Duration) -> Bool { @current.buffer.is_in_spike(now) }
+
+// What has become of every packet, in any stream.
+pub fn Receiver.counts(self) -> Counts { @tally }
+
+// How many packets were waiting in a newcomer when it was dropped. They count as skipped too.
+pub fn Receiver.strays(self) -> Int { @stray_count }
+
+pub fn Receiver.settings(self) -> ValidSettings { @current.buffer.settings() }
+
+fn Receiver.receive_in_current(edit self, take packet: Packet<T>, place: Place) -> Receipt {
+  if @current.is_raised_by(place) { @drop_newcomer() }
+  @current.receive(packet, place)
+}
+
+fn Receiver.receive_stranger(edit self, take packet: Packet<T>) -> Receipt {
+  header = packet.header()
+  if edit @newcomer is some(newcomer) and newcomer.place_of(header) is some(place) {
+    return newcomer.receive(packet, place)
+  }
+
+  @drop_newcomer()
+  var newcomer = Stream<T>.new(@settings(), @current.rate)
+  receipt = newcomer.receive(packet, Place.first(header))
+  @newcomer = newcomer
+  receipt
+}
+
+fn Receiver.drop_newcomer(edit self) {
+  newcomer = @newcomer.take() else return
+  strays = newcomer.buffer.counts().waiting
+  @count_skipped(strays)
+  @stray_count += strays
+}
+
+fn Receiver.count_skipped(edit self, count: Int) {
+  @tally.waiting -= count
+  @tally.skipped += count
+}
+
+// Counts an item as played, and returns its packet.
+fn Receiver.hand_back(edit self, take item: Item<Packet<T>>) -> Packet<T> {
+  @tally.waiting -= 1
+  @tally.played += 1
+  take item.value
+}
