@@ -2,13 +2,15 @@
 // buffer.
 //
 // A packet that doesn't fit the current stream is a stranger. Strangers wait in a second stream,
-// the newcomer, where they can't disturb what's playing.
+// the newcomer, where they can't disturb what's playing. It takes over once it has enough
+// packets to be believed, and the current stream has run dry.
 
 pub module
 
 must only panic explicitly
 
 import ./config
+import ./newcomer { Newcomer }
 import ./playout { Counts, Gap, InvalidSettings, Item, Receipt, Settings, ValidSettings }
 import ./stream { Stream }
 import ./unwrapping { ClockRate, Place }
@@ -33,11 +35,16 @@ InvalidRtpSettings is Shown {
 // One call's packets, whose values are of type T.
 pub type Receiver<T: Owned> {
   current: Stream<T>,
-  newcomer: Stream<T>? = none,
+
+  // The lowest number that the current stream had when it took over, if it did.
+  floor: Int? = none,
+  newcomer: Newcomer<T>? = none,
 
   // These run on across streams.
   tally: Counts = Counts {},
   stray_count: Int = 0,
+  takeover_count: Int = 0,
+  last_delay: Duration? = none,
 }
 
 // `clock_rate` is how many timestamp units make a second.
@@ -69,6 +76,7 @@ pub fn Receiver.receive(edit self, take packet: Packet<T>) -> ignorable Receipt 
 
 // Says what to do now. Call it once in each interval, in pauses too.
 pub fn Receiver.tick(edit self, now: Duration) -> Action<T> {
+  if @is_takeover_due() { @take_over() }
   match @current.tick(now) {
     :play(item) => :play(@hand_back(item))
     :stretch => :stretch
@@ -86,7 +94,7 @@ pub fn Receiver.tick(edit self, now: Duration) -> Action<T> {
 pub fn Receiver.lasting_delay(self) -> Duration { @current.buffer.lasting_delay() }
 
 // The delay with which the last packet played, or none before the first.
-pub fn Receiver.delay(self) -> Duration? { @current.buffer.delay() }
+pub fn Receiver.delay(self) -> Duration? { @last_delay }
 
 // Whether the current stream is in a spike.
 pub fn Receiver.is_in_spike(self, now: Duration) -> Bool { @current.buffer.is_in_spike(now) }
@@ -97,21 +105,26 @@ pub fn Receiver.counts(self) -> Counts { @tally }
 // How many packets were waiting in a newcomer when it was dropped. They count as skipped too.
 pub fn Receiver.strays(self) -> Int { @stray_count }
 
+// How many times a newcomer has become the current stream. If a tick raises this, reset your
+// decoder before you act on what that tick returned.
+pub fn Receiver.takeovers(self) -> Int { @takeover_count }
+
 pub fn Receiver.settings(self) -> ValidSettings { @current.buffer.settings() }
 
 fn Receiver.receive_in_current(edit self, take packet: Packet<T>, place: Place) -> Receipt {
+  if @floor is some(floor) and place.sequence < floor { return :late }
   if @current.is_raised_by(place) { @drop_newcomer() }
   @current.receive(packet, place)
 }
 
 fn Receiver.receive_stranger(edit self, take packet: Packet<T>) -> Receipt {
   header = packet.header()
-  if edit @newcomer is some(newcomer) and newcomer.place_of(header) is some(place) {
+  if edit @newcomer is some(newcomer) and newcomer.stream.place_of(header) is some(place) {
     return newcomer.receive(packet, place)
   }
 
   @drop_newcomer()
-  var newcomer = Stream<T>.new(@settings(), @current.rate)
+  var newcomer = Newcomer<T>.new(@settings(), @current.rate)
   receipt = newcomer.receive(packet, Place.first(header))
   @newcomer = newcomer
   receipt
@@ -119,9 +132,22 @@ fn Receiver.receive_stranger(edit self, take packet: Packet<T>) -> Receipt {
 
 fn Receiver.drop_newcomer(edit self) {
   newcomer = @newcomer.take() else return
-  strays = newcomer.buffer.counts().waiting
+  strays = newcomer.stream.buffer.counts().waiting
   @count_skipped(strays)
   @stray_count += strays
+}
+
+fn Receiver.is_takeover_due(self) -> Bool {
+  @newcomer is some(newcomer)
+    and newcomer.has_three_numbers
+    and @current.buffer.counts().waiting == 0
+}
+
+fn Receiver.take_over(edit self) {
+  newcomer = @newcomer.take() else return
+  @floor = newcomer.lowest
+  @current = newcomer.into_stream()
+  @takeover_count += 1
 }
 
 fn Receiver.count_skipped(edit self, count: Int) {
@@ -133,5 +159,6 @@ fn Receiver.count_skipped(edit self, count: Int) {
 fn Receiver.hand_back(edit self, take item: Item<Packet<T>>) -> Packet<T> {
   @tally.waiting -= 1
   @tally.played += 1
+  @last_delay = @current.buffer.delay()
   take item.value
 }

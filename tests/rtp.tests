@@ -16,7 +16,7 @@ test "packets play in order and as they came, though their numbers and timestamp
   wire.run_to(1s)
   expect wire.plays() == on_time(sent)
   expect wire.receiver.counts() == Counts { received: 41, played: 40, duplicate: 1 }
-  expect wire.receiver.strays() == 0
+  expect wire.receiver.strays() == 0 and wire.receiver.takeovers() == 0
 }
 
 test "a stray number, source or timestamp costs only its own packet" {
@@ -30,7 +30,7 @@ test "a stray number, source or timestamp costs only its own packet" {
   expect wire.plays() == on_time(packets(0, 39))
   expect not wire.actions.any(action => action is :skip(_, _))
   expect wire.receiver.counts() == Counts { received: 43, played: 40, skipped: 3 }
-  expect wire.receiver.strays() == 3
+  expect wire.receiver.strays() == 3 and wire.receiver.takeovers() == 0
 }
 
 test "copies that come seconds later are duplicates" {
@@ -38,6 +38,7 @@ test "copies that come seconds later are duplicates" {
   wire.run_to(9s)
   expect wire.plays() == on_time(packets(0, 39))
   expect wire.receiver.counts() == Counts { received: 45, played: 40, duplicate: 5 }
+  expect wire.receiver.takeovers() == 0
 }
 
 test "a newcomer is dropped by another stranger or a higher number, and not by a lower one" {
