@@ -26,6 +26,7 @@ pub type Action<T: Owned> =
 
 pub table InvalidRtpSettings | message: Str {
   clock_rate                 | "clock_rate must be from 1,000 to 1,000,000 Hz"
+  concealment_limit          | "concealment_limit can't be negative"
 }
 
 InvalidRtpSettings is Shown {
@@ -34,6 +35,7 @@ InvalidRtpSettings is Shown {
 
 // One call's packets, whose values are of type T.
 pub type Receiver<T: Owned> {
+  concealment_limit: Duration,
   current: Stream<T>,
 
   // The lowest number that the current stream had when it took over, if it did.
@@ -45,14 +47,22 @@ pub type Receiver<T: Owned> {
   stray_count: Int = 0,
   takeover_count: Int = 0,
   last_delay: Duration? = none,
+
+  // What the ticks in a row that have neither played nor stretched add up to.
+  silence: Duration = 0s,
 }
 
-// `clock_rate` is how many timestamp units make a second.
-pub fn Receiver.new(clock_rate: Int, settings: Settings = Settings {}) -> Receiver<T>
-    fails InvalidSettings | InvalidRtpSettings {
+// `clock_rate` is how many timestamp units make a second. RTP only marks a pause at its end, so
+// a gap that has lasted for `concealment_limit` is taken for one.
+pub fn Receiver.new(
+  clock_rate: Int,
+  settings: Settings = Settings {},
+  concealment_limit: Duration = 100ms,
+) -> Receiver<T> fails InvalidSettings | InvalidRtpSettings {
   valid = config.validate(settings)
   rate = ClockRate.of(clock_rate) else fail InvalidRtpSettings.clock_rate
-  Receiver { current: Stream.new(valid, rate) }
+  if concealment_limit < 0s { fail InvalidRtpSettings.concealment_limit }
+  Receiver { concealment_limit, current: Stream.new(valid, rate) }
 }
 
 // Takes in a packet, and says how it was counted. A stranger may be `:waiting` and never play.
@@ -77,7 +87,11 @@ pub fn Receiver.receive(edit self, take packet: Packet<T>) -> ignorable Receipt 
 // Says what to do now. Call it once in each interval, in pauses too.
 pub fn Receiver.tick(edit self, now: Duration) -> Action<T> {
   if @is_takeover_due() { @take_over() }
-  match @current.tick(now) {
+  action = @current.tick(now)
+  is_past_limit = @silence >= @concealment_limit
+  @silence = if action is :cover(_) | :skip(_, none) { @silence + @settings().interval } else { 0s }
+
+  match take action {
     :play(item) => :play(@hand_back(item))
     :stretch => :stretch
     :skip(items, next) => {
@@ -86,7 +100,7 @@ pub fn Receiver.tick(edit self, now: Duration) -> Action<T> {
       for item in take items { packets.push(take item.value) }
       :skip(packets, if take next is some(item) { @hand_back(item) } else { none })
     }
-    :cover(gap) => :cover(gap)
+    :cover(gap) => :cover(if is_past_limit { :pause } else { gap })
   }
 }
 

@@ -59,3 +59,8 @@ pub fn Wire.plays(self) -> List<(Duration, Packet<Int>)> {
 pub fn on_time(sent: [Packet<Int>]) -> List<(Duration, Packet<Int>)> {
   sent.map(each => (20ms * each.value + 60ms, each))
 }
+
+// Whether every tick from one time to another covered this kind of gap.
+pub fn Wire.covers(self, gap: Gap, from: Duration, to: Duration) -> Bool {
+  @actions[from / 20ms..to / 20ms + 1].all(action => action == :cover(gap))
+}
