@@ -64,3 +64,13 @@ pub fn on_time(sent: [Packet<Int>]) -> List<(Duration, Packet<Int>)> {
 pub fn Wire.covers(self, gap: Gap, from: Duration, to: Duration) -> Bool {
   @actions[from / 20ms..to / 20ms + 1].all(action => action == :cover(gap))
 }
+
+// A plain buffer's action, with the packet that each item holds in its place.
+pub fn as_packets(action: playout.Action<Packet<Int>>) -> Action<Int> {
+  match action {
+    :play(item) => :play(item.value)
+    :stretch => :stretch
+    :skip(items, next) => :skip(items.map(item => item.value), next?.value)
+    :cover(gap) => :cover(gap)
+  }
+}
