@@ -19,6 +19,8 @@ pub fn Newcomer.new(settings: ValidSettings, rate: ClockRate) -> Newcomer<T> {
 }
 
 pub fn Newcomer.receive(edit self, take packet: Packet<T>, place: Place) -> Receipt {
+  proved require @stream.place_of(packet.header()) == place
+
   sequence = place.sequence
 
   // Until there's a third number, the lowest and the highest are the only ones.

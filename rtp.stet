@@ -13,7 +13,9 @@ import ./config
 import ./newcomer { Newcomer }
 import ./playout { Counts, Gap, InvalidSettings, Item, Receipt, Settings, ValidSettings }
 import ./stream { Stream }
+import ./tally { Tally }
 import ./unwrapping { ClockRate, Place }
+import ./waiting
 
 pub type Packet<T: Owned> = stream.Packet<T>
 
@@ -43,14 +45,15 @@ pub type Receiver<T: Owned> {
   newcomer: Newcomer<T>? = none,
 
   // These run on across streams.
-  tally: Counts = Counts {},
-  stray_count: Int = 0,
+  tally: Tally,
   takeover_count: Int = 0,
   last_delay: Duration? = none,
 
   // What the ticks in a row that have neither played nor stretched add up to.
   silence: Duration = 0s,
 }
+  claim @tally.counts.waiting
+    == @current.buffer.counts().waiting + (@newcomer?.stream.buffer.counts().waiting else 0)
 
 // `clock_rate` is how many timestamp units make a second. RTP only marks a pause at its end, so
 // a gap that has lasted for `concealment_limit` is taken for one.
@@ -62,46 +65,45 @@ pub fn Receiver.new(
   valid = config.validate(settings)
   rate = ClockRate.of(clock_rate) else fail InvalidRtpSettings.clock_rate
   if concealment_limit < 0s { fail InvalidRtpSettings.concealment_limit }
-  Receiver { concealment_limit, current: Stream.new(valid, rate) }
+  Receiver { concealment_limit, current: Stream.new(valid, rate), tally: Tally() }
 }
 
 // Takes in a packet, and says how it was counted. A stranger may be `:waiting` and never play.
 pub fn Receiver.receive(edit self, take packet: Packet<T>) -> ignorable Receipt {
-  receipt = if @current.place_of(packet.header()) is some(place) {
-    @receive_in_current(packet, place)
-  } else {
-    @receive_stranger(packet)
-  }
+  spec before = old self
 
-  @tally.received += 1
-  match receipt {
-    :waiting => @tally.waiting += 1
-    :late => @tally.late += 1
-    :skipped => @tally.skipped += 1
-    :duplicate => @tally.duplicate += 1
-  }
+  claim @tally.has_added(before.tally, result)
 
+  place = @current.place_of(packet.header()) else return @receive_stranger(packet)
+  if @current.is_raised_by(place) { @drop_newcomer() }
+  is_below_floor = @floor is some(floor) and place.sequence < floor
+  receipt = if is_below_floor { Receipt.late } else { @current.receive(packet, place) }
+  @tally.add(receipt)
   receipt
 }
 
 // Says what to do now. Call it once in each interval, in pauses too.
 pub fn Receiver.tick(edit self, now: Duration) -> Action<T> {
-  if @is_takeover_due() { @take_over() }
-  action = @current.tick(now)
-  is_past_limit = @silence >= @concealment_limit
-  @silence = if action is :cover(_) | :skip(_, none) { @silence + @settings().interval } else { 0s }
+  spec before = old self
 
-  match take action {
-    :play(item) => :play(@hand_back(item))
-    :stretch => :stretch
-    :skip(items, next) => {
-      @count_skipped(items.size)
-      var packets = List<Packet<T>>()
-      for item in take items { packets.push(take item.value) }
-      :skip(packets, if take next is some(item) { @hand_back(item) } else { none })
-    }
-    :cover(gap) => :cover(if is_past_limit { :pause } else { gap })
-  }
+  claim waiting.is_released(
+    Int(played(result) is not none),
+    skipped(result).size,
+    before.counts(),
+    @counts(),
+  )
+  claim @strays() == before.strays()
+
+  if @is_takeover_due() { @take_over() }
+  interval = @settings().interval
+  action = hand_back(@current.tick(now))
+  has_played = action is :play(_) | :skip(_, some(_))
+  @tally.release(Int(has_played), if action is :skip(packets, _) { packets.size } else { 0 })
+  if has_played { @last_delay = @current.buffer.delay() }
+
+  is_past_limit = @silence >= @concealment_limit
+  @silence = if has_played or action is :stretch { 0s } else { @silence + interval }
+  if action is :cover(_) and is_past_limit { :cover(:pause) } else { action }
 }
 
 // The current stream's lasting delay.
@@ -114,10 +116,10 @@ pub fn Receiver.delay(self) -> Duration? { @last_delay }
 pub fn Receiver.is_in_spike(self, now: Duration) -> Bool { @current.buffer.is_in_spike(now) }
 
 // What has become of every packet, in any stream.
-pub fn Receiver.counts(self) -> Counts { @tally }
+pub fn Receiver.counts(self) -> Counts { @tally.counts }
 
 // How many packets were waiting in a newcomer when it was dropped. They count as skipped too.
-pub fn Receiver.strays(self) -> Int { @stray_count }
+pub fn Receiver.strays(self) -> Int { @tally.strays }
 
 // How many times a newcomer has become the current stream. If a tick raises this, reset your
 // decoder before you act on what that tick returned.
@@ -125,30 +127,25 @@ pub fn Receiver.takeovers(self) -> Int { @takeover_count }
 
 pub fn Receiver.settings(self) -> ValidSettings { @current.buffer.settings() }
 
-fn Receiver.receive_in_current(edit self, take packet: Packet<T>, place: Place) -> Receipt {
-  if @floor is some(floor) and place.sequence < floor { return :late }
-  if @current.is_raised_by(place) { @drop_newcomer() }
-  @current.receive(packet, place)
-}
-
 fn Receiver.receive_stranger(edit self, take packet: Packet<T>) -> Receipt {
   header = packet.header()
   if edit @newcomer is some(newcomer) and newcomer.stream.place_of(header) is some(place) {
-    return newcomer.receive(packet, place)
+    receipt = newcomer.receive(packet, place)
+    @tally.add(receipt)
+    return receipt
   }
 
   @drop_newcomer()
   var newcomer = Newcomer<T>.new(@settings(), @current.rate)
   receipt = newcomer.receive(packet, Place.first(header))
   @newcomer = newcomer
+  @tally.add(receipt)
   receipt
 }
 
 fn Receiver.drop_newcomer(edit self) {
   newcomer = @newcomer.take() else return
-  strays = newcomer.stream.buffer.counts().waiting
-  @count_skipped(strays)
-  @stray_count += strays
+  @tally.release_strays(newcomer.stream.buffer.counts().waiting)
 }
 
 fn Receiver.is_takeover_due(self) -> Bool {
@@ -158,21 +155,38 @@ fn Receiver.is_takeover_due(self) -> Bool {
 }
 
 fn Receiver.take_over(edit self) {
+  proved require @current.buffer.counts().waiting == 0
+
   newcomer = @newcomer.take() else return
   @floor = newcomer.lowest
   @current = newcomer.into_stream()
   @takeover_count += 1
 }
 
-fn Receiver.count_skipped(edit self, count: Int) {
-  @tally.waiting -= count
-  @tally.skipped += count
+// A plain buffer's action, with each item's packet in its place.
+fn hand_back<T: Owned>(take action: playout.Action<Packet<T>>) -> Action<T> {
+  match take action {
+    :play(item) => :play(take item.value)
+    :stretch => :stretch
+    :skip(items, next) => {
+      var packets = List<Packet<T>>()
+      for item in take items { packets.push(take item.value) }
+      :skip(packets, if take next is some(item) { take item.value } else { none })
+    }
+    :cover(gap) => :cover(gap)
+  }
 }
 
-// Counts an item as played, and returns its packet.
-fn Receiver.hand_back(edit self, take item: Item<Packet<T>>) -> Packet<T> {
-  @tally.waiting -= 1
-  @tally.played += 1
-  @last_delay = @current.buffer.delay()
-  take item.value
+// The claims above are written in these terms.
+
+internal spec fn played<T: Owned>(action: Action<T>) -> Packet<T>? {
+  match action {
+    :play(packet) => packet
+    :skip(_, next) => next
+    :stretch | :cover(_) => none
+  }
+}
+
+spec fn skipped<T: Owned>(action: Action<T>) -> [Packet<T>] {
+  if action is :skip(packets, _) { packets } else { [] }
 }

@@ -36,6 +36,7 @@ pub type Stream<T: Owned> {
   // The first packet that came with the highest number, or none before any has come.
   pub readonly highest: Place? = none,
 }
+  claim if @highest is some(highest) { highest.sequence >= 0 }
 
 pub fn Stream.new(settings: ValidSettings, rate: ClockRate) -> Stream<T> {
   Stream { buffer: Buffer.empty(settings), rate }
@@ -63,8 +64,9 @@ pub fn Stream.is_raised_by(self, place: Place) -> Bool {
   if @highest is some(highest) { place.sequence > highest.sequence } else { true }
 }
 
-// Takes in a packet, at the place that `place_of` gave it.
 pub fn Stream.receive(edit self, take packet: Packet<T>, place: Place) -> Receipt {
+  proved require @place_of(packet.header()) == place
+
   Place { sequence, created, .. } = place
   if @is_raised_by(place) { @highest = place }
   if packet.marker { @buffer.mark_pause(after: sequence - 1) }
