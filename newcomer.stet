@@ -12,7 +12,20 @@ pub type Newcomer<T: Owned> {
   // forgets numbers, and then takes a copy for a new packet.
   pub readonly lowest: Int? = none,
   pub readonly has_three_numbers: Bool = false,
+
+  // The different numbers that have joined.
+  pub readonly numbers: ProofOnly<List<Int>> = proof_only([]),
 }
+  claim @has_three_numbers == (@numbers.size >= 3)
+  claim if @lowest is some(lowest) {
+    @stream.highest is some(highest)
+      and @numbers.has(lowest)
+      and @numbers.has(highest.sequence)
+      and (every number in @numbers { lowest <= number <= highest.sequence })
+      and (@numbers.size == 1) == (lowest == highest.sequence)
+  } else {
+    @stream.highest is none and @numbers.size == 0
+  }
 
 pub fn Newcomer.new(settings: ValidSettings, rate: ClockRate) -> Newcomer<T> {
   Newcomer { stream: Stream.new(settings, rate) }
@@ -20,6 +33,12 @@ pub fn Newcomer.new(settings: ValidSettings, rate: ClockRate) -> Newcomer<T> {
 
 pub fn Newcomer.receive(edit self, take packet: Packet<T>, place: Place) -> Receipt {
   proved require @stream.place_of(packet.header()) == place
+  claim @numbers
+    == if (old @numbers).has(place.sequence) {
+      old @numbers
+    } else {
+      old @numbers + [place.sequence]
+    }
 
   sequence = place.sequence
 
@@ -28,6 +47,7 @@ pub fn Newcomer.receive(edit self, take packet: Packet<T>, place: Place) -> Rece
     if sequence != lowest and sequence != highest.sequence { @has_three_numbers = true }
   }
 
+  @numbers = proof_only(if @numbers.has(sequence) { @numbers } else { @numbers + [sequence] })
   @lowest = min(@lowest else sequence, sequence)
   @stream.receive(packet, place)
 }

@@ -44,6 +44,17 @@ pub fn Stream.new(settings: ValidSettings, rate: ClockRate) -> Stream<T> {
 
 // Where a packet falls in this stream, or none if it doesn't fit. Any packet can be the first.
 pub fn Stream.place_of(self, header: Header) -> Place? {
+  claim if @highest is some(highest) {
+    if highest.unwrap(header, @rate) is some(place)
+        and is_near(place, highest, @buffer.settings().max_delay) {
+      result == place
+    } else {
+      result is none
+    }
+  } else {
+    result == Place { header, sequence: header.number, elapsed: 0, created: 0s }
+  }
+
   highest = @highest else return Place.first(header)
   if header.source != highest.header.source { return none }
   place = try highest.unwrap(header, @rate)
@@ -66,6 +77,8 @@ pub fn Stream.is_raised_by(self, place: Place) -> Bool {
 
 pub fn Stream.receive(edit self, take packet: Packet<T>, place: Place) -> Receipt {
   proved require @place_of(packet.header()) == place
+  claim @highest
+    == if old @highest is some(was) and was.sequence >= place.sequence { was } else { place }
 
   Place { sequence, created, .. } = place
   if @is_raised_by(place) { @highest = place }
@@ -76,3 +89,11 @@ pub fn Stream.receive(edit self, take packet: Packet<T>, place: Place) -> Receip
 }
 
 pub fn Stream.tick(edit self, now: Duration) -> Action<Packet<T>> { @buffer.tick(now) }
+
+spec fn is_near(place: Place, highest: Place, max_delay: Duration) -> Bool {
+  trip_change = (place.header.arrived - highest.header.arrived) - (place.created - highest.created)
+  step = place.sequence - highest.sequence
+  place.header.source == highest.header.source
+    and -(10s + max_delay) <= trip_change <= 10s + max_delay
+    and (1 <= step <= 100 or (step <= 0 and place.elapsed <= highest.elapsed))
+}

@@ -24,6 +24,24 @@ pub fn Place.first(header: Header) -> Place {
 // The nearest place to this one that has the header's number and timestamp, or none if its creation
 // time is beyond what a Duration can hold.
 pub fn Place.unwrap(self, header: Header, rate: ClockRate) -> Place? {
+  claim if result is some(place) {
+    place.header == header
+      and is_nearest(place.sequence - @sequence, Int(header.number) - @header.number, 65_536)
+      and is_nearest(
+        place.elapsed - @elapsed,
+        Int(header.timestamp) - @header.timestamp,
+        4_294_967_296,
+      )
+  }
+
+  // The creation time is rounded down, and so is never as much as a microsecond out.
+  claim if result is some(place) {
+    place.created.micros() * rate <= place.elapsed * 1_000_000 < (place.created.micros() + 1) * rate
+  }
+
+  // There's a place for every header, in a stream's first 30,000 years.
+  claim if -946_080_000_000 * rate <= @elapsed <= 946_080_000_000 * rate { result is not none }
+
   sequence = @sequence.checked_add(shortest_step(@header.number, header.number, 1 << 16))
     else panic("no stream has enough packets to run out of sequence numbers")
   elapsed = try @elapsed.checked_add(shortest_step(@header.timestamp, header.timestamp, 1 << 32))
@@ -37,4 +55,10 @@ fn shortest_step(from: u32, to: u32, cycle: Size) -> Int {
 
   forward = (Int(to) - from).floor_mod(cycle)
   if forward <= cycle / 2 { forward } else { forward - cycle }
+}
+
+// This step changes a wrapping counter by as much, and none that does is shorter, or as short and
+// forward.
+spec fn is_nearest(step: Int, change: Int, cycle: Int) -> Bool {
+  cycle > 0 and (step - change) % cycle == 0 and -cycle < 2 * step <= cycle
 }
