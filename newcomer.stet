@@ -33,23 +33,22 @@ pub fn Newcomer.new(settings: ValidSettings, rate: ClockRate) -> Newcomer<T> {
 
 pub fn Newcomer.receive(edit self, take packet: Packet<T>, place: Place) -> Receipt {
   proved require @stream.place_of(packet.header()) == place
-  claim @numbers
-    == if (old @numbers).has(place.sequence) {
-      old @numbers
-    } else {
-      old @numbers + [place.sequence]
-    }
+  claim @numbers == (old self).numbers_with(place.sequence)
 
   sequence = place.sequence
+  @numbers = proof_only(@numbers_with(sequence))
 
   // Until there's a third number, the lowest and the highest are the only ones.
   if @lowest is some(lowest) and @stream.highest is some(highest) and lowest < highest.sequence {
     if sequence != lowest and sequence != highest.sequence { @has_three_numbers = true }
   }
 
-  @numbers = proof_only(if @numbers.has(sequence) { @numbers } else { @numbers + [sequence] })
   @lowest = min(@lowest else sequence, sequence)
   @stream.receive(packet, place)
 }
 
 pub fn Newcomer.into_stream(take self) -> Stream<T> { take @stream }
+
+pub spec fn Newcomer.numbers_with(self, sequence: Int) -> [Int] {
+  if @numbers.has(sequence) { @numbers } else { @numbers + [sequence] }
+}

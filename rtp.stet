@@ -38,7 +38,7 @@ InvalidRtpSettings is Shown {
 // One call's packets, whose values are of type T.
 pub type Receiver<T: Owned> {
   concealment_limit: Duration,
-  current: Stream<T>,
+  internal readonly current: Stream<T>,
 
   // The lowest number that the current stream had when it took over, if it did.
   floor: Int? = none,
@@ -52,6 +52,9 @@ pub type Receiver<T: Owned> {
   // What the ticks in a row that have neither played nor stretched add up to.
   silence: Duration = 0s,
 }
+  claim if @floor is some(floor) {
+    @current.highest is some(highest) and floor <= highest.sequence
+  }
   claim @tally.counts.waiting
     == @current.buffer.counts().waiting + (@newcomer?.stream.buffer.counts().waiting else 0)
 
@@ -71,8 +74,40 @@ pub fn Receiver.new(
 // Takes in a packet, and says how it was counted. A stranger may be `:waiting` and never play.
 pub fn Receiver.receive(edit self, take packet: Packet<T>) -> ignorable Receipt {
   spec before = old self
+  spec found = before.current.place_of((old packet).header())
 
   claim @tally.has_added(before.tally, result)
+  claim identical(self, Receiver {
+    ..before,
+    current: @current,
+    newcomer: @newcomer,
+    tally: @tally,
+  })
+
+  // A stranger leaves the current stream alone, and joins the newcomer or begins another.
+  claim if found is none {
+    identical(@current, before.current)
+      and @newcomer is some(newcomer)
+      and if before.newcomer is some(was)
+          and was.stream.place_of((old packet).header()) is some(place) {
+            newcomer.numbers == was.numbers_with(place.sequence) and @strays() == before.strays()
+          } else {
+            newcomer.numbers == [Int(old packet.number)] and @has_dropped(before)
+          }
+  }
+
+  // Otherwise, the newcomer is dropped just if the highest number rises.
+  claim if found is some(place) {
+    if before.current.highest is some(highest) and place.sequence <= highest.sequence {
+      identical(@newcomer, before.newcomer) and @strays() == before.strays()
+    } else {
+      @newcomer is none and @has_dropped(before)
+    }
+  }
+
+  claim if found is some(place) and @floor is some(floor) and place.sequence < floor {
+    result is :late and identical(@current, before.current)
+  }
 
   place = @current.place_of(packet.header()) else return @receive_stranger(packet)
   if @current.is_raised_by(place) { @drop_newcomer() }
@@ -92,7 +127,34 @@ pub fn Receiver.tick(edit self, now: Duration) -> Action<T> {
     before.counts(),
     @counts(),
   )
-  claim @strays() == before.strays()
+  claim @strays() == before.strays() and @concealment_limit == before.concealment_limit
+
+  // The newcomer takes over just when it has three numbers, and nothing else is waiting.
+  claim if before.newcomer is some(newcomer)
+      and newcomer.numbers.size >= 3
+      and before.current.buffer.counts().waiting == 0 {
+    @takeovers() == before.takeovers() + 1
+      and @newcomer is none
+      and @floor == newcomer.lowest
+      and @current.highest == newcomer.stream.highest
+  } else {
+    @takeovers() == before.takeovers()
+      and identical(@newcomer, before.newcomer)
+      and @floor == before.floor
+      and @current.highest == before.current.highest
+  }
+
+  claim @delay() == if played(result) is none { before.delay() } else { @current.buffer.delay() }
+
+  // No gap is concealed past the limit.
+  claim @silence
+    == if played(result) is none and result is not :stretch {
+      before.silence + @settings().interval
+    } else {
+      0s
+    }
+
+  claim if result is :cover(:missing) { before.silence < @concealment_limit }
 
   if @is_takeover_due() { @take_over() }
   interval = @settings().interval
@@ -178,6 +240,11 @@ fn hand_back<T: Owned>(take action: playout.Action<Packet<T>>) -> Action<T> {
 }
 
 // The claims above are written in these terms.
+
+// The packets that were waiting in the newcomer have become strays.
+spec fn Receiver.has_dropped(self, before: Receiver<T>) -> Bool {
+  @strays() == before.strays() + (before.newcomer?.stream.buffer.counts().waiting else 0)
+}
 
 internal spec fn played<T: Owned>(action: Action<T>) -> Packet<T>? {
   match action {
