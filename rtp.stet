@@ -227,6 +227,9 @@ fn Receiver.take_over(edit self) {
 
 // A plain buffer's action, with each item's packet in its place.
 fn hand_back<T: Owned>(take action: playout.Action<Packet<T>>) -> Action<T> {
+  claim is_handed_back(result, old action)
+    and (result is :cover(:pause)) == (old action is :cover(:pause))
+
   match take action {
     :play(item) => :play(take item.value)
     :stretch => :stretch
@@ -256,4 +259,29 @@ internal spec fn played<T: Owned>(action: Action<T>) -> Packet<T>? {
 
 spec fn skipped<T: Owned>(action: Action<T>) -> [Packet<T>] {
   if action is :skip(packets, _) { packets } else { [] }
+}
+
+// There's only ever been one stream, and this is its buffer.
+internal spec fn Receiver.is_just(self, buffer: playout.Buffer<Packet<T>>) -> Bool {
+  identical(@current.buffer, buffer)
+    and @newcomer is none
+    and @floor is none
+    and @counts() == buffer.counts()
+    and @delay() == buffer.delay()
+}
+
+// This is the plain action with each item's packet in its place, except that a gap may be a pause.
+internal spec fn is_handed_back<T: Owned>(
+  action: Action<T>,
+  plain: playout.Action<Packet<T>>,
+) -> Bool {
+  match plain {
+    :play(item) => action is :play(packet) and identical(packet, item.value)
+    :stretch => action is :stretch
+    :skip(items, next) => action is :skip(packets, packet)
+      and identical(packet, next?.value)
+      and packets.size == items.size
+      and every at, item in items { identical(packets[at], item.value) }
+    :cover(gap) => action is :cover(name) and (name == gap or name is :pause)
+  }
 }
