@@ -389,3 +389,40 @@ fn tick_both(
   prove rtp.is_handed_back(action, expected)
   proof_only(rtp.is_handed_back(action, expected))
 }
+
+// Until one takes over, a receiver that's given strangers plays just as one that's spared them.
+pub fn ignore_strangers(
+  edit alone: Receiver<Text>,
+  edit crowded: Receiver<Text>,
+  calls: [RtpCall],
+) -> ProofOnly<Bool> {
+  proved require crowded.only_adds_strangers_to(alone)
+  claim result
+
+  takeovers = crowded.takeovers()
+  spec var is_same = true
+  for call in calls {
+    invariant is_same and crowded.only_adds_strangers_to(alone) and crowded.takeovers() == takeovers
+
+    match call {
+      :receive(packet) => {
+        if alone.current.place_of(packet.header()) is not none { alone.receive(packet) }
+        crowded.receive(packet)
+        prove crowded.only_adds_strangers_to(alone)
+      }
+      :tick(now) => {
+        action = crowded.tick(now)
+        if crowded.takeovers() > takeovers { break }
+        expected = alone.tick(now)
+        prove crowded.only_adds_strangers_to(alone)
+        spec is_same = is_same and identical(action, expected)
+      }
+    }
+
+    spec is_same = is_same
+      and crowded.delay() == alone.delay()
+      and crowded.lasting_delay() == alone.lasting_delay()
+  }
+
+  proof_only(is_same)
+}

@@ -270,6 +270,16 @@ internal spec fn Receiver.is_just(self, buffer: playout.Buffer<Packet<T>>) -> Bo
     and @delay() == buffer.delay()
 }
 
+// These differ only in their counts, and in that this one may have a newcomer.
+internal spec fn Receiver.only_adds_strangers_to(self, alone: Receiver<T>) -> Bool {
+  alone.newcomer is none
+    and identical(@current, alone.current)
+    and @floor == alone.floor
+    and @concealment_limit == alone.concealment_limit
+    and @last_delay == alone.last_delay
+    and @silence == alone.silence
+}
+
 // This is the plain action with each item's packet in its place, except that a gap may be a pause.
 internal spec fn is_handed_back<T: Owned>(
   action: Action<T>,
