@@ -2,8 +2,8 @@
 // buffer.
 //
 // A packet that doesn't fit the current stream is a stranger. Strangers wait in a second stream,
-// the newcomer, where they can't disturb what's playing. It takes over once it has enough
-// packets to be believed, and the current stream has run dry.
+// the newcomer, where they can't disturb what's playing. It takes over once it has enough packets
+// to be believed, and the current stream has run dry.
 
 pub module
 
@@ -11,7 +11,7 @@ must only panic explicitly
 
 import ./config
 import ./newcomer { Newcomer }
-import ./playout { Counts, Gap, InvalidSettings, Item, Receipt, Settings, ValidSettings }
+import ./playout { Counts, Gap, InvalidSettings, Receipt, Settings, ValidSettings }
 import ./stream { Stream }
 import ./tally { Tally }
 import ./unwrapping { ClockRate, Place }
@@ -52,6 +52,7 @@ pub type Receiver<T: Owned> {
   // What the ticks in a row that have neither played nor stretched add up to.
   silence: Duration = 0s,
 }
+  claim if @newcomer is some(newcomer) { newcomer.stream.is_set_like(@current) }
   claim if @floor is some(floor) {
     @current.highest is some(highest) and floor <= highest.sequence
   }
@@ -65,6 +66,17 @@ pub fn Receiver.new(
   settings: Settings = Settings {},
   concealment_limit: Duration = 100ms,
 ) -> Receiver<T> fails InvalidSettings | InvalidRtpSettings {
+  claim succeeds
+    == (ValidSettings.of(settings) is not none
+      and 1000 <= clock_rate <= 1_000_000
+      and concealment_limit >= 0s)
+  claim if succeeds {
+    identical(result.settings(), settings)
+      and result.current.rate == clock_rate
+      and result.concealment_limit == concealment_limit
+      and result.silence == 0s
+  }
+
   valid = config.validate(settings)
   rate = ClockRate.of(clock_rate) else fail InvalidRtpSettings.clock_rate
   if concealment_limit < 0s { fail InvalidRtpSettings.concealment_limit }
@@ -76,7 +88,7 @@ pub fn Receiver.receive(edit self, take packet: Packet<T>) -> ignorable Receipt 
   spec before = old self
   spec found = before.current.place_of((old packet).header())
 
-  claim @tally.has_added(before.tally, result)
+  claim @tally.has_added(before.tally, result) and @current.is_set_like(before.current)
   claim identical(self, Receiver {
     ..before,
     current: @current,
@@ -128,6 +140,7 @@ pub fn Receiver.tick(edit self, now: Duration) -> Action<T> {
     @counts(),
   )
   claim @strays() == before.strays() and @concealment_limit == before.concealment_limit
+  claim @current.is_set_like(before.current)
 
   // The newcomer takes over just when it has three numbers, and nothing else is waiting.
   claim if before.newcomer is some(newcomer)
@@ -249,7 +262,7 @@ spec fn Receiver.has_dropped(self, before: Receiver<T>) -> Bool {
   @strays() == before.strays() + (before.newcomer?.stream.buffer.counts().waiting else 0)
 }
 
-internal spec fn played<T: Owned>(action: Action<T>) -> Packet<T>? {
+spec fn played<T: Owned>(action: Action<T>) -> Packet<T>? {
   match action {
     :play(packet) => packet
     :skip(_, next) => next

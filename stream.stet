@@ -97,3 +97,8 @@ spec fn is_near(place: Place, highest: Place, max_delay: Duration) -> Bool {
     and -(10s + max_delay) <= trip_change <= 10s + max_delay
     and (1 <= step <= 100 or (step <= 0 and place.elapsed <= highest.elapsed))
 }
+
+// The two have the same clock rate and settings.
+pub spec fn Stream.is_set_like(self, other: Stream<T>) -> Bool {
+  @rate == other.rate and identical(@buffer.settings(), other.buffer.settings())
+}
