@@ -1,8 +1,5 @@
 # Notes
 
-## Open questions
-- Should an RTP stream inherit what the one before it learned, if they have the same source? Each is a new buffer, as asked, so rules 4 and 9 only hold within one. After an outage of 100 packets, or a stall that's 100 packets longer than a trip may differ by, the lasting delay starts again from `initial_lateness`, which may be higher than it was.
-
 ## Rules that must always hold
 1. My items play in sequence order, and none plays twice.
 2. Every item that I pass in is counted once: as played, waiting, late, skipped or duplicate.
@@ -15,19 +12,24 @@
 9. Jitter that keeps coming back is learned, however long the pauses between my items.
 10. A pause that the creation times show plays for just as long unmarked as marked.
 11. Marks with no pause behind them never keep a delay too long for good.
+12. Nothing that was measured before a restart has any say in the lasting delay after it.
+13. A restart hands back every item that it skips, just once.
+14. A buffer or receiver that I never restart behaves as if there were no such call.
 
-In an RTP receiver, rule 2 holds across drops and takeovers, and the others hold within each stream, once it gets the ticks.
+Rules 1, 2, 8 and 13 hold across restarts. The others begin again at each one, as in a new buffer.
 
-12. An RTP stream whose packets all fit plays just as it would, unwrapped, in a plain buffer, but for the names of gaps, wherever its numbers and timestamps start.
-13. Strangers that never take over change nothing about how the current stream plays, or its delay.
-14. No header can crash the receiver.
+In an RTP receiver, rule 2 holds across drops and takeovers, and the others hold within each stream, once it gets the ticks. A new stream inherits nothing, even from the same source.
+
+15. An RTP stream whose packets all fit plays just as it would, unwrapped, in a plain buffer, but for the names of gaps, wherever its numbers and timestamps start.
+16. Strangers that never take over change nothing about how the current stream plays, or its delay.
+17. No header can crash the receiver.
 
 ## Other rules
 - A trip is recent for `memory` to twice `memory` items, not counting those in a spike. The trip of an item that's late or finds the buffer full counts too.
 - A faster trip changes the delay of the waiting items without moving them, so it isn't a change that waits for a pause. The next gap or pause may then be cut short by as much as the trip was faster, even past half its length, since it goes by the delay that was reported for the last item played.
 - An item is late if it's later than the maximum delay, if a higher number has been played or skipped by a tick, or if a tick has covered its turn. Each tick that's covered after an item plays is the turn of the next number.
 - A covered turn is forgiven, so long as the order and the maximum allow, for an item that's past the spike threshold, is no later than the last item's delay, follows a pause, has an earlier item waiting, or is more than the spike threshold into a gap and not its first. The delay grows to fit it.
-- A copy is a duplicate if the original is waiting, or is among the `capacity` highest numbers received. An older copy is treated as a new arrival, and so is late if the original has played. Duplicates don't affect the delay.
+- A copy is a duplicate if the original is waiting, is among the `capacity` highest numbers received, or is among the `capacity` highest that restarts have handed back. An older copy is treated as a new arrival, and so is late if the original has played. Duplicates don't affect the delay.
 - A full buffer skips the item that's arriving. Of more than `capacity` pause marks, the nearest are kept.
 - Creation times that leave a whole interval unaccounted for show a pause, even with no mark. A forward jump of the clock is taken for a pause, at a mark too. Until the next item arrives, an unmarked pause is covered as `:missing`, and so is the end of a stream.
 - A pause gives up at most half its length, or one tick if that's more.
@@ -47,6 +49,11 @@ In an RTP receiver, rule 2 holds across drops and takeovers, and the others hold
 - While no spike can begin for want of a calm run, an item past the threshold has neither of those two further waits. If the unplayable items began with such an item, and none was in a spike, it's enough to be past the threshold of the lasting delay from before them, since they may have raised it.
 - If spikes that count have already taken the lasting delay to within the threshold of a jump back, the items after the jump aren't past the threshold, so even short bursts wait as jitter does.
 
+### Restarts
+- A restart forgets no numbers, since rule 1 outranks starting over. A copy is still a duplicate, and an item is still late if a tick has played or skipped a higher number.
+- An item that's numbered below one that was handed back can still play. But once restarts have handed back more than `capacity` higher numbers, a handed-back number and all below it are late.
+- The first trip after a restart is that of the first arrival that isn't a duplicate, even if it's late.
+
 ### RTP
 - A stream's highest packet is the first to come with its highest number, even if that one was late or found the buffer full.
 - A packet's marker and flag mark pauses in the stream that it joins, even if it's late or a duplicate.
@@ -55,3 +62,5 @@ In an RTP receiver, rule 2 holds across drops and takeovers, and the others hold
 - The lasting delay and the spike that are reported are the current stream's. Before the first packet, they're a new buffer's.
 - Each tick adds one `interval` toward the concealment limit, whenever it's called. A tick that skips and plays nothing counts too, but its gap has no name to change.
 - A packet doesn't fit a stream if its creation time would be beyond a Duration's 36,000 years.
+- A restart leaves the newcomer with what it has measured, so rule 12 doesn't reach one that later takes over. It may take over sooner, since nothing of the current stream is left waiting.
+- A packet from below a takeover is still late after a restart.
