@@ -34,13 +34,25 @@ pub type Action<T: Owned> =
   | cover(Gap)
 
 // One stream's items, whose values are of type T.
-pub type Buffer<T: Owned> { internal readonly estimator: Estimator, queue: Queue<T>, pacer: Pacer }
+pub type Buffer<T: Owned> {
+  internal readonly estimator: Estimator,
+  queue: Queue<T>,
+  pacer: Pacer,
+
+  // The last restart left these, and they stand in for the pacer's last item until one plays.
+  delay_at_restart: Duration? = none,
+  position_at_restart: Int? = none,
+}
   claim @queue.fastest_trip <= @estimator.fastest_trip()
   claim @queue.capacity == @estimator.settings.capacity
   claim if @pacer.last_played is some(last) { not waiting.is_after(last.sequence, @queue.position) }
 
   claim if @pacer.last_played is some(last) {
     @estimator.settings.min_delay <= last.delay <= @estimator.settings.max_delay
+  }
+
+  claim if @delay_at_restart is some(delay) {
+    @estimator.settings.min_delay <= delay <= @estimator.settings.max_delay
   }
 
 pub fn Buffer.new(settings: Settings = Settings {}) -> Buffer<T> fails InvalidSettings {
@@ -191,7 +203,7 @@ pub fn Buffer.tick(edit self, now: Duration) -> Action<T> {
 
   // Playing never gets stuck.
   claim if played(result) is none and @queue.first() is some(first) {
-    now - @queue.earliest(first) < max(@lasting_delay(), @delay() else 0s)
+    now - @queue.earliest(first) < max(@lasting_delay(), @pacer.last_played?.delay else 0s)
   }
 
   // While the delay waits for a pause, items that flow play. After that, a short delay stretches.
@@ -237,6 +249,17 @@ pub fn Buffer.tick(edit self, now: Duration) -> Action<T> {
   }
 }
 
+// Starts over as a new buffer would, for when you know that the route has changed. It skips the
+// waiting items, and returns them in order. The counts, the reported delay and the order run on.
+pub fn Buffer.restart(edit self) -> ignorable List<Item<T>> {
+  skipped = @queue.restart()
+  @delay_at_restart = @delay()
+  @position_at_restart = @queue.position
+  @estimator = Estimator(@settings())
+  @pacer = Pacer()
+  skipped
+}
+
 // The shortest delay that meets the target loss, or the nearest bound to it.
 pub fn Buffer.lasting_delay(self) -> Duration {
   claim @settings().min_delay <= result <= @settings().max_delay
@@ -249,7 +272,7 @@ pub fn Buffer.lasting_delay(self) -> Duration {
 pub fn Buffer.delay(self) -> Duration? {
   claim if result is some(delay) { @settings().min_delay <= delay <= @settings().max_delay }
 
-  @pacer.last_played?.delay
+  @pacer.last_played?.delay else @delay_at_restart
 }
 
 // Whether a spike began within the last `spike_length`, after a calm time.
@@ -264,8 +287,11 @@ pub fn Buffer.counts(self) -> Counts {
 
 pub fn Buffer.settings(self) -> ValidSettings { @estimator.settings }
 
-// Whether a tick has skipped an item that was over the maximum delay, and none has played since.
-internal fn Buffer.is_expiring(self) -> Bool { @queue.position != @pacer.last_played?.sequence }
+// Whether a tick has skipped an item that was over the maximum delay, with no play or restart
+// since.
+internal fn Buffer.is_expiring(self) -> Bool {
+  @queue.position != (@pacer.last_played?.sequence else @position_at_restart)
+}
 
 fn Buffer.is_overdue(self, arrival: Timing, is_outlier: Bool) -> Bool {
   claim if waiting.is_after(arrival.sequence, @position()) {
@@ -333,7 +359,7 @@ fn Buffer.timing(self, held: Held<T>, now: Duration) -> Timing {
 
 // The claims above are written in these terms.
 
-// The sequence number of the last item that was played or skipped.
+// No item can play unless it's numbered above this. A tick moves it to each item that it returns.
 pub spec fn Buffer.position(self) -> Int? { @queue.position }
 
 // The time from which a waiting item's delay counts.

@@ -41,15 +41,21 @@ pub type Queue<T: Owned> {
   // The highest sequence numbers that have arrived, which tell a duplicate from a late item.
   seen: SortedMap<Int, ()>,
 
+  // The highest numbers that restarts have handed back. The position doesn't move past them, since
+  // an item that they overtook may still come and play.
+  handed_back: SortedMap<Int, ()>,
+
   // The fastest recent trip, as of the last arrival. It's kept once for all the items, since each
   // item of a backlog has a faster trip than the one before.
   pub readonly fastest_trip: Duration = 0s,
 
-  // The sequence number of the last item that was played or skipped.
+  // The sequence number of the last item that was released, or the highest that `handed_back` had
+  // no room for, if that's higher.
   pub readonly position: Int? = none,
   pub readonly counts: Counts = Counts {},
 }
-  claim @items.is_valid() and @seen.is_valid() and @counts.waiting == @items.size
+  claim @items.is_valid() and @seen.is_valid() and @handed_back.is_valid()
+  claim @counts.waiting == @items.size
   claim every entry in @items.entries() {
     entry.key == entry.value.item.sequence and is_after(entry.key, @position)
   }
@@ -60,10 +66,12 @@ pub fn Queue.new(capacity: Int) -> Queue<T> {
   claim result.counts == Counts {} and result.position is none
   claim every sequence: Int { not result.has_seen(sequence) }
 
-  Queue { capacity, items: SortedMap.new(), seen: SortedMap.new() }
+  Queue { capacity, items: SortedMap.new(), seen: SortedMap.new(), handed_back: SortedMap.new() }
 }
 
-pub fn Queue.has_seen(self, sequence: Int) -> Bool { @items.has(sequence) or @seen.has(sequence) }
+pub fn Queue.has_seen(self, sequence: Int) -> Bool {
+  @items.has(sequence) or @seen.has(sequence) or @handed_back.has(sequence)
+}
 
 pub fn Queue.first(self) -> read Held<T>? { (try @items.first()).value }
 
@@ -195,6 +203,24 @@ pub fn Queue.release(edit self, fate: Fate) -> Item<T> {
   entry.value.item
 }
 
+// Skips every item, and forgets the fastest trip. None of their numbers can wait again.
+pub fn Queue.restart(edit self) -> List<Item<T>> {
+  var skipped = List<Item<T>>()
+  while @items.pop_first() is some(entry) {
+    _ = @handed_back.put(entry.key, ())
+    if @handed_back.size > @capacity and @handed_back.pop_first() is some(oldest) {
+      @position = max(@position else oldest.key, oldest.key)
+    }
+
+    skipped.push(entry.value.item)
+  }
+
+  @counts.waiting = 0
+  @counts.skipped += skipped.size
+  @fastest_trip = 0s
+  skipped
+}
+
 pub spec fn is_after(sequence: Int, position: Int?) -> Bool {
   if position is some(last) { sequence > last } else { true }
 }
@@ -221,6 +247,7 @@ pub spec fn Queue.is_rest_of(self, before: Queue<T>) -> Bool {
     and @fastest_trip == before.fastest_trip
     and @capacity == before.capacity
     and identical(@seen, before.seen)
+    and identical(@handed_back, before.handed_back)
     and every sequence: Int {
       if @items.has(sequence) { identical(@items.get(sequence), before.items.get(sequence)) }
     }

@@ -27,16 +27,25 @@ pub fn Script.new(arrivals: [Arrival], settings: Settings = Settings {}) -> Scri
   }
 }
 
-pub fn Script.tick(edit self) -> Action<Int> {
-  while @arrivals.first() is some(next) and next.arrived <= @now {
+fn Script.receive_until(edit self, time: Int) {
+  while @arrivals.first() is some(next) and next.arrived <= time {
     item = Item { sequence: next.sequence, created: next.created * 1ms, value: next.sequence }
     @buffer.receive(item, next.arrived * 1ms)
     @arrivals.pop_front()
   }
+}
 
+pub fn Script.tick(edit self) -> Action<Int> {
+  @receive_until(@now)
   action = @buffer.tick(@now * 1ms)
   @now += 20
   action
+}
+
+// Makes every call up to this time, which may be between two ticks.
+pub fn Script.run_to(edit self, time: Int) {
+  while @now <= time { _ = @tick() }
+  @receive_until(time)
 }
 
 pub fn Script.is_over(self) -> Bool { @arrivals.is_empty() and @buffer.counts().waiting == 0 }
