@@ -11,7 +11,7 @@ must only panic explicitly
 
 import ./config
 import ./newcomer { Newcomer }
-import ./playout { Counts, Gap, InvalidSettings, Receipt, Settings, ValidSettings }
+import ./playout { Counts, Gap, InvalidSettings, Item, Receipt, Settings, ValidSettings }
 import ./stream { Stream }
 import ./tally { Tally }
 import ./unwrapping { ClockRate, Place }
@@ -181,6 +181,14 @@ pub fn Receiver.tick(edit self, now: Duration) -> Action<T> {
   if action is :cover(_) and is_past_limit { :cover(:pause) } else { action }
 }
 
+// Restarts the current stream's buffer, and returns the packets that were waiting in it, in order.
+// The newcomer is left alone, and packets fit and unwrap as they did.
+pub fn Receiver.restart(edit self) -> ignorable List<Packet<T>> {
+  packets = packets_of(@current.restart())
+  @tally.release(0, packets.size)
+  packets
+}
+
 // The current stream's lasting delay.
 pub fn Receiver.lasting_delay(self) -> Duration { @current.buffer.lasting_delay() }
 
@@ -247,12 +255,16 @@ fn hand_back<T: Owned>(take action: playout.Action<Packet<T>>) -> Action<T> {
     :play(item) => :play(take item.value)
     :stretch => :stretch
     :skip(items, next) => {
-      var packets = List<Packet<T>>()
-      for item in take items { packets.push(take item.value) }
-      :skip(packets, if take next is some(item) { take item.value } else { none })
+      :skip(packets_of(items), if take next is some(item) { take item.value } else { none })
     }
     :cover(gap) => :cover(gap)
   }
+}
+
+fn packets_of<T: Owned>(take items: List<Item<Packet<T>>>) -> List<Packet<T>> {
+  var packets = List<Packet<T>>()
+  for item in take items { packets.push(take item.value) }
+  packets
 }
 
 // The claims above are written in these terms.

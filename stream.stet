@@ -90,6 +90,8 @@ pub fn Stream.receive(edit self, take packet: Packet<T>, place: Place) -> Receip
 
 pub fn Stream.tick(edit self, now: Duration) -> Action<Packet<T>> { @buffer.tick(now) }
 
+pub fn Stream.restart(edit self) -> List<Item<Packet<T>>> { @buffer.restart() }
+
 spec fn is_near(place: Place, highest: Place, max_delay: Duration) -> Bool {
   trip_change = (place.header.arrived - highest.header.arrived) - (place.created - highest.created)
   step = place.sequence - highest.sequence

@@ -32,16 +32,21 @@ pub fn Wire.new(arrivals: [Packet<Int>]) -> Wire {
   }
 }
 
-// Runs up to the tick at this time, and that one too.
+// Makes every call up to this time, which may be between two ticks.
 pub fn Wire.run_to(edit self, end: Duration) {
   while 20ms * @actions.size <= end {
     now = 20ms * @actions.size
-    while @arrivals.first() is some(next) and next.arrived <= now {
-      @receiver.receive(next)
-      @arrivals.pop_front()
-    }
-
+    @receive_until(now)
     @actions.push(@receiver.tick(now))
+  }
+
+  @receive_until(end)
+}
+
+fn Wire.receive_until(edit self, time: Duration) {
+  while @arrivals.first() is some(next) and next.arrived <= time {
+    @receiver.receive(next)
+    @arrivals.pop_front()
   }
 }
 
