@@ -5,7 +5,7 @@ import random
 import ./meter { Meter, Trip }
 import ./traffic
 
-// The lateness that's been heard since the last fresh start.
+// The lateness that's been heard since the last fresh start or restart.
 type Record {
   settings: Settings,
 
@@ -93,7 +93,14 @@ test "the lasting delay is the shortest that meets the target loss, with any set
   var rng = random.new(seed)
   settings = traffic.draw_settings(edit rng)
   var buffer = Buffer<Int>.new(settings), meter = Meter { settings }, record = Record(settings)
+  restart_chance = traffic.restart_chance(edit rng, each(false, true))
   for call in traffic.draw_calls(edit rng, settings) {
+    if rng.chance(restart_chance) {
+      buffer.restart()
+      meter = Meter { settings }
+      record = Record(settings)
+    }
+
     before = buffer.lasting_delay()
     match call {
       :receive(item, arrived) => if buffer.receive(item, arrived) is not :duplicate {

@@ -27,11 +27,13 @@ type Model {
   received: List<Int> = [],
   waiting: List<Waiter> = [],
   marks: List<Int> = [],
+  handed_back: List<Int> = [],
 
-  // The last item that a tick played or skipped.
+  // The last item that a tick played or skipped, and the delay of the last that played.
   position: Int? = none,
+  delay: Duration? = none,
 
-  // The last that played, and the ticks that have been covered since.
+  // The last that played since a restart, and the ticks that have been covered since.
   last: Played? = none,
   covered: Int = 0,
 
@@ -49,10 +51,11 @@ fn Model.new(settings: Settings) -> Model {
 fn Model.receive(edit self, sequence: Int, created: Duration, arrived: Duration) {
   lasting_delay = @buffer.lasting_delay()
   receipt = @buffer.receive(Item { sequence, created, value: 0 }, arrived)
-  expect @buffer.delay() == @last?.delay
+  expect @buffer.delay() == @delay
 
   is_duplicate = @waiting.any(waiter => waiter.sequence == sequence)
     or @received.last_items(@settings.capacity).has(sequence)
+    or @handed_back.last_items(@settings.capacity).has(sequence)
   expect (receipt is :duplicate) == is_duplicate
   if is_duplicate { return }
 
@@ -73,6 +76,7 @@ fn Model.receive(edit self, sequence: Int, created: Duration, arrived: Duration)
 fn Model.receipt(self, sequence: Int, created: Duration, trip: Trip) -> Receipt {
   if trip.lateness > @settings.max_delay { return :late }
   if @position is some(position) and sequence <= position { return :late }
+  if @handed_back.count(other => other >= sequence) > @settings.capacity { return :late }
   if @has_lost_turn(sequence, created, trip) { return :late }
   if @waiting.size < @settings.capacity { :waiting } else { :skipped }
 }
@@ -144,7 +148,21 @@ fn Model.tick(edit self, now: Duration) {
     }
   }
 
-  expect @buffer.delay() == @last?.delay
+  expect @buffer.delay() == @delay
+}
+
+fn Model.restart(edit self) {
+  skipped = @waiting.map(waiter => waiter.sequence)
+  expect @buffer.restart().map(item => item.sequence) == skipped
+  expect @buffer.delay() == @delay
+  self = Model {
+    ..Model(@settings),
+    buffer: @buffer,
+    received: @received,
+    handed_back: (@handed_back + skipped).sorted(),
+    position: @position,
+    delay: @delay,
+  }
 }
 
 fn Model.pace(self, now: Duration) -> Pace {
@@ -226,6 +244,7 @@ fn Model.note_played(edit self, item: Item<Int>, skips: Int, now: Duration) {
   }
 
   @last = played.as_played(now)
+  @delay = played.delay(now)
   @covered = 0
   @marks.retain(after => after >= item.sequence)
 }
@@ -243,15 +262,17 @@ fn without_spikes(memory: Int, max_delay: Duration) -> Settings {
 }
 
 type Small = Int where 0 <= it <= 15
-type Step = receive(Small, Small) | mark_pause(Small) | wait(Small) | tick
+type Step = receive(Small, Small) | mark_pause(Small) | wait(Small) | tick | restart
 
 test "the buffer agrees with the model, for any calls" (steps: List<Step>) {
   var model = Model(without_spikes(each(1, 2, 500), each(90ms, 500ms))), now = 0s
+  restarts = each(false, true)
   for step in steps {
     match step {
       :receive(sequence, trip) => model.receive(sequence, now - 11ms * trip, now)
       :mark_pause(after) => model.mark_pause(after)
       :wait(time) => now += 7ms * time
+      :restart => if restarts { model.restart() }
       :tick => {
         model.tick(now)
         now += 20ms
@@ -286,8 +307,10 @@ test "the buffer agrees with the model, on a route that keeps changing" (seed: I
 test "the buffer agrees with the model, through spikes and fresh starts" (seed: Int) {
   var rng = random.new(seed)
   settings = traffic.draw_settings(edit rng)
+  restart_chance = traffic.restart_chance(edit rng, each(false, true))
   var model = Model(settings)
   for call in traffic.draw_calls(edit rng, settings) {
+    if rng.chance(restart_chance) { model.restart() }
     match call {
       :receive(item, arrived) => model.receive(item.sequence, item.created, arrived)
       :mark_pause(after) => model.mark_pause(after)

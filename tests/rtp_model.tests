@@ -114,6 +114,10 @@ fn Model.tick(edit self, now: Duration) -> Action<Int> {
   if action is :cover(_) and @is_resting { :cover(:pause) } else { action }
 }
 
+fn Model.restart(edit self) -> List<Packet<Int>> {
+  @current.buffer.restart().map(item => item.value)
+}
+
 fn Model.strays(self) -> Int { @dropped.sum(each => each.waiting) }
 
 fn Model.counts(self) -> Counts {
@@ -189,8 +193,11 @@ test "a receiver agrees with the model, among several senders that jump about" (
   limit = settings.interval / 4 * pick(edit rng, [0, 1, 4, 19, 20, 1000])
   var receiver = Receiver<Int>.new(rate, settings, limit), model = Model(rate, settings, limit)
   var arrivals = Deque.of(draw_packets(edit rng, rate, settings)), now = 0s
+  restart_chance = traffic.restart_chance(edit rng, each(false, true))
   while now < settings.interval * 220 {
-    if arrivals.first() is some(next) and next.arrived <= now {
+    if rng.chance(restart_chance) {
+      expect receiver.restart() == model.restart()
+    } else if arrivals.first() is some(next) and next.arrived <= now {
       expect receiver.receive(next) == model.receive(next)
       arrivals.pop_front()
     } else {

@@ -88,12 +88,18 @@ test "strangers change nothing about the current stream, until one takes over" (
 }
 
 type Source = u32 where it <= 1
-type WildStep = receive(Source, u16, u32, Bool, Duration) | run(Source, u16, u32) | tick(Duration)
+
+type WildStep =
+  | receive(Source, u16, u32, Bool, Duration)
+  | run(Source, u16, u32)
+  | tick(Duration)
+  | restart
 
 test "every packet is counted once, whatever its header and times" (steps: List<WildStep>) {
   settings = each(Settings {}, Settings { capacity: 2, max_delay: 100_000h, resolution: 100_000h })
   var receiver = Receiver<Int>.new(each(1000, 1_000_000), settings)
   var counts = Counts {}, waiting = Set<Int>()
+  restarts = each(false, true)
   for step in steps {
     for sent in arrivals_of(step) {
       counts.received += 1
@@ -102,6 +108,13 @@ test "every packet is counted once, whatever its header and times" (steps: List<
         :late => counts.late += 1
         :skipped => counts.skipped += 1
         :duplicate => counts.duplicate += 1
+      }
+    }
+
+    if step is :restart and restarts {
+      for each in receiver.restart() {
+        expect waiting.swap_remove(each.value)
+        counts.skipped += 1
       }
     }
 
@@ -133,7 +146,7 @@ fn arrivals_of(step: WildStep) -> List<Packet<Int>> {
       number: number +% each.number,
       timestamp: timestamp +% each.timestamp,
     })
-    :tick(_) => []
+    :tick(_) | :restart => []
   }
 }
 

@@ -12,6 +12,7 @@ type Auditor {
   // When each waiting item arrived.
   waiting: Map<Int, Duration> = Map(),
   gone: List<Int> = [],
+  handed_back: List<Int> = [],
 }
 
 fn Auditor.receive(edit self, sequence: Int, created: Duration, now: Duration) {
@@ -43,8 +44,23 @@ fn Auditor.tick(edit self, now: Duration) {
   @check()
 }
 
+fn Auditor.restart(edit self) {
+  delay = @buffer.delay()
+  items = @buffer.restart()
+  expect items.map(item => item.value) == @waiting.keys().sorted() and @buffer.delay() == delay
+  for item in items {
+    expect not @gone.has(item.sequence) and not @handed_back.has(item.sequence)
+    @handed_back.push(item.sequence)
+  }
+
+  @counts.skipped += items.size
+  @waiting.clear()
+  @check()
+}
+
 fn Auditor.cross_off(edit self, item: Item<Int>) -> Duration {
   expect item.value == item.sequence and @gone.all(earlier => earlier < item.sequence)
+  expect not @handed_back.has(item.sequence)
   @gone.push(item.sequence)
   @waiting.swap_remove(item.sequence) else panic("an item left that wasn't waiting")
 }
@@ -71,15 +87,17 @@ const tight = Settings {
 }
 
 type Small = Int where 0 <= it <= 15
-type Step = receive(Small) | mark_pause(Small) | wait(Small) | tick
+type Step = receive(Small) | mark_pause(Small) | wait(Small) | tick | restart
 
 test "the rules hold for any calls, and steady ticks then empty the buffer" (steps: List<Step>) {
   var auditor = Auditor { buffer: Buffer.new(each(Settings {}, tight)) }, now = 0s
+  restarts = each(false, true)
   for step in steps {
     match step {
       :receive(sequence) => auditor.receive(sequence, 20ms * sequence, now)
       :mark_pause(after) => auditor.buffer.mark_pause(after)
       :wait(time) => now += 7ms * time
+      :restart => if restarts { auditor.restart() }
       :tick => {
         auditor.tick(now)
         now += 20ms
@@ -98,7 +116,9 @@ test "the rules hold on a rough network, with any settings" (seed: Int) {
   var rng = random.new(seed)
   settings = traffic.draw_settings(edit rng)
   var auditor = Auditor { buffer: Buffer.new(settings) }
+  restart_chance = traffic.restart_chance(edit rng, each(false, true))
   for call in traffic.draw_calls(edit rng, settings) {
+    if rng.chance(restart_chance) { auditor.restart() }
     match call {
       :receive(item, arrived) => auditor.receive(item.sequence, item.created, arrived)
       :mark_pause(after) => auditor.buffer.mark_pause(after)
@@ -107,14 +127,51 @@ test "the rules hold on a rough network, with any settings" (seed: Int) {
   }
 }
 
-type WildStep = receive(Int, Duration, Duration) | mark_pause(Int) | tick(Duration)
+test "after a restart, a buffer does just what a new one does with higher numbers" (seed: Int) {
+  var rng = random.new(seed)
+  settings = traffic.draw_settings(edit rng)
+  var used = Buffer<Int>.new(settings), fresh = copy used
+  earlier = traffic.draw_calls(edit rng, settings)
+  for call in earlier[..rng.below(earlier.size)] {
+    match call {
+      :receive(item, arrived) => used.receive(item, arrived)
+      :mark_pause(after) => used.mark_pause(after + 1000 * rng.below(2))
+      :tick(now) => _ = used.tick(now)
+    }
+  }
+
+  delay = used.delay()
+  used.restart()
+  for call in traffic.draw_calls(edit rng, settings) {
+    match call {
+      :receive(item, arrived) => {
+        higher = Item { ..item, sequence: item.sequence + 1000 }
+        expect used.receive(higher, arrived) == fresh.receive(higher, arrived)
+      }
+      :mark_pause(after) => {
+        used.mark_pause(after + 1000)
+        fresh.mark_pause(after + 1000)
+      }
+      :tick(now) => {
+        expect used.tick(now) == fresh.tick(now) and used.is_in_spike(now) == fresh.is_in_spike(now)
+      }
+    }
+
+    expect used.lasting_delay() == fresh.lasting_delay()
+    expect used.delay() == (fresh.delay() else delay)
+  }
+}
+
+type WildStep = receive(Int, Duration, Duration) | mark_pause(Int) | tick(Duration) | restart
 
 test "the rules hold for any numbers and times, even ones that go backward" (
   steps: List<WildStep>,
 ) {
   var auditor = Auditor { buffer: Buffer.new(each(Settings {}, tight)) }
+  restarts = each(false, true)
   for step in steps {
     match step {
+      :restart => if restarts { auditor.restart() }
       :receive(sequence, created, arrived) => auditor.receive(sequence, created, arrived)
       :mark_pause(after) => auditor.buffer.mark_pause(after)
       :tick(now) => auditor.tick(now)

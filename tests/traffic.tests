@@ -31,6 +31,11 @@ pub fn draw_settings(edit rng: Rng) -> Settings {
 
 pub fn pick<T: Copy>(edit rng: Rng, choices: [T]) -> T { choices[rng.below(choices.size)] }
 
+// The chance of a restart after each call. A test runs once with none, and once with some.
+pub fn restart_chance(edit rng: Rng, restarts: Bool) -> F64 {
+  if restarts { pick(edit rng, [0.005, 0.02, 0.3]) } else { 0.0 }
+}
+
 data Timed { time: Duration, call: Call }
 
 // Items meet jitter, loss, copying, stalls and changes of route, and their clock jumps. The sender
