@@ -51,6 +51,7 @@ pub type Buffer<T: Owned> {
     @estimator.settings.min_delay <= last.delay <= @estimator.settings.max_delay
   }
 
+  claim waiting.has_not_gone_back(@position_at_restart, @queue.position)
   claim if @delay_at_restart is some(delay) {
     @estimator.settings.min_delay <= delay <= @estimator.settings.max_delay
   }
@@ -252,12 +253,29 @@ pub fn Buffer.tick(edit self, now: Duration) -> Action<T> {
 // Starts over as a new buffer would, for when you know that the route has changed. It skips the
 // waiting items, and returns them in order. The counts, the reported delay and the order run on.
 pub fn Buffer.restart(edit self) -> ignorable List<Item<T>> {
-  skipped = @queue.restart()
+  spec before = old self
+
+  // It returns just the items that were waiting, in order, and their numbers can't wait again.
+  claim waiting.are_items_of(result, before.queue.items.entries())
+  claim every at in 1..result.size { result[at - 1].sequence < result[at].sequence }
+  claim every item in result {
+    not before.is_closed(item.sequence) and @is_closed(item.sequence)
+  }
+
+  claim waiting.is_released(0, result.size, before.counts(), @counts()) and @counts().waiting == 0
+
+  claim @delay() == before.delay() and @queue.keeps_numbers_of(before.queue)
+
+  // All that measures and paces is as it is in a new buffer.
+  claim identical(@estimator, Estimator(before.settings())) and identical(@pacer, Pacer())
+  claim not @is_expiring()
+
   @delay_at_restart = @delay()
-  @position_at_restart = @queue.position
   @estimator = Estimator(@settings())
   @pacer = Pacer()
-  skipped
+  items = @queue.restart()
+  @position_at_restart = @queue.position
+  items
 }
 
 // The shortest delay that meets the target loss, or the nearest bound to it.
@@ -368,6 +386,8 @@ spec fn Buffer.earliest(self, sequence: Int) -> Duration? {
 }
 
 internal spec fn Buffer.has_seen(self, sequence: Int) -> Bool { @queue.has_seen(sequence) }
+
+internal spec fn Buffer.is_closed(self, sequence: Int) -> Bool { @queue.is_closed(sequence) }
 
 // How much longer an arriving item took than the fastest recent one.
 spec fn Buffer.lateness(self, created: Duration, arrived: Duration) -> Duration {

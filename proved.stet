@@ -5,7 +5,7 @@ import ./rtp { Packet, Receiver }
 import ./unwrapping { Place }
 import ./waiting
 
-pub type Call = receive(Item<Text>, Duration) | mark_pause(Int) | tick(Duration)
+pub type Call = receive(Item<Text>, Duration) | mark_pause(Int) | tick(Duration) | restart
 
 // Whatever calls are made, the items that play have rising sequence numbers, and are all counted.
 pub fn play_in_order(edit buffer: Buffer<Text>, calls: [Call]) -> List<Int> {
@@ -22,6 +22,7 @@ pub fn play_in_order(edit buffer: Buffer<Text>, calls: [Call]) -> List<Int> {
       :tick(now) => if buffer.tick(now) is :play(item) | :skip(_, some(item)) {
         played.push(item.sequence)
       }
+      :restart => buffer.restart()
     }
   }
 
@@ -46,6 +47,36 @@ pub fn spare_first_copies(settings: Settings, calls: [Call]) -> Bool fails Inval
       }
       :mark_pause(after) => buffer.mark_pause(after)
       :tick(now) => _ = buffer.tick(now)
+      :restart => buffer.restart()
+    }
+  }
+
+  true
+}
+
+// Once a restart has handed an item back, no tick or restart returns one with its number, whatever
+// copies arrive.
+pub fn hand_back_once(edit buffer: Buffer<Text>, sequence: Int, calls: [Call]) -> Bool {
+  claim result
+
+  if not buffer.restart().any(item => item.sequence == sequence) { return true }
+  for call in calls {
+    invariant buffer.is_closed(sequence)
+
+    match call {
+      :receive(item, arrived) => _ = buffer.receive(item, arrived)
+      :mark_pause(after) => buffer.mark_pause(after)
+      :tick(now) => {
+        action = buffer.tick(now)
+        if action is :play(item) | :skip(_, some(item)) and item.sequence == sequence {
+          return false
+        }
+
+        if action is :skip(items, _) and items.any(item => item.sequence == sequence) {
+          return false
+        }
+      }
+      :restart => if buffer.restart().any(item => item.sequence == sequence) { return false }
     }
   }
 
@@ -53,7 +84,7 @@ pub fn spare_first_copies(settings: Settings, calls: [Call]) -> Bool fails Inval
 }
 
 // Once an item has played after a pause or at the right delay, no tick stretches or skips an item
-// that flows within the bounds until `patience` has passed, whatever arrives in between.
+// that flows within the bounds until `patience` has passed or it restarts, whatever arrives.
 pub fn wait_for_pause(
   edit buffer: Buffer<Text>,
   start: Duration,
@@ -79,6 +110,7 @@ pub fn wait_for_pause(
         action = buffer.tick(now)
         spec has_waited = has_waited and (not is_due or action is :play(_))
       }
+      :restart => break
     }
   }
 
@@ -86,7 +118,7 @@ pub fn wait_for_pause(
 }
 
 // Once an item has been kept, nothing plays past the maximum delay by its trip, until `memory` more
-// have come outside spikes, or all have been unplayable for longer than a spike lasts.
+// have come outside spikes, all have been unplayable for longer than a spike lasts, or it restarts.
 pub fn remember_trip(
   edit buffer: Buffer<Text>,
   first: Item<Text>,
@@ -119,6 +151,7 @@ pub fn remember_trip(
       :tick(now) => if buffer.tick(now) is :play(item) | :skip(_, some(item)) {
         if now - (item.created + trip) > settings.max_delay { return false }
       }
+      :restart => break
     }
   }
 
@@ -153,6 +186,7 @@ pub fn forget_trips(edit buffer: Buffer<Text>, fastest: Duration, calls: [Call])
       }
       :mark_pause(after) => buffer.mark_pause(after)
       :tick(now) => _ = buffer.tick(now)
+      :restart => buffer.restart()
     }
   }
 
@@ -161,6 +195,7 @@ pub fn forget_trips(edit buffer: Buffer<Text>, fastest: Duration, calls: [Call])
 
 // Whatever calls are made, an item past the threshold begins a spike just when no other has come
 // within `spike_spacing`, and fewer than two spikes have begun since a calm run or a fresh start.
+// A restart is such a start.
 pub fn count_spikes(settings: Settings, calls: [Call]) -> ProofOnly<Bool> fails InvalidSettings {
   claim if succeeds { result }
 
@@ -201,6 +236,12 @@ pub fn count_spikes(settings: Settings, calls: [Call]) -> ProofOnly<Bool> fails 
       }
       :mark_pause(after) => buffer.mark_pause(after)
       :tick(now) => _ = buffer.tick(now)
+      :restart => {
+        buffer.restart()
+        spec spikes = 0
+        spec run = 0
+        spec last_outlier = none
+      }
     }
   }
 
@@ -276,6 +317,7 @@ pub fn ride_out_spike(
       }
       :mark_pause(last) => buffer.mark_pause(last)
       :tick(now) => _ = buffer.tick(now)
+      :restart => return true
     }
 
     if buffer.lasting_delay().micros() > ceiling { return false }
@@ -312,6 +354,7 @@ pub fn ride_out_spike(
       }
       :mark_pause(last) => buffer.mark_pause(last)
       :tick(now) => _ = buffer.tick(now)
+      :restart => break
     }
 
     if buffer.lasting_delay().micros() > ceiling { return false }

@@ -1,7 +1,7 @@
 // Keeps items in order and counts what becomes of them. It knows nothing of when they should play,
 // so no mistake in the pacing can reorder, repeat or miscount one.
 
-import sorted { SortedMap }
+import sorted { Entry, SortedMap }
 
 pub data Item<T: Owned> {
   // This goes up by one for each item that's made, and never wraps around.
@@ -57,7 +57,7 @@ pub type Queue<T: Owned> {
   claim @items.is_valid() and @seen.is_valid() and @handed_back.is_valid()
   claim @counts.waiting == @items.size
   claim every entry in @items.entries() {
-    entry.key == entry.value.item.sequence and is_after(entry.key, @position)
+    entry.key == entry.value.item.sequence and not @is_closed(entry.key)
   }
   claim @counts.received
     == @counts.played + @counts.waiting + @counts.late + @counts.skipped + @counts.duplicate
@@ -133,6 +133,7 @@ pub fn Queue.add(edit self, take held: Held<T>, is_overdue: Bool) -> Receipt {
   claim is_counted(result, old @counts, @counts) and @position == old @position
   claim (result is :duplicate) == (old self).has_seen(old held.item.sequence)
   claim @fastest_trip == old @fastest_trip and @capacity == old @capacity
+  claim identical(@handed_back, old @handed_back)
   claim if result is not :duplicate {
     (result is :late) == (is_overdue or not is_after(old held.item.sequence, @position))
   }
@@ -205,20 +206,60 @@ pub fn Queue.release(edit self, fate: Fate) -> Item<T> {
 
 // Skips every item, and forgets the fastest trip. None of their numbers can wait again.
 pub fn Queue.restart(edit self) -> List<Item<T>> {
-  var skipped = List<Item<T>>()
-  while @items.pop_first() is some(entry) {
-    _ = @handed_back.put(entry.key, ())
-    if @handed_back.size > @capacity and @handed_back.pop_first() is some(oldest) {
-      @position = max(@position else oldest.key, oldest.key)
-    }
+  spec before = old self
 
-    skipped.push(entry.value.item)
+  claim is_released(0, result.size, before.counts, @counts) and @counts.waiting == 0
+  claim are_items_of(result, before.items.entries())
+  claim every at in 1..result.size { result[at - 1].sequence < result[at].sequence }
+  claim @keeps_numbers_of(before) and @fastest_trip == 0s
+  claim every item in result {
+    not before.is_closed(item.sequence) and @is_closed(item.sequence)
   }
 
-  @counts.waiting = 0
-  @counts.skipped += skipped.size
+  // The position only moves if there's no room to remember the numbers.
+  claim if before.handed_back.size + result.size <= @capacity { @position == before.position }
+
+  var skipped = List<Item<T>>()
+  while @items.size > 0 {
+    decreases @items.size
+    invariant is_released(0, skipped.size, before.counts, @counts) and @keeps_numbers_of(before)
+    invariant skipped.size <= before.items.entries().size
+      and are_items_of(skipped, before.items.entries()[..skipped.size])
+      and identical(@items.entries(), before.items.entries()[skipped.size..])
+    invariant every item in skipped { @is_closed(item.sequence) }
+    invariant @handed_back.size <= before.handed_back.size + skipped.size
+    invariant if before.handed_back.size + skipped.size <= @capacity {
+      @position == before.position
+    }
+
+    skipped.push(@hand_back_first())
+  }
+
+  proof @items.size_counts_entries()
   @fastest_trip = 0s
   skipped
+}
+
+fn Queue.hand_back_first(edit self) -> Item<T> {
+  require @items.size > 0
+  spec before = old self
+
+  claim before.items.entries().first() is some(first) and identical(result, first.value.item)
+  claim identical(@items.entries(), before.items.entries()[1..])
+  claim is_released(0, 1, before.counts, @counts)
+  claim @keeps_numbers_of(before) and @is_closed(result.sequence)
+  claim @handed_back.size <= before.handed_back.size + 1
+  claim if before.handed_back.size < @capacity { @position == before.position }
+
+  entry = @items.pop_first() else panic("a map that isn't empty has a first entry")
+  _ = @handed_back.put(entry.key, ())
+  if @handed_back.size > @capacity and @handed_back.pop_first() is some(lowest) {
+    @position = max(@position else lowest.key, lowest.key)
+  }
+
+  @counts.waiting -= 1
+  @counts.skipped += 1
+  entry.value.item
 }
 
 pub spec fn is_after(sequence: Int, position: Int?) -> Bool {
@@ -234,6 +275,28 @@ pub spec fn have_left<T: Owned>(items: [Item<T>], position: Int?) -> Bool {
   every at, item in items {
     not is_after(item.sequence, position) and (at == 0 or items[at - 1].sequence < item.sequence)
   }
+}
+
+// No item with this number can wait.
+pub spec fn Queue.is_closed(self, sequence: Int) -> Bool {
+  not is_after(sequence, @position) or @handed_back.has(sequence)
+}
+
+// Items may have been handed back since then, but no number has come, and none is open again.
+pub spec fn Queue.keeps_numbers_of(self, before: Queue<T>) -> Bool {
+  has_not_gone_back(before.position, @position)
+    and @capacity == before.capacity
+    and identical(@seen, before.seen)
+    and (every sequence: Int {
+      if @has_seen(sequence) { before.has_seen(sequence) }
+    })
+    and every sequence: Int {
+      if before.is_closed(sequence) { @is_closed(sequence) }
+    }
+}
+
+pub spec fn are_items_of<T: Owned>(items: [Item<T>], entries: [Entry<Int, Held<T>>]) -> Bool {
+  items.size == entries.size and every at, item in items { identical(item, entries[at].value.item) }
 }
 
 // Whether an item with a lower number is waiting.
