@@ -363,7 +363,7 @@ pub fn ride_out_spike(
   true
 }
 
-pub type RtpCall = receive(Packet<Text>) | tick(Duration)
+pub type RtpCall = receive(Packet<Text>) | tick(Duration) | restart
 
 // For as long as its packets all fit, a receiver does just what a plain buffer does with them once
 // they're unwrapped, but for calling some gaps pauses.
@@ -387,6 +387,7 @@ pub fn play_as_plain(
         receive_in_both(edit receiver, edit plain, packet, place)
       }
       :tick(now) => tick_both(edit receiver, edit plain, now)
+      :restart => restart_both(edit receiver, edit plain)
     }
 
     spec is_same = is_same and matches
@@ -433,6 +434,19 @@ fn tick_both(
   proof_only(rtp.is_handed_back(action, expected))
 }
 
+fn restart_both(
+  edit receiver: Receiver<Text>,
+  edit plain: Buffer<Packet<Text>>,
+) -> ProofOnly<Bool> {
+  proved require receiver.is_just(plain)
+  claim result and receiver.is_just(plain)
+
+  packets = receiver.restart()
+  items = plain.restart()
+  prove identical(receiver.current.buffer, plain)
+  proof_only(rtp.are_packets_of(packets, items))
+}
+
 // Until one takes over, a receiver that's given strangers plays just as one that's spared them.
 pub fn ignore_strangers(
   edit alone: Receiver<Text>,
@@ -459,6 +473,12 @@ pub fn ignore_strangers(
         expected = alone.tick(now)
         prove crowded.only_adds_strangers_to(alone)
         spec is_same = is_same and identical(action, expected)
+      }
+      :restart => {
+        packets = crowded.restart()
+        expected = alone.restart()
+        prove crowded.only_adds_strangers_to(alone)
+        spec is_same = is_same and identical(packets, expected)
       }
     }
 

@@ -10,6 +10,7 @@ pub module
 must only panic explicitly
 
 import ./config
+import ./lateness/estimator { Estimator }
 import ./newcomer { Newcomer }
 import ./playout { Counts, Gap, InvalidSettings, Item, Receipt, Settings, ValidSettings }
 import ./stream { Stream }
@@ -184,6 +185,15 @@ pub fn Receiver.tick(edit self, now: Duration) -> Action<T> {
 // Restarts the current stream's buffer, and returns the packets that were waiting in it, in order.
 // The newcomer is left alone, and packets fit and unwrap as they did.
 pub fn Receiver.restart(edit self) -> ignorable List<Packet<T>> {
+  spec before = old self
+
+  claim identical(self, Receiver { ..before, current: @current, tally: @tally })
+  claim @current.highest == before.current.highest and @current.is_set_like(before.current)
+  claim waiting.is_released(0, result.size, before.counts(), @counts())
+    and @strays() == before.strays()
+  claim result.size == before.current.buffer.counts().waiting
+  claim identical(@current.buffer.estimator, Estimator(before.settings()))
+
   packets = packets_of(@current.restart())
   @tally.release(0, packets.size)
   packets
@@ -262,6 +272,8 @@ fn hand_back<T: Owned>(take action: playout.Action<Packet<T>>) -> Action<T> {
 }
 
 fn packets_of<T: Owned>(take items: List<Item<Packet<T>>>) -> List<Packet<T>> {
+  claim are_packets_of(result, old items)
+
   var packets = List<Packet<T>>()
   for item in take items { packets.push(take item.value) }
   packets
@@ -315,8 +327,11 @@ internal spec fn is_handed_back<T: Owned>(
     :stretch => action is :stretch
     :skip(items, next) => action is :skip(packets, packet)
       and identical(packet, next?.value)
-      and packets.size == items.size
-      and every at, item in items { identical(packets[at], item.value) }
+      and are_packets_of(packets, items)
     :cover(gap) => action is :cover(name) and (name == gap or name is :pause)
   }
+}
+
+internal spec fn are_packets_of<T: Owned>(packets: [Packet<T>], items: [Item<Packet<T>>]) -> Bool {
+  packets.size == items.size and every at, item in items { identical(packets[at], item.value) }
 }
