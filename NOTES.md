@@ -14,7 +14,7 @@
 11. Marks with no pause behind them never keep a delay too long for good.
 12. Nothing that was measured before a restart has any say in the lasting delay after it.
 13. A restart hands back every item that it skips, just once.
-14. A buffer or receiver that I never restart behaves as if there were no such call.
+14. A buffer or receiver that I never restart behaves just as it did before there were restarts.
 
 Rules 1, 2, 8 and 13 hold across restarts. The others begin again at each one, as in a new buffer.
 
@@ -50,8 +50,8 @@ In an RTP receiver, rule 2 holds across drops and takeovers, and the others hold
 - If spikes that count have already taken the lasting delay to within the threshold of a jump back, the items after the jump aren't past the threshold, so even short bursts wait as jitter does.
 
 ### Restarts
-- A restart forgets no numbers, since rule 1 outranks starting over. A copy is still a duplicate, and an item is still late if a tick has played or skipped a higher number.
-- An item that's numbered below one that was handed back can still play. But once restarts have handed back more than `capacity` higher numbers, a handed-back number and all below it are late.
+- A restart keeps the order, since rule 1 outranks starting over: an item is still late if a tick has played or skipped a higher number. A copy is still a duplicate, whatever became of the original.
+- An item that's numbered below one that was handed back can still play. But it's late, unless it's a duplicate, once restarts have handed back more than `capacity` numbers that are as high or higher.
 - The first trip after a restart is that of the first arrival that isn't a duplicate, even if it's late.
 
 ### RTP

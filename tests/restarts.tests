@@ -113,3 +113,14 @@ test "a handed-back item never comes back, however small the buffer" {
   expect buffer.restart() == [item(7)]
   expect buffer.receive(item(5), 160ms) == :late and buffer.receive(item(7), 160ms) == :duplicate
 }
+
+test "a straggler from a faster route undoes a restart, and another restart mends that" {
+  (restarts_again, late) = each((false, 10), (true, 0))
+  var script = Script(steady(0, 9) + steady(10, 19, trip: 600))
+  script.run_to(170)
+  script.buffer.restart()
+  script.run_to(190)
+  if restarts_again { script.buffer.restart() }
+  script.run_to(2000)
+  expect script.buffer.counts().late == late
+}
