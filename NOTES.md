@@ -16,7 +16,7 @@
 13. A restart hands back every item that it skips, just once.
 14. A buffer or receiver that I never restart behaves just as it did before there were restarts.
 
-Rules 1, 2, 8 and 13 hold across restarts. The others begin again at each one, as in a new buffer.
+Rules 1, 2 and 8 hold across restarts. The rest of the first eleven begin again at each one, as in a new buffer.
 
 In an RTP receiver, rule 2 holds across drops and takeovers, and the others hold within each stream, once it gets the ticks. A new stream inherits nothing, even from the same source.
 
