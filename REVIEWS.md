@@ -1,5 +1,52 @@
 # Reviews
 
+## 2027-01-08, of 7d30593 (shipping, sparse streams and real traffic)
+
+**One bug found.** This looked where the review below didn't, through callers that aren't committed:
+
+- `stet release` of programs that import the package, with Text, Int, bytes and a record as values.
+- RTP calls of 140,000 numbers, with both counters wrapping, at six clock rates. Each played as in a plain buffer.
+- Bursts over five hours with drifting clocks, telephone keys in RTP, and intervals from 1 ms to 2 s.
+- Items sent in batches, rare fast trips, repeated stalls, stalls of up to 5 s that drain slowly, uneven
+  creation times, narrow bounds with uneven ticks, and `memory` from 1 to 100,000.
+- The time for a flood of strangers and for the finest `resolution`: at worst 0.6 ms a packet.
+
+### Bug: a program that uses the RTP receiver can't be released
+
+- **Input.** In a new project, run `stet add PATH_TO_THIS_FOLDER media/playout`, make README.md's RTP example
+  its src/main.stet, and run `stet release`.
+- **Right answer.** It writes out/main, as it does for README.md's first example. SPEC.md asks for a package
+  that other programs import, and a release is how they ship.
+- **What it did.** It built nothing, each of the four times that I ran it:
+
+  ```
+  deps/media.playout/stream.stet:85:48: error: unproved: This arithmetic may overflow, and `must only panic
+  explicitly` covers it. This is in package `media/playout`. Its author needs to fix it.
+  ```
+
+  A `Receiver<List<u8>>` fails the same way, and neither `--no-tests` nor `stet prove deps` helps. Nothing
+  earlier warns of it: `stet prove` passes here and in the user's project, where `stet build` works too.
+
+### Gaps for the owner to decide
+
+The rules in README.md and NOTES.md allow each of these, but each could hurt a user. Settings are the
+defaults unless given, and times are in ms.
+
+1. **Sparse bursts with drifting clocks miss the target loss by far.** Five items, 20 apart, are made each
+   minute for five hours, and the odd ones take 200 longer. With true clocks, 6 of 1,500 are late. If the
+   receiver's gains 50 parts in a million, 324 are, and the lasting delay reaches 500. With bursts of 25 for
+   four hours, odd ones 40 longer and 100 parts in a million, 564 of 6,000 are late, against none. A trip
+   stays recent for hours in such a stream. README.md says that the clocks "may drift", and gives no limit.
+2. **An interval that's a little short costs many items.** 6,000 items are made at 60 Hz, and item n takes
+   10 × (7n mod 5) longer. With an interval and ticks of 16.667, none is late. With 16, 938 are, though the
+   lasting delay covers the jitter. With random jitter, even 1% short lost 3.8%.
+3. **Telephone keys in RTP pass for jitter.** Packet n arrives at 20n with timestamp 160n, but four runs of
+   eight, from 1,000, 1,040, 1,080 and 1,120, each keep the timestamp of their first, which has the marker.
+   With no jitter, 18 packets are skipped, some wait 340, and the lasting delay is above 0 for 10 s, up to
+   100. README.md doesn't say what to do with such packets.
+4. **A `memory` of 1 is accepted, but doesn't learn jitter.** Of 3,000 items, every tenth takes 50 longer.
+   All 300 are late, and the lasting delay stays 0. With a `memory` of 2, none is late.
+
 ## 2027-01-08, of 184c1a2 (restarts)
 
 **No bug found.** All of this ran through a built caller, which isn't committed:
