@@ -24,6 +24,10 @@ In an RTP receiver, rule 2 holds across drops and takeovers, and the others hold
 16. Strangers that never take over change nothing about how the current stream plays, or its delay.
 17. No header can crash the receiver.
 
+Of the whole package:
+
+18. A program that uses it as README.md shows can be released, whatever its values are.
+
 ## Other rules
 - A trip is recent for `memory` to twice `memory` items, not counting those in a spike. The trip of an item that's late or finds the buffer full counts too.
 - A faster trip changes the delay of the waiting items without moving them, so it isn't a change that waits for a pause. The next gap or pause may then be cut short by as much as the trip was faster, even past half its length, since it goes by the delay that was reported for the last item played.
