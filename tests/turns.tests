@@ -1,0 +1,22 @@
+// Items that arrive after a tick has covered their turn.
+
+import playout { Counts, Settings }
+import ./player { Times, play }
+import ./script { Script, spurt }
+
+test "ticks that come a little fast lose nothing that the lasting delay covers" {
+  items = List.filled_by(6000, n => {
+    created = 1s * n / 60
+    Times { created, arrived: created + 10ms * (7 * n % 5) }
+  })
+
+  outcome = play(items, Settings { interval: each(16ms, 16_667us) }, step: 16ms)
+  expect outcome.counts == Counts { received: 6000, played: 6000 }
+}
+
+test "an item that's later than the lasting delay still loses its turn" {
+  var script = Script(spurt([0; 400]) + spurt([30], 400, 8000) + spurt([0; 99], 401, 8020))
+  script.run_to(8020)
+  expect script.buffer.lasting_delay() == 0ms
+  expect script.ticks(1) == "401" and script.buffer.counts().late == 1
+}
