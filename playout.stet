@@ -89,6 +89,11 @@ pub fn Buffer.receive(edit self, take item: Item<T>, arrived: Duration) -> ignor
     (old self).lateness(old item.created, arrived) > (@delay() else @settings().max_delay)
   }
 
+  // Nor is one that the lasting delay allowed for, however the ticks have fallen.
+  claim if result is :late and waiting.is_after(old item.sequence, @position()) {
+    (old self).lateness(old item.created, arrived) > (old self).lasting_delay()
+  }
+
   claim if result is :duplicate {
     identical(@estimator, old @estimator)
   } else {

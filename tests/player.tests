@@ -5,7 +5,8 @@ import playout { Buffer, Counts, Item, Settings }
 pub data Times { created: Duration, arrived: Duration }
 pub data Outcome { counts: Counts, longest_lasting_delay: Duration }
 
-// The items are numbered from 0. There's a tick at each step from 0, after what arrives at that time.
+// The items are numbered from 0. There's a tick at each step from 0, after what arrives at that
+// time.
 pub fn play(items: [Times], settings: Settings = Settings {}, step: Duration = 20ms) -> Outcome {
   var buffer = Buffer<Int>.new(settings), now = 0s, longest = buffer.lasting_delay()
   for sequence in List.filled_by(items.size, n => n).sorted_by(n => items[n].arrived) {
