@@ -15,24 +15,25 @@
 12. Nothing that was measured before a restart has any say in the lasting delay after it.
 13. A restart hands back every item that it skips, just once.
 14. A buffer or receiver that I never restart behaves just as it did before there were restarts.
+15. An item that's within the lasting delay is only late if the order or my maximum requires it.
 
-Rules 1, 2 and 8 hold across restarts. The rest of the first eleven begin again at each one, as in a new buffer.
+Rules 1, 2, 8 and 15 hold across restarts. The rest of the first eleven begin again at each one, as in a new buffer.
 
 In an RTP receiver, rule 2 holds across drops and takeovers, and the others hold within each stream, once it gets the ticks. A new stream inherits nothing, even from the same source.
 
-15. An RTP stream whose packets all fit plays just as it would, unwrapped, in a plain buffer, but for the names of gaps, wherever its numbers and timestamps start.
-16. Strangers that never take over change nothing about how the current stream plays, or its delay.
-17. No header can crash the receiver.
+16. An RTP stream whose packets all fit plays just as it would, unwrapped, in a plain buffer, but for the names of gaps, wherever its numbers and timestamps start.
+17. Strangers that never take over change nothing about how the current stream plays, or its delay.
+18. No header can crash the receiver.
 
 Of the whole package:
 
-18. A program that uses it as README.md shows can be released, whatever its values are.
+19. A program that uses it as README.md shows can be released, whatever its values are.
 
 ## Other rules
 - A trip is recent for `memory` to twice `memory` items, not counting those in a spike. The trip of an item that's late or finds the buffer full counts too.
 - A faster trip changes the delay of the waiting items without moving them, so it isn't a change that waits for a pause. The next gap or pause may then be cut short by as much as the trip was faster, even past half its length, since it goes by the delay that was reported for the last item played.
 - An item is late if it's later than the maximum delay, if a higher number has been played or skipped by a tick, or if a tick has covered its turn. Each tick that's covered after an item plays is the turn of the next number.
-- A covered turn is forgiven, so long as the order and the maximum allow, for an item that's past the spike threshold, is no later than the last item's delay, follows a pause, has an earlier item waiting, or is more than the spike threshold into a gap and not its first. The delay grows to fit it.
+- A covered turn is forgiven, so long as the order and the maximum allow, for an item that's past the spike threshold, is no later than the lasting delay as that stood just before it arrived, is no later than the last item's delay, follows a pause, has an earlier item waiting, or is more than the spike threshold into a gap and not its first. The delay grows to fit it.
 - A copy is a duplicate if the original is waiting, is among the `capacity` highest numbers received, or is among the `capacity` highest that restarts have handed back. An older copy is treated as a new arrival, and so is late if the original has played. Duplicates don't affect the delay.
 - A full buffer skips the item that's arriving. Of more than `capacity` pause marks, the nearest are kept.
 - Creation times that leave a whole interval unaccounted for show a pause, even with no mark. A forward jump of the clock is taken for a pause, at a mark too. Until the next item arrives, an unmarked pause is covered as `:missing`, and so is the end of a stream.
@@ -61,7 +62,7 @@ Of the whole package:
 ### RTP
 - A stream's highest packet is the first to come with its highest number, even if that one was late or found the buffer full.
 - A packet's marker and flag mark pauses in the stream that it joins, even if it's late or a duplicate.
-- Late and skipped packets count toward a newcomer's three numbers, and toward the lowest that it had at its takeover. A packet below that is late each time it comes, and marks no pause.
+- Late and skipped packets count toward a newcomer's three numbers, and toward the lowest that it had at its takeover. A packet below that is out of order, so it's late each time it comes, even within the lasting delay, and marks no pause.
 - A stray is a packet that was waiting in a newcomer when that was dropped. One that found the newcomer full is only skipped.
 - The lasting delay and the spike that are reported are the current stream's. Before the first packet, they're a new buffer's.
 - Each tick adds one `interval` toward the concealment limit, whenever it's called. A tick that skips and plays nothing counts too, but its gap has no name to change.

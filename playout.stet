@@ -127,7 +127,7 @@ pub fn Buffer.receive(edit self, take item: Item<T>, arrived: Duration) -> ignor
   // Only the first copy says how long the item took.
   if @queue.has_seen(item.sequence) { return @queue.add(Held.new(item, arrived), false) }
 
-  Reading { fastest_trip, lateness, is_outlier } =
+  Reading { fastest_trip, lateness, is_within_delay, is_outlier } =
     @estimator.observe(item.created, arrived, @is_expiring())
   @queue.set_fastest_trip(fastest_trip)
   prove lateness == (old self).lateness(item.created, arrived)
@@ -135,7 +135,11 @@ pub fn Buffer.receive(edit self, take item: Item<T>, arrived: Duration) -> ignor
   prove @queue.has_before(item.sequence) == (old @queue).has_before(item.sequence)
   arrival = Timing { sequence: item.sequence, created: item.created, delay: lateness, fastest_trip }
   earliest = min(arrived, item.created + fastest_trip)
-  @queue.add(Held.new(item, earliest), @is_overdue(arrival, is_outlier))
+
+  // A cover that came within the lasting delay came too soon. A stall's gap has been covered
+  // already, and dropping its items would lose whole words as well.
+  is_forgiven = is_within_delay or is_outlier
+  @queue.add(Held.new(item, earliest), @is_overdue(arrival, is_forgiven))
 }
 
 // Says that the sender pauses after this sequence number, whether or not that item has arrived.
@@ -316,11 +320,11 @@ internal fn Buffer.is_expiring(self) -> Bool {
   @queue.position != (@pacer.last_played?.sequence else @position_at_restart)
 }
 
-fn Buffer.is_overdue(self, arrival: Timing, is_outlier: Bool) -> Bool {
+fn Buffer.is_overdue(self, arrival: Timing, is_forgiven: Bool) -> Bool {
   claim if waiting.is_after(arrival.sequence, @position()) {
     result
       == (arrival.delay > @settings().max_delay
-        or (not is_outlier
+        or (not is_forgiven
           and not @queue.has_before(arrival.sequence)
           and @pacer.has_lost_turn(arrival.sequence, arrival.created, arrival.delay, @settings())))
   }
@@ -328,9 +332,7 @@ fn Buffer.is_overdue(self, arrival: Timing, is_outlier: Bool) -> Bool {
   prove if @queue.first() is some(first) { @queue.items.has(first.item.sequence) }
   if arrival.delay > @settings().max_delay { return true }
   if @queue.first() is some(first) and first.item.sequence < arrival.sequence { return false }
-
-  // A stall's gap has been covered already, and dropping its items would lose whole words as well.
-  not is_outlier and @pacer.has_passed(arrival, @settings())
+  not is_forgiven and @pacer.has_passed(arrival, @settings())
 }
 
 fn Buffer.skip_expired(edit self, now: Duration) -> List<Item<T>> {
@@ -403,8 +405,9 @@ spec fn Buffer.lateness(self, created: Duration, arrived: Duration) -> Duration 
 spec fn Buffer.receipt_for(self, sequence: Int, created: Duration, arrived: Duration) -> Receipt {
   settings = @settings()
   lateness = @lateness(created, arrived)
-  is_forgiven =
-    lateness - @lasting_delay() > settings.spike_threshold or @queue.has_before(sequence)
+  is_forgiven = lateness <= @lasting_delay()
+    or lateness - @lasting_delay() > settings.spike_threshold
+    or @queue.has_before(sequence)
 
   if @has_seen(sequence) { return :duplicate }
   if lateness > settings.max_delay or not waiting.is_after(sequence, @position()) { return :late }

@@ -85,6 +85,7 @@ fn Model.has_lost_turn(self, sequence: Int, created: Duration, trip: Trip) -> Bo
   last = @last else return false
   place = sequence - last.sequence
   is_forgiven = trip.is_outlier
+    or trip.lateness <= trip.lasting_delay
     or trip.lateness <= last.delay
     or @has_pause(last, sequence, created)
     or @waiting.any(waiter => waiter.sequence < sequence)

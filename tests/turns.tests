@@ -20,3 +20,14 @@ test "an item that's later than the lasting delay still loses its turn" {
   expect script.buffer.lasting_delay() == 0ms
   expect script.ticks(1) == "401" and script.buffer.counts().late == 1
 }
+
+test "an item that's just within the lasting delay plays, and the delay grows to fit it" {
+  (trip, said, delay) = each((60, "2 3", 70ms), (61, "3 ?", 50ms))
+  var script = Script(spurt([0, 0, trip, 0]))
+  expect script.ticks(4) == ". . . 0"
+
+  // The ticks fall early from here, so item 1 plays with less than the lasting delay of 60 ms.
+  script.now = 70
+  expect script.ticks(2) == "1 ?"
+  expect script.ticks(2) == said and script.buffer.delay() == delay
+}
