@@ -1,8 +1,10 @@
 // Sparse streams, whose clocks have time to drift apart between two items.
 
-import playout { Counts }
+import playout { Buffer, Counts, Item, Settings }
+import random
 import ./player { Times, play }
 import ./script { Script, spurt }
+import ./traffic { pick }
 
 test "a long silence makes the recent trips slower, and one of a second doesn't" {
   (created, plays, delay) = each((599_980, 600_100, 60ms), (980, 1080, 100ms))
@@ -30,4 +32,29 @@ test "a drift of 100 parts in a million costs a cursor nothing" {
   outcome = play(bursts(240, 25, jitter: 40ms, gain: 100))
   expect outcome.counts == Counts { received: 6000, played: 6000 }
   expect outcome.longest_lasting_delay == 60ms
+}
+
+test "neither drift over silences nor one stall raises the lasting delay" (seed: Int) {
+  var rng = random.new(seed)
+  gain = each(100, rng.between(-100, 100))
+  offset = pick(edit rng, [0s, -1000h, 500_000h])
+  longest_pause = pick(edit rng, [1s, 1m, 1h])
+  stalled_burst = each(none, some(rng.below(200)))
+
+  // Any lateness over the minimum would show. That allows for the drift within all the bursts.
+  settings = Settings { min_delay: 2ms, initial_lateness: 0s, target_loss: 0.0 }
+  var buffer = Buffer<Int>.new(settings), sequence = 0, sent = 0s
+  for burst in 0..200 {
+    stalled_until = if burst == stalled_burst { sent + 1s } else { sent }
+    for _ in 0..=rng.below(5) {
+      time = max(sent, stalled_until)
+      item = Item { sequence, created: offset + sent, value: 0 }
+      buffer.receive(item, arrived: time + time * gain / 1_000_000)
+      expect buffer.lasting_delay() == 2ms
+      sequence += 1
+      sent += 20ms
+    }
+
+    sent = max(sent, stalled_until) + 1001ms + 1us * rng.below(longest_pause.micros())
+  }
 }
