@@ -1,36 +1,41 @@
 # Notes
 
+## Open question
+- Is a stall still a spike if a long silence hides enough of it to leave it under the threshold? Here it isn't, since the item is measured as usual, and can't be told from drift plus jitter. So after ten minutes of silence, a stall of 120 ms reads as 60 ms of jitter, and may raise the lasting delay, though one of 140 ms can't.
+
 ## Rules that must always hold
 1. My items play in sequence order, and none plays twice.
 2. Every item that I pass in is counted once: as played, waiting, late, skipped or duplicate.
-3. No item plays with less delay than my minimum, or more than my maximum, counted from the fastest trip that had arrived by then and is still recent.
+3. No item plays with less delay than my minimum, or more than my maximum, counted from the fastest trip that had arrived by then and is still recent, as silences have slowed it.
 4. One isolated spike never raises the lasting delay.
 5. The lasting delay is the shortest that meets my target loss, going by recent lateness.
 6. Playing never gets stuck: the next item isn't held back once it has waited as long as the lasting delay, and as long as the item before it.
 7. While items flow without a break, the delay waits for a pause before it changes.
 8. The reported delay is the one with which the item really played.
-9. Jitter that keeps coming back is learned, however long the pauses between my items.
+9. Jitter that keeps coming back is learned, however long the pauses between my items, but for the part that a silence leaves unseen.
 10. A pause that the creation times show plays for just as long unmarked as marked.
 11. Marks with no pause behind them never keep a delay too long for good.
 12. Nothing that was measured before a restart has any say in the lasting delay after it.
 13. A restart hands back every item that it skips, just once.
 14. A buffer or receiver that I never restart behaves just as it did before there were restarts.
 15. An item that's within the lasting delay is only late if the order or my maximum requires it.
+16. Drift of up to 100 parts in a million doesn't build up over silences of more than a second.
 
-Rules 1, 2, 8 and 15 hold across restarts. The rest of the first eleven begin again at each one, as in a new buffer.
+Rules 1, 2, 8 and 15 hold across restarts. The rest of the first eleven, and rule 16, begin again at each one, as in a new buffer.
 
 In an RTP receiver, rule 2 holds across drops and takeovers, and the others hold within each stream, once it gets the ticks. A new stream inherits nothing, even from the same source.
 
-16. An RTP stream whose packets all fit plays just as it would, unwrapped, in a plain buffer, but for the names of gaps, wherever its numbers and timestamps start.
-17. Strangers that never take over change nothing about how the current stream plays, or its delay.
-18. No header can crash the receiver.
+17. An RTP stream whose packets all fit plays just as it would, unwrapped, in a plain buffer, but for the names of gaps, wherever its numbers and timestamps start.
+18. Strangers that never take over change nothing about how the current stream plays, or its delay.
+19. No header can crash the receiver.
 
 Of the whole package:
 
-19. A program that uses it as README.md shows can be released, whatever its values are.
+20. A program that uses it as README.md shows can be released, whatever its values are.
 
 ## Other rules
 - A trip is recent for `memory` to twice `memory` items, not counting those in a spike. The trip of an item that's late or finds the buffer full counts too.
+- A silence is the time between two arrivals that aren't duplicates, whether they're kept, late or skipped. In an RTP receiver, each stream has its own. Slowing the recent trips for one comes before all else that the item does, a fresh start included. It leaves the lateness that's been heard, and when trips are forgotten, alone.
 - A faster trip changes the delay of the waiting items without moving them, so it isn't a change that waits for a pause. The next gap or pause may then be cut short by as much as the trip was faster, even past half its length, since it goes by the delay that was reported for the last item played.
 - An item is late if it's later than the maximum delay, if a higher number has been played or skipped by a tick, or if a tick has covered its turn. Each tick that's covered after an item plays is the turn of the next number.
 - A covered turn is forgiven, so long as the order and the maximum allow, for an item that's past the spike threshold, is no later than the lasting delay as that stood just before it arrived, is no later than the last item's delay, follows a pause, has an earlier item waiting, or is more than the spike threshold into a gap and not its first. The delay grows to fit it.
@@ -47,7 +52,7 @@ Of the whole package:
 - An item that's over the maximum delay, behind one that can still play, is skipped in its turn.
 - An item that's later than the lasting delay only counts once another arrives `spike_onset` or more after it, or to make room for another. There's room for `capacity` of them, or for as many as are made in `spike_onset + max_delay + spike_threshold` if that's more. If that arrival begins a spike, the item is set aside with the spike, however long ago it came. If a spike does count, only about its first `capacity` items do.
 - A calm run is `spike_spacing / interval` arrivals, rounded down, so that in a steady stream it takes no longer than `spike_spacing`. Items in a spike count in it, as do late ones, unless they're past the threshold.
-- When the fastest recent trip gets slower, the lateness that's been heard is lessened to match: by whole steps of `resolution` for what already counts, and exactly for what's set aside or waiting to count. Lateness over the maximum delay is first cut to the first step that reaches that, so the lasting delay may be too short until such items come again.
+- When the fastest recent trip is forgotten for a slower one, the lateness that's been heard is lessened to match: by whole steps of `resolution` for what already counts, and exactly for what's set aside or waiting to count. Lateness over the maximum delay is first cut to the first step that reaches that, so the lasting delay may be too short until such items come again.
 - An item is unplayable if it's later than the maximum delay. From a tick that skips and plays nothing, until one plays, so is an item that's less than an interval under the maximum, though it's still kept.
 - A slower route that leaves some items playable doesn't start measuring afresh, since the maximum counts from a trip that's still recent.
 - If every item has been unplayable for longer than a spike lasts, measuring starts afresh, from `initial_lateness`. That waits out a spike, and in a calm time waits `spike_onset` to see whether one begins, unless those items have been in two already. An item that's within both the maximum and the threshold may be jitter, so it waits a further `spike_length + spike_threshold`. A route that's slower by less than that moves out of the delay, and into the baseline, within twice `memory` items.

@@ -119,6 +119,7 @@ pub fn wait_for_pause(
 
 // Once an item has been kept, nothing plays past the maximum delay by its trip, until `memory` more
 // have come outside spikes, all have been unplayable for longer than a spike lasts, or it restarts.
+// Each long silence makes that trip slower, and a duplicate doesn't end one.
 pub fn remember_trip(
   edit buffer: Buffer<Text>,
   first: Item<Text>,
@@ -128,7 +129,7 @@ pub fn remember_trip(
   claim result
 
   settings = buffer.settings()
-  trip = start - first.created
+  var trip = start - first.created, last_arrival = start
   is_first_over = is_unplayable(buffer, first, start)
   if buffer.receive(first, start) is not :waiting { return true }
   var age = 0
@@ -136,12 +137,15 @@ pub fn remember_trip(
   for call in calls {
     invariant identical(buffer.settings(), settings) and 0 <= age < settings.memory
     invariant buffer.estimator.baseline.remembers(trip, age)
+    invariant buffer.estimator.baseline.last_arrival == last_arrival
     invariant buffer.estimator.outage?.since == over_since
 
     match call {
       :receive(item, arrived) => {
         is_over = is_unplayable(buffer, item, arrived)
         if buffer.receive(item, arrived) is :duplicate { continue }
+        if arrived - last_arrival > 1s { trip += (arrived - last_arrival) / 10_000 }
+        last_arrival = arrived
         over_since = if is_over { over_since else arrived } else { none }
         if over_since is some(since) and arrived - since > settings.spike_length { break }
         if not buffer.is_in_spike(arrived) { age += 1 }

@@ -3,6 +3,11 @@
 
 const longest = Duration.from_seconds(Int.max_value())
 
+// A sparse stream's trips stay recent for hours, so after a silence that's longer than this, they
+// allow for clocks that have drifted by one part in this many.
+const long_silence = 1s
+const drift_parts = 10_000
+
 // It looks back over the current block of items and the one before, and so follows clocks that
 // drift apart and routes that get slower.
 pub type Baseline {
@@ -10,6 +15,7 @@ pub type Baseline {
   pub readonly fastest: Duration = longest,
   fastest_in_block: Duration = longest,
   items_in_block: Int = 0,
+  pub readonly last_arrival: Duration? = none,
 }
   claim @fastest <= @fastest_in_block and 0 <= @items_in_block < @block_size
 
@@ -17,6 +23,22 @@ pub fn Baseline.new(block_size: Int) -> Baseline {
   require block_size >= 1
 
   Baseline { block_size }
+}
+
+// How much slower each recent trip becomes, before an item that arrives at this time is measured.
+pub fn Baseline.drift_by(self, arrived: Duration) -> Duration {
+  silence = arrived - (@last_arrival else arrived)
+  if silence > long_silence { silence / drift_parts } else { 0s }
+}
+
+// Takes note of an arrival, and allows for drift in the silence before it.
+pub fn Baseline.allow_for_drift(edit self, arrived: Duration) {
+  claim self == (old self).as_of(arrived)
+
+  drift = @drift_by(arrived)
+  @fastest += drift
+  @fastest_in_block += drift
+  @last_arrival = arrived
 }
 
 // Returns how much slower this trip was than the fastest, which it may itself become.
@@ -38,8 +60,30 @@ pub fn Baseline.advance(edit self) -> Duration {
   @items_in_block += 1
   if @items_in_block < @block_size { return 0s }
   rise = @fastest_in_block - @fastest
-  self = Baseline { block_size: @block_size, fastest: @fastest_in_block }
+  self = Baseline {
+    ..self,
+    fastest: @fastest_in_block,
+    fastest_in_block: longest,
+    items_in_block: 0,
+  }
+
   rise
+}
+
+// A trip, as it counts after this long with no arrival.
+spec fn slowed(trip: Duration, silence: Duration) -> Duration {
+  if silence > 1s { trip + 1us * (silence.micros() / 10_000) } else { trip }
+}
+
+// The same trips, as an item that arrives at this time finds them.
+pub spec fn Baseline.as_of(self, arrived: Duration) -> Baseline {
+  silence = if @last_arrival is some(time) { arrived - time } else { 0s }
+  Baseline {
+    ..self,
+    fastest: slowed(@fastest, silence),
+    fastest_in_block: slowed(@fastest_in_block, silence),
+    last_arrival: arrived,
+  }
 }
 
 // It has measured one more trip since `before`, and advanced if that item was counted.
@@ -47,6 +91,7 @@ pub spec fn Baseline.follows(self, before: Baseline, trip: Duration, is_counted:
   in_block = min(before.fastest_in_block, trip)
   items = before.items_in_block + Int(is_counted)
   @block_size == before.block_size
+    and @last_arrival == before.last_arrival
     and if items == @block_size {
       @fastest == in_block and @fastest_in_block == longest and @items_in_block == 0
     } else {

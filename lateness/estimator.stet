@@ -85,7 +85,9 @@ pub fn Estimator.lasting_delay(self) -> Duration {
 pub fn Estimator.is_in_spike(self, now: Duration) -> Bool { @filter.is_in_spike(now, @settings) }
 
 pub fn Estimator.lateness_of(self, created: Duration, arrived: Duration) -> Duration {
-  max(arrived - created - @baseline.fastest, 0s)
+  claim result == max(arrived - created - @fastest_trip_at(arrived), 0s)
+
+  max(arrived - created - (@baseline.fastest + @baseline.drift_by(arrived)), 0s)
 }
 
 // Takes in an item's times, and says how late it was. `is_expiring` says that the last item to
@@ -114,6 +116,7 @@ pub fn Estimator.observe(
   }
 
   if @has_lost_track(created, arrived, is_expiring) { self = Estimator(@settings) }
+  @baseline.allow_for_drift(arrived)
   lateness = @baseline.measure(arrived - created)
   fastest_trip = @baseline.fastest
   lasting_delay = @lasting_delay()
@@ -261,6 +264,11 @@ fn steps_in(lateness: Duration, settings: ValidSettings) -> Int {
 
 pub spec fn Estimator.fastest_trip(self) -> Duration { @baseline.fastest }
 
+// The same, once it has allowed for drift until an item arrives at this time.
+spec fn Estimator.fastest_trip_at(self, arrived: Duration) -> Duration {
+  @baseline.as_of(arrived).fastest
+}
+
 // The fastest recent trip, once an item with these times has arrived.
 pub spec fn Estimator.fastest_trip_with(
   self,
@@ -269,7 +277,11 @@ pub spec fn Estimator.fastest_trip_with(
   is_expiring: Bool,
 ) -> Duration {
   trip = arrived - created
-  if @starts_afresh(created, arrived, is_expiring) { trip } else { min(@fastest_trip(), trip) }
+  if @starts_afresh(created, arrived, is_expiring) {
+    trip
+  } else {
+    min(@fastest_trip_at(arrived), trip)
+  }
 }
 
 // It's over the maximum delay, or items are expiring and it would be within an interval.
@@ -289,7 +301,7 @@ pub spec fn Estimator.starts_afresh(
 ) -> Bool {
   Settings { spike_threshold, spike_onset, spike_length, spike_spacing, .. } = @settings
   outage = @outage else return false
-  lateness = arrived - created - @fastest_trip()
+  lateness = arrived - created - @fastest_trip_at(arrived)
   is_soon_after_outlier = @filter.last_outlier is some(time) and arrived - time <= spike_spacing
   overtime = arrived - (outage.onset else arrived)
   may_be_spike = lateness - @lasting_delay() > spike_threshold or overtime < spike_onset
@@ -316,11 +328,14 @@ pub spec fn Estimator.has_measured(
 ) -> Bool {
   trip = arrived - created
   if before.starts_afresh(created, arrived, is_expiring) {
-    return @fastest_trip() == trip and @baseline.remembers(trip, 0) and @outage is none
+    return @fastest_trip() == trip
+      and @baseline.remembers(trip, 0)
+      and @baseline.last_arrival == arrived
+      and @outage is none
   }
 
-  is_lost = is_unplayable(trip - before.fastest_trip(), is_expiring, @settings)
-  @baseline.follows(before.baseline, trip, not @is_in_spike(arrived))
+  is_lost = is_unplayable(trip - before.fastest_trip_at(arrived), is_expiring, @settings)
+  @baseline.follows(before.baseline.as_of(arrived), trip, not @is_in_spike(arrived))
     and if is_lost { @has_extended_outage(before, trip, arrived) } else { @outage is none }
 }
 
@@ -332,7 +347,7 @@ spec fn Estimator.has_extended_outage(
 ) -> Bool {
   outage = @outage else return false
   delay = before.lasting_delay()
-  is_outlier = trip - before.fastest_trip() - delay > @settings.spike_threshold
+  is_outlier = trip - before.fastest_trip_at(arrived) - delay > @settings.spike_threshold
   delay_before = if is_outlier { some(delay) } else { none }
   was = before.outage else Outage { since: arrived, delay_before }
   if outage.since != was.since { return false }

@@ -97,9 +97,13 @@ test "jitter that keeps coming back is learned, however long the pauses" (seed: 
       + if (sequence + 1) % burst == 0 { pick(edit rng, pauses[..kinds]) } else { 0s }
   }
 
-  var buffer = Buffer<Int>.new(settings)
+  // Long silences hide some lateness until a prompt item comes, so the jitter is on top of that.
+  var buffer = Buffer<Int>.new(settings), last_arrival = 0s, unseen = 0s
   for (arrived, sequence, created) in arrivals.sorted() {
-    buffer.receive(Item { sequence, created, value: 0 }, arrived)
+    if arrived - last_arrival > 1s { unseen += (arrived - last_arrival) / 10_000 }
+    if sequence % 2 == 0 { unseen = 0s }
+    last_arrival = arrived
+    buffer.receive(Item { sequence, created: created - unseen, value: 0 }, arrived)
     if sequence >= 150 { expect buffer.lasting_delay() >= jitter }
   }
 }

@@ -58,3 +58,35 @@ test "neither drift over silences nor one stall raises the lasting delay" (seed:
     sent = max(sent, stalled_until) + 1001ms + 1us * rng.below(longest_pause.micros())
   }
 }
+
+fn item(sequence: Int, created: Duration) -> Item<Int> { Item { sequence, created, value: 0 } }
+
+test "a silence has to be over a second, and its allowance is rounded down" {
+  (silence, unseen) = each((1s, 0us), (1_000_001us, 100us), (1_009_999us, 100us), (1010ms, 101us))
+  var buffer = Buffer<Int>.new()
+  buffer.receive(item(0, 0s), 0s)
+  _ = buffer.tick(60ms)
+
+  // A copy doesn't break the silence.
+  if each(false, true) { expect buffer.receive(item(0, 0s), 500ms) == :duplicate }
+  buffer.receive(item(1, silence - 100ms), silence)
+  expect buffer.tick(silence) is :play(_) and buffer.delay() == 100ms - unseen
+}
+
+test "a silence leaves alone the lateness that's been heard, and the items that are waiting" {
+  var buffer =
+    Buffer<Int>.new(Settings { max_delay: 1h, resolution: 50ms, initial_lateness: 200ms })
+  buffer.receive(item(0, 0s), 0s)
+  buffer.receive(item(1, 1000s - 100ms), 1000s)
+  expect buffer.lasting_delay() == 200ms
+  expect buffer.tick(1000s) is :play(_) and buffer.delay() == 1000s
+}
+
+test "a stall after a long silence is only a spike if it passes the threshold by what's seen" {
+  (stall, is_spike, lasting_delay) = each((140, true, 0ms), (120, false, 40ms))
+  trips = List.filled_by(30, n => some(max(stall - 20 * n, 0)))
+  var script = Script(spurt([0; 100]) + spurt(trips, 100, 601_980))
+  script.run_to(602_800)
+  expect script.buffer.is_in_spike(602_800ms) == is_spike
+  expect script.buffer.lasting_delay() == lasting_delay
+}

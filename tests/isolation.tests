@@ -5,7 +5,15 @@ import random { Rng }
 import ./traffic
 
 // Two buffers whose items arrive together, and differ only in how late they are in the spike.
-type Twins { tall: Buffer<Int>, mild: Buffer<Int>, sequence: Int = 0, now: Duration = 0s }
+type Twins {
+  tall: Buffer<Int>,
+  mild: Buffer<Int>,
+  sequence: Int = 0,
+  now: Duration = 0s,
+
+  // The lateness that a long silence hides, until a faster trip comes.
+  unseen: Duration = 0s,
+}
 
 fn Twins.receive(edit self, tall_trip: Duration, mild_trip: Duration) {
   @tall.receive(Item { sequence: @sequence, created: @now - tall_trip, value: 0 }, @now)
@@ -13,6 +21,7 @@ fn Twins.receive(edit self, tall_trip: Duration, mild_trip: Duration) {
   _ = @tall.tick(@now)
   _ = @mild.tick(@now)
   @sequence += 1
+  @unseen = min(@unseen, mild_trip)
   @now += @tall.settings().interval
   expect @tall.lasting_delay() == @mild.lasting_delay()
 }
@@ -42,7 +51,7 @@ fn Twins.spike(edit self, edit rng: Rng) {
   }
 
   before = @tall.lasting_delay()
-  peak = before + settings.spike_threshold + 1us
+  peak = @unseen + before + settings.spike_threshold + 1us
   height = traffic.pick(edit rng, [settings.interval, settings.max_delay * 2, 1h]).micros()
   @receive(peak + 1us * rng.below(height), peak)
   expect @tall.lasting_delay() == before
@@ -77,6 +86,8 @@ test "amid jitter, an isolated spike's height and shape make no difference to th
     twins.flow(edit rng, spacing, ceiling)
   } else {
     twins.now += settings.spike_spacing
+    silence = settings.interval + settings.spike_spacing
+    if silence > 1s { twins.unseen = silence / 10_000 }
   }
 
   twins.spike(edit rng)

@@ -4,6 +4,7 @@
 import playout { Action, Settings }
 
 pub data Trip {
+  // Each long silence since it came has added to this.
   length: Duration,
   arrived: Duration,
   lateness: Duration,
@@ -37,6 +38,11 @@ pub fn Meter.measure(
   arrived: Duration,
   lasting_delay: Duration,
 ) -> Trip {
+  if @trips.last() is some(previous) and arrived > previous.arrived + 1s {
+    slower_by = 1us * ((arrived - previous.arrived).micros() / 10_000)
+    for edit earlier in @trips { earlier.length += slower_by }
+  }
+
   var trip = @judge(arrived - created, arrived, lasting_delay)
   if @starts_afresh(trip) {
     @trips.clear()

@@ -27,12 +27,14 @@ test "a route that gets slower by just under the maximum costs about two seconds
 }
 
 test "a cursor whose route gets slower by just under the maximum loses only two moves" {
+  // Items would play this far over the maximum, less the 1.5 ms that each silence allows for drift.
+  (over, skipped) = each((3, 10), (9, 20))
   var arrivals = spurt([0; 10])
   for move in 1..6 { arrivals += spurt([490; 10], 10 * move, 15_000 * move) }
   var script = Script(arrivals)
-  script.now = 3
+  script.now = over
   _ = script.ticks(4000)
-  expect script.buffer.counts() == Counts { received: 60, played: 40, skipped: 20 }
+  expect script.buffer.counts() == Counts { received: 60, played: 60 - skipped, skipped }
 }
 
 test "earlier spikes don't make a cursor wait any longer after its clock jumps back" {
