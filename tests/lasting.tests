@@ -94,7 +94,9 @@ test "the lasting delay is the shortest that meets the target loss, with any set
   settings = traffic.draw_settings(edit rng)
   var buffer = Buffer<Int>.new(settings), meter = Meter { settings }, record = Record(settings)
   restart_chance = traffic.restart_chance(edit rng, each(false, true))
-  for call in traffic.draw_calls(edit rng, settings) {
+  var calls = traffic.draw_calls(edit rng, settings)
+  if each(false, true) { calls = traffic.with_silences(edit rng, settings, calls) }
+  for call in calls {
     if rng.chance(restart_chance) {
       buffer.restart()
       meter = Meter { settings }

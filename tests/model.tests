@@ -310,7 +310,9 @@ test "the buffer agrees with the model, through spikes and fresh starts" (seed: 
   settings = traffic.draw_settings(edit rng)
   restart_chance = traffic.restart_chance(edit rng, each(false, true))
   var model = Model(settings)
-  for call in traffic.draw_calls(edit rng, settings) {
+  var calls = traffic.draw_calls(edit rng, settings)
+  if each(false, true) { calls = traffic.with_silences(edit rng, settings, calls) }
+  for call in calls {
     if rng.chance(restart_chance) { model.restart() }
     match call {
       :receive(item, arrived) => model.receive(item.sequence, item.created, arrived)

@@ -47,6 +47,29 @@ pub fn draw_calls(edit rng: Rng, settings: Settings, can_go_back: Bool = true) -
   in_order.map(each => each.call)
 }
 
+// The same calls, with the sender and the player both stopping now and then for a second or more.
+// Meanwhile the clocks drift by a few units, which may be more or less than the silence allows for.
+pub fn with_silences(edit rng: Rng, settings: Settings, calls: [Call]) -> List<Call> {
+  unit = settings.interval / 4
+  var stretched = List<Call>(), on_sender = 0s, on_player = 0s
+  for call in calls {
+    if rng.chance(0.01) {
+      silence = pick(edit rng, [1s - unit * rng.below(5), 1s + unit * 10_000 * rng.below(30)])
+      on_player += silence
+      on_sender += silence - unit * rng.below(30)
+    }
+
+    stretched.push(match call {
+      :receive(item, arrived) =>
+        :receive(Item { ..item, created: item.created + on_sender }, arrived + on_player)
+      :mark_pause(_) => call
+      :tick(now) => :tick(now + on_player)
+    })
+  }
+
+  stretched
+}
+
 fn draw_arrivals(edit rng: Rng, settings: Settings, can_go_back: Bool) -> List<Timed> {
   unit = settings.interval / 4
   far = 2 * (settings.max_delay / unit)
