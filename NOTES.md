@@ -34,6 +34,7 @@ Of the whole package:
 20. A program that uses it as README.md shows can be released, whatever its values are.
 
 ## Other rules
+- A `memory` of 1 is refused, as 0 is, since it can't learn jitter.
 - A trip is recent for `memory` to twice `memory` items, not counting those in a spike. The trip of an item that's late or finds the buffer full counts too.
 - A silence is the time between two arrivals that aren't duplicates, whether they're kept, late or skipped. In an RTP receiver, each stream has its own. Slowing the recent trips for one comes before all else that the item does, a fresh start included. It leaves the lateness that's been heard, and when trips are forgotten, alone.
 - A faster trip changes the delay of the waiting items without moving them, so it isn't a change that waits for a pause. The next gap or pause may then be cut short by as much as the trip was faster, even past half its length, since it goes by the delay that was reported for the last item played.

@@ -23,6 +23,7 @@ pub data Settings {
   resolution: Duration = 5ms,
 
   // An item's weight in the histogram fades to about a third after this many more have arrived.
+  // It's from 2 to 100,000.
   memory: Int = 500,
 
   // A spike begins when an item is later than the lasting delay by more than `spike_threshold`. It
@@ -50,7 +51,7 @@ pub table InvalidSettings | message: Str {
   initial_lateness        | "initial_lateness can't be negative"
   target_loss             | "target_loss must be at least 0 and below 1"
   resolution              | "resolution must be above zero, and at least max_delay / 100,000"
-  memory                  | "memory must be from 1 to 100,000 items"
+  memory                  | "memory must be from 2 to 100,000 items"
   spike                   | "the spike settings can't be negative"
   spike_spacing           | "spike_spacing must be longer than interval"
   patience                | "patience can't be negative"
@@ -79,7 +80,9 @@ fn Settings.problem(self) -> InvalidSettings? {
   if @initial_lateness < 0s { return :initial_lateness }
   if not (0.0 <= @target_loss < 1.0) { return :target_loss }
   if @resolution <= 0s or @max_delay / @resolution > max_steps { return :resolution }
-  if not (1 <= @memory <= max_memory) { return :memory }
+
+  // With a memory of 1, each item's trip would become the baseline, and no jitter would be learned.
+  if not (2 <= @memory <= max_memory) { return :memory }
   if @spike_threshold < 0s or @spike_onset < 0s or @spike_length < 0s { return :spike }
 
   // Otherwise each item of a lasting rise would pass for an isolated spike.

@@ -7,7 +7,7 @@ test "each bad setting is refused by name" {
   expect validate(Settings { initial_lateness: -1us }) fails :initial_lateness
   expect validate(Settings { target_loss: each(-0.1, 1.0, 0.0 / 0.0) }) fails :target_loss
   expect validate(Settings { resolution: each(0s, 4us) }) fails :resolution
-  expect validate(Settings { memory: each(0, 100_001) }) fails :memory
+  expect validate(Settings { memory: each(0, 1, 100_001) }) fails :memory
   expect validate(Settings { spike_threshold: -1us }) fails :spike
   expect validate(Settings { spike_onset: -1us }) fails :spike
   expect validate(Settings { spike_length: -1us }) fails :spike
@@ -23,7 +23,7 @@ test "settings at their limits are accepted" {
     initial_lateness: 0s,
     target_loss: 0.0,
     resolution: 5us,
-    memory: each(1, 100_000),
+    memory: each(2, 100_000),
     capacity: 1,
   }
 

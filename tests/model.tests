@@ -266,7 +266,7 @@ type Small = Int where 0 <= it <= 15
 type Step = receive(Small, Small) | mark_pause(Small) | wait(Small) | tick | restart
 
 test "the buffer agrees with the model, for any calls" (steps: List<Step>) {
-  var model = Model(without_spikes(each(1, 2, 500), each(90ms, 500ms))), now = 0s
+  var model = Model(without_spikes(each(2, 3, 500), each(90ms, 500ms))), now = 0s
   restarts = each(false, true)
   for step in steps {
     match step {

@@ -18,7 +18,7 @@ pub fn draw_settings(edit rng: Rng) -> Settings {
     initial_lateness: unit * pick(edit rng, [0, 5, 12, 200]),
     target_loss: pick(edit rng, [0.0, 0.001, 0.02, 0.1, 0.35, 0.9]),
     resolution: pick(edit rng, [unit / 3, unit, unit, unit * 3, unit * 7]),
-    memory: pick(edit rng, [1, 3, 10, 10, 30, 500]),
+    memory: pick(edit rng, [2, 3, 10, 10, 30, 500]),
     spike_threshold: unit * pick(edit rng, [0, 3, 12, 12, 30]),
     spike_onset: unit * pick(edit rng, [0, 6, 40]),
     spike_length: unit * pick(edit rng, [0, 12, 40]),
