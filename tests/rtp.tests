@@ -67,3 +67,28 @@ test "a clock rate is from 1,000 to 1,000,000 Hz, and the settings are a plain b
   settings = Settings { interval: 10ms }
   expect Receiver<Int>.new(each(1000, 1_000_000), settings).settings() == settings
 }
+
+test "telephone keys pass for jitter, unless they're given the timestamps that voice would have" {
+  is_restamped = each(false, true)
+  var sent = packets(0, 2499)
+  for first in 1000..=1120 by 40 {
+    sent[first].marker = true
+    for at in first + 1..first + 8 {
+      if not is_restamped { sent[at].timestamp = sent[first].timestamp }
+    }
+  }
+
+  var wire = Wire(sent), longest = 0s
+  wire.run_to(19_980ms)
+  skipped_before = wire.receiver.counts().skipped
+  for tick in 1000..2550 {
+    wire.run_to(20ms * tick)
+    longest = max(longest, wire.receiver.lasting_delay())
+  }
+
+  if is_restamped {
+    expect wire.receiver.counts().skipped == skipped_before and longest == 0s
+  } else {
+    expect wire.receiver.counts().skipped == 18 and longest == 100ms
+  }
+}
