@@ -17,7 +17,7 @@
 11. Marks with no pause behind them never keep a delay too long for good.
 12. Nothing that was measured before a restart has any say in the lasting delay after it.
 13. A restart hands back every item that it skips, just once.
-14. A buffer or receiver that I never restart behaves just as it did before there were restarts.
+14. The rules for restarts change nothing in a buffer or receiver that I never restart.
 15. An item that's within the lasting delay is only late if the order or my maximum requires it.
 16. Drift of up to 100 parts in a million doesn't build up over silences of more than a second.
 
