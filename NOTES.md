@@ -1,8 +1,5 @@
 # Notes
 
-## Open question
-- Is a stall still a spike if a long silence hides enough of it to leave it under the threshold? Here it isn't, since the item is measured as usual, and can't be told from drift plus jitter. So after ten minutes of silence, a stall of 120 ms reads as 60 ms of jitter, and may raise the lasting delay, though one of 140 ms can't.
-
 ## Rules that must always hold
 1. My items play in sequence order, and none plays twice.
 2. Every item that I pass in is counted once: as played, waiting, late, skipped or duplicate.
@@ -17,21 +14,20 @@
 11. Marks with no pause behind them never keep a delay too long for good.
 12. Nothing that was measured before a restart has any say in the lasting delay after it.
 13. A restart hands back every item that it skips, just once.
-14. The rules for restarts change nothing in a buffer or receiver that I never restart.
-15. An item that's within the lasting delay is only late if the order or my maximum requires it.
-16. Drift of up to 100 parts in a million doesn't build up over silences of more than a second.
+14. An item that's within the lasting delay is only late if the order or my maximum requires it.
+15. Drift of up to 100 parts in a million doesn't build up over silences of more than a second.
 
-Rules 1, 2, 8 and 15 hold across restarts. The rest of the first eleven, and rule 16, begin again at each one, as in a new buffer.
+Rules 1, 2, 8 and 14 hold across restarts. The rest of the first eleven, and rule 15, begin again at each one, as in a new buffer.
 
 In an RTP receiver, rule 2 holds across drops and takeovers, and the others hold within each stream, once it gets the ticks. A new stream inherits nothing, even from the same source.
 
-17. An RTP stream whose packets all fit plays just as it would, unwrapped, in a plain buffer, but for the names of gaps, wherever its numbers and timestamps start.
-18. Strangers that never take over change nothing about how the current stream plays, or its delay.
-19. No header can crash the receiver.
+16. An RTP stream whose packets all fit plays just as it would, unwrapped, in a plain buffer, but for the names of gaps, wherever its numbers and timestamps start.
+17. Strangers that never take over change nothing about how the current stream plays, or its delay.
+18. No header can crash the receiver.
 
 Of the whole package:
 
-20. A program that uses it as README.md shows can be released, whatever its values are.
+19. A program that uses it as README.md shows can be released, whatever its values are.
 
 ## Other rules
 - A `memory` of 1 is refused, as 0 is, since it can't learn jitter.
