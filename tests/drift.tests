@@ -90,3 +90,11 @@ test "a stall after a long silence is only a spike if it passes the threshold by
   expect script.buffer.is_in_spike(602_800ms) == is_spike
   expect script.buffer.lasting_delay() == lasting_delay
 }
+
+test "a late item ends a silence" {
+  (trip, late, delay) = each<(Int?, Int, Duration)>((599_460, 1, 60_058us), (none, 0, 60ms))
+  var script = Script(spurt([0, 0, trip, 0, 0]) + spurt([100], 5, 599_980))
+  script.run_to(600_080)
+  expect script.buffer.counts().late == late
+  expect script.ticks(1) == "5" and script.buffer.delay() == delay
+}

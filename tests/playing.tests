@@ -87,3 +87,13 @@ test "bounds that are one interval apart let every item play, wherever the ticks
   _ = script.ticks(6)
   expect script.buffer.counts() == Counts { received: 3, played: 3 }
 }
+
+test "an item that finds the buffer full is skipped, but its trip counts" {
+  (third_trip, skipped, said) =
+    each<(Int?, Int, Str)>((10, 1, ". . . . 0"), (none, 0, ". . . . . 0"))
+  var script = Script(spurt([50, 30, third_trip]), Settings { capacity: 2 })
+  var early = copy script
+  early.run_to(50)
+  expect early.buffer.counts() == Counts { received: 2 + skipped, waiting: 2, skipped }
+  expect script.ticks(said.words().count()) == said and script.buffer.delay() == 70ms
+}

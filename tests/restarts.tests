@@ -124,3 +124,14 @@ test "a straggler from a faster route undoes a restart, and another restart mend
   script.run_to(2000)
   expect script.buffer.counts().late == late
 }
+
+test "a late item's trip is the first after a restart" {
+  (is_lost, plays, delay) = each((false, 500, 205ms), (true, 560, 60ms))
+  straggler = if is_lost { [] } else { steady(5, 5, trip: 95) }
+  var script = Script(steady(0, 4) + straggler + steady(6, 9) + steady(10, 19, trip: 300))
+  script.run_to(190)
+  script.buffer.restart()
+  script.run_to(plays - 20)
+  expect script.buffer.counts().late == straggler.size
+  expect script.ticks(1) == "10" and script.buffer.delay() == delay
+}

@@ -92,3 +92,27 @@ test "telephone keys pass for jitter, unless they're given the timestamps that v
     expect wire.receiver.counts().skipped == 18 and longest == 100ms
   }
 }
+
+test "a stranger doesn't end the current stream's silence" {
+  stranger = Packet { ..packet(0), source: 2, arrived: 599_500ms }
+  resumed = Packet { ..packet(5), timestamp: 4_799_840, arrived: 600_080ms }
+  var wire = Wire(packets(0, 4) + [stranger, resumed])
+  wire.run_to(601s)
+  expect wire.plays() == on_time(packets(0, 4)) + [(600_100ms, resumed)]
+  expect wire.receiver.delay() == 60ms
+  expect wire.receiver.strays() == 1 and wire.receiver.takeovers() == 0
+}
+
+test "a stranger that finds the newcomer full is skipped, and isn't a stray" {
+  strangers =
+    packets(0, 2).map(each => Packet { ..each, source: 2, arrived: 5ms * (each.value + 1) })
+  receiver = Receiver<Int>.new(8000, Settings { capacity: 2 })
+  var wire = Wire { ..Wire(packets(0, 1) + strangers), receiver }
+  wire.run_to(15ms)
+  expect wire.receiver.counts() == Counts { received: 4, waiting: 3, skipped: 1 }
+  expect wire.receiver.strays() == 0
+  wire.run_to(1s)
+  expect wire.plays() == on_time(packets(0, 1))
+  expect wire.receiver.counts() == Counts { received: 5, played: 2, skipped: 3 }
+  expect wire.receiver.strays() == 2 and wire.receiver.takeovers() == 0
+}

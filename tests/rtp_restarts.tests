@@ -56,3 +56,16 @@ test "the first packet after a restart still has to fit, and copies still don't 
   expect wire.receiver.counts() == Counts { received: 23, played: 17, skipped: 4, duplicate: 2 }
   expect wire.receiver.strays() == 1
 }
+
+test "a packet from below a takeover is late each time it comes, even after a restart" {
+  below = [Packet { ..packet(119), arrived: 2452ms }, Packet { ..packet(119), arrived: 2455ms }]
+  var wire = Wire(packets(0, 19) + packets(120, 139) + below)
+  wire.run_to(2420ms)
+  expect wire.receiver.takeovers() == 0
+  wire.run_to(2450ms)
+  expect wire.receiver.takeovers() == 1 and wire.receiver.restart() == packets(120, 122)
+  wire.run_to(2520ms)
+  expect wire.plays().last() == (2520ms, packet(123)) and wire.receiver.delay() == 60ms
+  wire.run_to(3s)
+  expect wire.receiver.counts() == Counts { received: 42, played: 37, late: 2, skipped: 3 }
+}

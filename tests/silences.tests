@@ -1,8 +1,8 @@
 // Examples of how an RTP receiver names a gap, and of strangers that come during one.
 
-import playout { Counts }
+import playout { Counts, Gap }
 import playout/rtp { InvalidRtpSettings, Packet, Receiver }
-import ./wire { Wire, packet, packets }
+import ./wire { Wire, on_time, packet, packets }
 
 // Twenty packets, with a pause of a second before packet 10.
 fn two_phrases() -> List<Packet<Int>> {
@@ -82,4 +82,12 @@ test "three numbers from a second sender take over in a pause, until the first c
   expect wire.plays()[10..14]
     == [(560ms, others[0]), (580ms, others[1]), (600ms, others[2]), (1260ms, sent[10])]
   expect wire.receiver.counts() == Counts { received: 23, played: 23 }
+}
+
+test "a duplicate's flag marks a pause" {
+  (is_last_before_pause, gap) = each((true, Gap.pause), (false, Gap.missing))
+  var wire = Wire(packets(0, 4) + [Packet { ..packet(4), arrived: 100ms, is_last_before_pause }])
+  wire.run_to(240ms)
+  expect wire.receiver.counts() == Counts { received: 6, played: 5, duplicate: 1 }
+  expect wire.plays() == on_time(packets(0, 4)) and wire.covers(gap, 160ms, 240ms)
 }
