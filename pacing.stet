@@ -13,6 +13,9 @@ pub data Timing {
   fastest_trip: Duration,
 }
 
+// How many numbers after this item another one comes.
+pub fn Timing.turns_until(self, sequence: Int) -> i128 { i128(sequence) - @sequence }
+
 // What a tick has to go on, which includes the first two items that are waiting.
 pub data Outlook {
   now: Duration,
@@ -85,7 +88,7 @@ pub fn Pacer.tick(edit self, outlook: Outlook, settings: ValidSettings) -> Choic
   // While the delay waits for a pause, only its minimum can disturb the flow.
   claim if outlook.first is some(first)
       and before.flows_into(first, settings)
-      and not before.has_mark_before(first)
+      and not before.has_mark_before(first.sequence)
       and before.is_patient(outlook.now) {
     result is :play or first.delay < settings.min_delay
   }
@@ -175,13 +178,14 @@ fn Pacer.note_played(
   settings: ValidSettings,
 ) {
   follows_pause = if @last_played is some(last) {
-    is_marked = @has_mark_before(played)
-    is_unbroken = choice is :skip or distance(last.sequence, played.sequence) == 1
+    is_marked = @has_mark_before(played.sequence)
+    is_unbroken = choice is :skip or last.turns_until(played.sequence) == 1
     if is_marked and is_unbroken { @has_had_empty_mark = true }
 
     // The numbers may run on through a marked pause. But if the sender also marks where there's no
     // gap, each lost item would pass for one, and put off the skips again.
-    is_pause = times_show_pause(last, played, settings) or (is_marked and not @has_had_empty_mark)
+    is_pause = times_show_pause(last, played.sequence, played.created, settings)
+      or (is_marked and not @has_had_empty_mark)
 
     // A pause with no length can't shorten the delay, so it's no reason to wait for another.
     is_pause and silence(last, played, settings) >= settings.interval
@@ -212,7 +216,7 @@ fn Pacer.choose(self, outlook: Outlook, settings: ValidSettings) -> Choice {
 
   // A mark with no pause behind it only interrupts the flow to let the delay grow.
   how_it_fits = fit(first, outlook, settings)
-  if how_it_fits is :short and @has_mark_before(first) { return :cover(:pause) }
+  if how_it_fits is :short and @has_mark_before(first.sequence) { return :cover(:pause) }
   if first.delay < settings.min_delay { return :stretch }
   if @is_patient(outlook.now) { return :play }
   match how_it_fits {
@@ -240,7 +244,7 @@ fn Pacer.resuming_delay(
   rise = first.fastest_trip - last.fastest_trip
   is_in_delay = 0s < rise <= max(last.delay, settings.max_delay - settings.interval)
   kept = if is_in_delay { last.delay - rise } else { last.delay }
-  if @has_pause(last, first, settings) {
+  if @has_pause(last, first.sequence, first.created, settings) {
     // A pause keeps half its length, so that phrases don't run together. It can always give up one
     // tick, or waiting for the next tick would add to the delay at every short pause.
     spare = max(silence(last, first, settings) / 2, settings.interval)
@@ -272,49 +276,47 @@ fn Pacer.flows_into(self, next: Timing, settings: ValidSettings) -> Bool {
 
 // A mark alone doesn't keep two items apart.
 fn are_adjacent(from: Timing, to: Timing, settings: ValidSettings) -> Bool {
-  distance(from.sequence, to.sequence) == 1 and not times_show_pause(from, to, settings)
+  from.turns_until(to.sequence) == 1
+    and not times_show_pause(from, to.sequence, to.created, settings)
 }
 
-// Whether any pause lies ahead of `to`. Marks can be lost, so the creation times count as well.
-fn Pacer.has_pause(self, from: Timing, to: Timing, settings: ValidSettings) -> Bool {
-  @has_mark_before(to) or times_show_pause(from, to, settings)
+// Whether there's a pause between the last item played and a later one. Marks can be lost, so the
+// creation times count as well.
+pub fn Pacer.has_pause(
+  self,
+  last: Timing,
+  sequence: Int,
+  created: Duration,
+  settings: ValidSettings,
+) -> Bool {
+  @has_mark_before(sequence) or times_show_pause(last, sequence, created, settings)
 }
 
-fn Pacer.has_mark_before(self, item: Timing) -> Bool {
-  @pauses.first() is some(mark) and mark.key < item.sequence
+fn Pacer.has_mark_before(self, sequence: Int) -> Bool {
+  @pauses.first() is some(mark) and mark.key < sequence
 }
 
-fn times_show_pause(from: Timing, to: Timing, settings: ValidSettings) -> Bool {
-  (to.created - from.created) / settings.interval > distance(from.sequence, to.sequence)
+fn times_show_pause(
+  from: Timing,
+  sequence: Int,
+  created: Duration,
+  settings: ValidSettings,
+) -> Bool {
+  (created - from.created) / settings.interval > from.turns_until(sequence)
 }
 
 // A pause begins once each missing item before it has had a tick.
 fn Pacer.gap(self, next: Timing?, settings: ValidSettings) -> Gap {
   last = @last_played else return :pause
-  if @pauses.first() is some(mark) and distance(last.sequence, mark.key) <= @covered {
-    return :pause
-  }
+  if @pauses.first() is some(mark) and last.turns_until(mark.key) <= @covered { return :pause }
 
   first = next else return :missing
-  missing = distance(last.sequence, first.sequence) - 1
-  if missing <= @covered and times_show_pause(last, first, settings) { :pause } else { :missing }
-}
-
-// Whether an item that's just arriving, with this much lateness, has lost its turn to a cover.
-pub fn Pacer.has_passed(self, arrival: Timing, settings: ValidSettings) -> Bool {
-  claim if @last_played is some(last) and arrival.sequence > last.sequence {
-    result == @has_lost_turn(arrival.sequence, arrival.created, arrival.delay, settings)
+  missing = last.turns_until(first.sequence) - 1
+  if missing <= @covered and times_show_pause(last, first.sequence, first.created, settings) {
+    :pause
+  } else {
+    :missing
   }
-
-  last = @last_played else return false
-  place = distance(last.sequence, arrival.sequence)
-
-  // Only a gap's first items lose theirs. Otherwise a route that got a little slower would be
-  // silent until the histogram caught up.
-  if place > max(settings.spike_threshold / settings.interval, 1) { return false }
-
-  // Lateness alone doesn't show that the turn has gone: a tick may be overdue, or a trip faster.
-  place <= @covered and arrival.delay > last.delay and not @has_pause(last, arrival, settings)
 }
 
 // How an item's delay compares with the one that's wanted.
@@ -338,8 +340,6 @@ fn silence(from: Timing, to: Timing, settings: ValidSettings) -> Duration {
   to.created - from.created - settings.interval
 }
 
-fn distance(from: Int, to: Int) -> i128 { i128(to) - from }
-
 // A pause that the creation times show ends at the same tick, whatever has been marked.
 pub proof fn marks_leave_pauses_alone(
   one: Pacer,
@@ -357,24 +357,6 @@ pub proof fn marks_leave_pauses_alone(
 }
 
 // The claims are written in these terms.
-
-// A tick has covered this item's turn, and the item isn't forgiven for its lateness, its place in
-// the gap or a pause.
-pub spec fn Pacer.has_lost_turn(
-  self,
-  sequence: Int,
-  created: Duration,
-  lateness: Duration,
-  settings: ValidSettings,
-) -> Bool {
-  last = @last_played else return false
-  place = sequence - last.sequence
-  is_near = place == 1 or place * settings.interval.micros() <= settings.spike_threshold.micros()
-  1 <= place <= @covered
-    and is_near
-    and lateness > last.delay
-    and not @pauses_before(sequence, created, settings)
-}
 
 // The creation times leave a whole interval to spare between these two items.
 spec fn shows_pause(

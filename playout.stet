@@ -125,21 +125,23 @@ pub fn Buffer.receive(edit self, take item: Item<T>, arrived: Duration) -> ignor
   }
 
   // Only the first copy says how long the item took.
-  if @queue.has_seen(item.sequence) { return @queue.add(Held.new(item, arrived), false) }
+  if @queue.has_seen(item.sequence) {
+    @queue.count_duplicate()
+    return :duplicate
+  }
 
-  Reading { fastest_trip, lateness, is_within_delay, is_outlier } =
-    @estimator.observe(item.created, arrived, @is_expiring())
-  @queue.set_fastest_trip(fastest_trip)
-  prove lateness == (old self).lateness(item.created, arrived)
+  reading = @estimator.observe(item.created, arrived, @is_expiring())
+  @queue.set_fastest_trip(reading.fastest_trip)
+  prove reading.lateness == (old self).lateness(item.created, arrived)
   prove not @queue.has_seen(item.sequence)
   prove @queue.has_before(item.sequence) == (old @queue).has_before(item.sequence)
-  arrival = Timing { sequence: item.sequence, created: item.created, delay: lateness, fastest_trip }
-  earliest = min(arrived, item.created + fastest_trip)
+  if @is_late(item, reading) {
+    @queue.count_late(item.sequence)
+    return :late
+  }
 
-  // A cover that came within the lasting delay came too soon. A stall's gap has been covered
-  // already, and dropping its items would lose whole words as well.
-  is_forgiven = is_within_delay or is_outlier
-  @queue.add(Held.new(item, earliest), @is_overdue(arrival, is_forgiven))
+  earliest = min(arrived, item.created + reading.fastest_trip)
+  @queue.add(item, earliest)
 }
 
 // Says that the sender pauses after this sequence number, whether or not that item has arrived.
@@ -320,19 +322,40 @@ internal fn Buffer.is_expiring(self) -> Bool {
   @queue.position != (@pacer.last_played?.sequence else @position_at_restart)
 }
 
-fn Buffer.is_overdue(self, arrival: Timing, is_forgiven: Bool) -> Bool {
-  claim if waiting.is_after(arrival.sequence, @position()) {
-    result
-      == (arrival.delay > @settings().max_delay
-        or (not is_forgiven
-          and not @queue.has_before(arrival.sequence)
-          and @pacer.has_lost_turn(arrival.sequence, arrival.created, arrival.delay, @settings())))
-  }
+// Whether an arriving item, which isn't a duplicate, has come too late to play.
+fn Buffer.is_late(self, item: Item<T>, reading: Reading) -> Bool {
+  claim result
+    == @has_to_be_late(item.sequence, item.created, reading.lateness, reading.lasting_delay)
 
+  if reading.lateness > @settings().max_delay { return true }
+  if not @queue.is_in_order(item.sequence) { return true }
+
+  // Each tick that's covered after an item plays is the turn of the next number.
+  last = @pacer.last_played else return false
+  last.turns_until(item.sequence) <= @pacer.covered and not @is_forgiven(item, reading, last)
+}
+
+// Whether an item may still play, though a tick has covered its turn since `last` played.
+fn Buffer.is_forgiven(self, item: Item<T>, reading: Reading, last: Timing) -> Bool {
+  settings = @settings()
+
+  // The cover came too soon, as one may if a tick is early or a trip has got faster.
+  is_within_delay = reading.lateness <= max(reading.lasting_delay, last.delay)
+
+  // Only a gap's first items lose their turns. Otherwise a route that got a little slower would go
+  // unheard until the histogram caught up.
+  is_far_into_gap =
+    last.turns_until(item.sequence) > max(settings.spike_threshold / settings.interval, 1)
+
+  // A stall's gap has been covered already, and dropping its items would lose whole words as well.
+  is_outlier = spikes.is_outlier(reading.lateness, reading.lasting_delay, settings)
+
+  // The covers were for a pause, or for an item that's still to play before this one.
+  follows_pause = @pacer.has_pause(last, item.sequence, item.created, settings)
+  follows_waiting_item = @queue.first() is some(first) and first.item.sequence < item.sequence
   prove if @queue.first() is some(first) { @queue.items.has(first.item.sequence) }
-  if arrival.delay > @settings().max_delay { return true }
-  if @queue.first() is some(first) and first.item.sequence < arrival.sequence { return false }
-  not is_forgiven and @pacer.has_passed(arrival, @settings())
+
+  is_within_delay or is_far_into_gap or is_outlier or follows_pause or follows_waiting_item
 }
 
 fn Buffer.skip_expired(edit self, now: Duration) -> List<Item<T>> {
@@ -403,19 +426,33 @@ spec fn Buffer.lateness(self, created: Duration, arrived: Duration) -> Duration 
 
 // How an arriving item has to be counted.
 spec fn Buffer.receipt_for(self, sequence: Int, created: Duration, arrived: Duration) -> Receipt {
-  settings = @settings()
-  lateness = @lateness(created, arrived)
-  is_forgiven = lateness <= @lasting_delay()
-    or lateness - @lasting_delay() > settings.spike_threshold
-    or @queue.has_before(sequence)
-
   if @has_seen(sequence) { return :duplicate }
-  if lateness > settings.max_delay or not waiting.is_after(sequence, @position()) { return :late }
-  if @pacer.has_lost_turn(sequence, created, lateness, settings) and not is_forgiven {
+  if @has_to_be_late(sequence, created, @lateness(created, arrived), @lasting_delay()) {
     return :late
   }
 
-  if @counts().waiting < settings.capacity { :waiting } else { :skipped }
+  if @counts().waiting < @settings().capacity { :waiting } else { :skipped }
+}
+
+// It's over the maximum delay or out of order, or else its turn was covered and it isn't forgiven.
+spec fn Buffer.has_to_be_late(
+  self,
+  sequence: Int,
+  created: Duration,
+  lateness: Duration,
+  lasting_delay: Duration,
+) -> Bool {
+  Settings { interval, max_delay, spike_threshold, .. } = @settings()
+  if lateness > max_delay or not waiting.is_after(sequence, @position()) { return true }
+  last = @pacer.last_played else return false
+  place = sequence - last.sequence
+  is_forgiven = lateness <= lasting_delay
+    or lateness <= last.delay
+    or (place > 1 and place * interval.micros() > spike_threshold.micros())
+    or lateness - lasting_delay > spike_threshold
+    or @pacer.pauses_before(sequence, created, @settings())
+    or @queue.has_before(sequence)
+  1 <= place <= @pacer.covered and not is_forgiven
 }
 
 // Whether a tick may leave out the item before this one, to shorten the delay.

@@ -19,10 +19,6 @@ pub data Held<T: Owned> {
   earliest_at_most: Duration,
 }
 
-pub fn Held.new(take item: Item<T>, earliest: Duration) -> Held<T> {
-  Held { item, earliest_at_most: earliest }
-}
-
 pub type Receipt = waiting | late | skipped | duplicate
 
 pub data Counts {
@@ -71,6 +67,11 @@ pub fn Queue.new(capacity: Int) -> Queue<T> {
 
 pub fn Queue.has_seen(self, sequence: Int) -> Bool {
   @items.has(sequence) or @seen.has(sequence) or @handed_back.has(sequence)
+}
+
+// Whether an item with this number could still leave in order.
+pub fn Queue.is_in_order(self, sequence: Int) -> Bool {
+  if @position is some(position) { sequence > position } else { true }
 }
 
 pub fn Queue.first(self) -> read Held<T>? { (try @items.first()).value }
@@ -129,55 +130,58 @@ pub fn Queue.set_fastest_trip(edit self, trip: Duration) {
   @fastest_trip = trip
 }
 
-pub fn Queue.add(edit self, take held: Held<T>, is_overdue: Bool) -> Receipt {
-  claim is_counted(result, old @counts, @counts) and @position == old @position
-  claim (result is :duplicate) == (old self).has_seen(old held.item.sequence)
-  claim @fastest_trip == old @fastest_trip and @capacity == old @capacity
-  claim identical(@handed_back, old @handed_back)
-  claim if result is not :duplicate {
-    (result is :late) == (is_overdue or not is_after(old held.item.sequence, @position))
-  }
+// Keeps an item that's new and in order, or skips it if there's no room.
+pub fn Queue.add(edit self, take item: Item<T>, earliest: Duration) -> Receipt {
+  proved require not @has_seen(item.sequence) and is_after(item.sequence, @position)
+  spec before = old self
 
-  claim if result is :skipped | :waiting {
-    (result is :skipped) == (old @counts.waiting >= @capacity)
-  }
-
+  claim result == if before.counts.waiting >= @capacity { Receipt.skipped } else { Receipt.waiting }
+  claim is_counted(result, before.counts, @counts) and @only_adds_number(before, old item.sequence)
+  claim identical(self, Queue { ..before, items: @items, seen: @seen, counts: @counts })
   claim every other: Int {
-    if @has_seen(other) {
-      other == old held.item.sequence or (old self).has_seen(other)
-    }
-  }
-
-  claim every other: Int {
-    if result is :waiting and other == old held.item.sequence {
-      identical(@items.get(other), some(old held))
+    if result is :waiting and other == old item.sequence {
+      @items.get(other) is some(held)
+        and identical(held.item, old item)
+        and held.earliest_at_most == earliest
     } else {
-      identical(@items.get(other), (old self).items.get(other))
+      identical(@items.get(other), before.items.get(other))
     }
   }
 
-  sequence = held.item.sequence
-  is_duplicate = @has_seen(sequence)
+  sequence = item.sequence
+  @note_seen(sequence)
   @counts.received += 1
-  if is_duplicate {
-    @counts.duplicate += 1
-    return :duplicate
+  if @items.size >= @capacity {
+    @counts.skipped += 1
+    return :skipped
   }
 
+  _ = @items.put(sequence, Held { item, earliest_at_most: earliest })
+  @counts.waiting += 1
+  :waiting
+}
+
+// Counts a late item, and notes its number so that a copy will be a duplicate.
+pub fn Queue.count_late(edit self, sequence: Int) {
+  claim is_counted(:late, old @counts, @counts) and @only_adds_number(old self, sequence)
+  claim identical(self, Queue { ..old self, seen: @seen, counts: @counts })
+
+  @note_seen(sequence)
+  @counts.received += 1
+  @counts.late += 1
+}
+
+pub fn Queue.count_duplicate(edit self) {
+  claim is_counted(:duplicate, old @counts, @counts)
+  claim identical(self, Queue { ..old self, counts: @counts })
+
+  @counts.received += 1
+  @counts.duplicate += 1
+}
+
+fn Queue.note_seen(edit self, sequence: Int) {
   _ = @seen.put(sequence, ())
   if @seen.size > @capacity { _ = @seen.pop_first() }
-
-  if is_overdue or (@position is some(position) and sequence <= position) {
-    @counts.late += 1
-    :late
-  } else if @items.size >= @capacity {
-    @counts.skipped += 1
-    :skipped
-  } else {
-    _ = @items.put(sequence, held)
-    @counts.waiting += 1
-    :waiting
-  }
 }
 
 pub type Fate = played | skipped
@@ -302,6 +306,13 @@ pub spec fn are_items_of<T: Owned>(items: [Item<T>], entries: [Entry<Int, Held<T
 // Whether an item with a lower number is waiting.
 pub spec fn Queue.has_before(self, sequence: Int) -> Bool {
   any other: Int { other < sequence and @items.has(other) }
+}
+
+// Of the numbers that it knows, only this one may be new.
+spec fn Queue.only_adds_number(self, before: Queue<T>, sequence: Int) -> Bool {
+  every other: Int {
+    if @has_seen(other) { other == sequence or before.has_seen(other) }
+  }
 }
 
 // Items may have left since then, but none has come or changed.

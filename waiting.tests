@@ -1,5 +1,14 @@
-fn Queue.offer(edit self, sequence: Int, take value: T, is_overdue: Bool = false) -> Receipt {
-  @add(Held.new(Item { sequence, created: 0s, value }, 0s), is_overdue)
+// Passes an item in as a buffer does. `is_late` stands for every reason but the order.
+fn Queue.offer(edit self, sequence: Int, take value: T, is_late: Bool = false) -> Receipt {
+  if @has_seen(sequence) {
+    @count_duplicate()
+    :duplicate
+  } else if is_late or not @is_in_order(sequence) {
+    @count_late(sequence)
+    :late
+  } else {
+    @add(Item { sequence, created: 0s, value }, earliest: 0s)
+  }
 }
 
 test "items leave in order, and the first copy is the one that's kept" {
@@ -29,11 +38,11 @@ test "it agrees with plain lists" (capacity: Few, steps: List<Step>) {
   var arrived = List<Int>(), waiting = List<Int>(), gone = List<Int>()
   for step in steps {
     match step {
-      :add(sequence, is_overdue) => {
+      :add(sequence, is_late) => {
         is_known = waiting.has(sequence) or arrived.sorted().last_items(capacity).has(sequence)
         expected: Receipt = if is_known {
           :duplicate
-        } else if is_overdue or gone.any(other => other >= sequence) {
+        } else if is_late or gone.any(other => other >= sequence) {
           :late
         } else if waiting.size == capacity {
           :skipped
@@ -41,7 +50,7 @@ test "it agrees with plain lists" (capacity: Few, steps: List<Step>) {
           :waiting
         }
 
-        expect queue.offer(sequence, sequence, is_overdue) == expected
+        expect queue.offer(sequence, sequence, is_late) == expected
         arrived.push_unique(sequence)
         if expected is :waiting { waiting.push(sequence) }
       }

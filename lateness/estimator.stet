@@ -45,13 +45,8 @@ pub data Outage {
 }
 
 // An item's lateness counts from `fastest_trip`, the fastest recent trip, which may be its own.
-// It's judged by the lasting delay from just before it arrived.
-pub data Reading {
-  fastest_trip: Duration,
-  lateness: Duration,
-  is_within_delay: Bool,
-  is_outlier: Bool,
-}
+// It's judged by `lasting_delay`, which is from just before it was learned from.
+pub data Reading { fastest_trip: Duration, lateness: Duration, lasting_delay: Duration }
 
 pub fn Estimator.new(settings: ValidSettings) -> Estimator {
   claim identical(result.settings, settings)
@@ -102,9 +97,11 @@ pub fn Estimator.observe(
   claim result.fastest_trip == (old self).fastest_trip_with(created, arrived, is_expiring)
   claim result.fastest_trip <= @fastest_trip()
   claim result.lateness == arrived - created - result.fastest_trip
-  claim result.is_within_delay == (result.lateness <= (old self).lasting_delay())
-  claim result.is_outlier
-    == (result.lateness - (old self).lasting_delay() > @settings.spike_threshold)
+  claim if (old self).starts_afresh(created, arrived, is_expiring) {
+    result.lateness == 0s and result.lasting_delay >= 0s
+  } else {
+    result.lasting_delay == (old self).lasting_delay()
+  }
 
   claim @has_measured(old self, created, arrived, is_expiring)
   claim @has_sifted(old self, created, arrived, is_expiring)
@@ -147,7 +144,7 @@ pub fn Estimator.observe(
 
   // A spike mustn't raise the baseline either, since every item would be held that much longer.
   if not @is_in_spike(arrived) { @advance_baseline() }
-  Reading { fastest_trip, lateness, is_within_delay: lateness <= lasting_delay, is_outlier }
+  Reading { fastest_trip, lateness, lasting_delay }
 }
 
 // An item that's within an interval of the maximum delay may pass it before the next tick. Once
