@@ -9,8 +9,9 @@ pub module
 must only panic explicitly
 
 import ./config
-import ./lateness/estimator { Estimator, Reading }
+import ./lateness/estimator { Estimator }
 import ./lateness/loss
+import ./lateness/reading { Reading }
 import ./lateness/spikes { SpikeFilter }
 import ./pacing { Outlook, Pacer, Timing }
 import ./waiting { Held, Queue }
@@ -348,7 +349,7 @@ fn Buffer.is_forgiven(self, item: Item<T>, reading: Reading, last: Timing) -> Bo
     last.turns_until(item.sequence) > max(settings.spike_threshold / settings.interval, 1)
 
   // A stall's gap has been covered already, and dropping its items would lose whole words as well.
-  is_outlier = spikes.is_outlier(reading.lateness, reading.lasting_delay, settings)
+  is_outlier = reading.is_outlier(settings)
 
   // The covers were for a pause, or for an item that's still to play before this one.
   follows_pause = @pacer.has_pause(last, item.sequence, item.created, settings)

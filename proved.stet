@@ -162,9 +162,17 @@ pub fn remember_trip(
   true
 }
 
+// How late an item would be if it arrived now, short of a fresh start.
+fn lateness_of(buffer: Buffer<Text>, item: Item<Text>, arrived: Duration) -> Duration {
+  claim result == buffer.estimator.lateness_of(item.created, arrived)
+
+  var baseline = copy buffer.estimator.baseline
+  baseline.measure(arrived - item.created, arrived)
+}
+
 // An item is over the maximum delay, or within an interval of it while items are expiring.
 fn is_unplayable(buffer: Buffer<Text>, item: Item<Text>, arrived: Duration) -> Bool {
-  spare = buffer.settings().max_delay - buffer.estimator.lateness_of(item.created, arrived)
+  spare = buffer.settings().max_delay - lateness_of(buffer, item, arrived)
   spare < if buffer.is_expiring() { buffer.settings().interval } else { 0s }
 }
 
@@ -217,7 +225,7 @@ pub fn count_spikes(settings: Settings, calls: [Call]) -> ProofOnly<Bool> fails 
     match call {
       :receive(item, arrived) => {
         spec is_fresh = buffer.estimator.starts_afresh(item.created, arrived, buffer.is_expiring())
-        lateness = buffer.estimator.lateness_of(item.created, arrived)
+        lateness = lateness_of(buffer, item, arrived)
         is_outlier = lateness - buffer.lasting_delay() > settings.spike_threshold
         was_in_spike = buffer.is_in_spike(arrived)
         if buffer.receive(item, arrived) is :duplicate { continue }
@@ -306,8 +314,7 @@ pub fn ride_out_spike(
         span = settings.spike_onset + settings.max_delay + settings.spike_threshold
         is_too_slow = arrived - start >= settings.spike_onset
           or (count >= settings.capacity and settings.interval * count >= span)
-        is_outlier =
-          buffer.estimator.lateness_of(item.created, arrived) - before > settings.spike_threshold
+        is_outlier = lateness_of(buffer, item, arrived) - before > settings.spike_threshold
         if at_peak is none and not is_outlier and is_too_slow { return true }
 
         // Nor is it one if two have begun since the last calm run.
@@ -337,7 +344,7 @@ pub fn ride_out_spike(
       :receive(item, arrived) => {
         // Once the spike is over, an item is jitter if it's within the step, the maximum delay and
         // the threshold.
-        lateness = buffer.estimator.lateness_of(item.created, arrived)
+        lateness = lateness_of(buffer, item, arrived)
         is_jitter = lateness.micros() <= ceiling
           and lateness <= settings.max_delay
           and lateness - buffer.lasting_delay() <= settings.spike_threshold

@@ -25,30 +25,31 @@ pub fn Baseline.new(block_size: Int) -> Baseline {
   Baseline { block_size }
 }
 
-// How much slower each recent trip becomes, before an item that arrives at this time is measured.
-pub fn Baseline.drift_by(self, arrived: Duration) -> Duration {
-  silence = arrived - (@last_arrival else arrived)
-  if silence > long_silence { silence / drift_parts } else { 0s }
-}
+// Takes in a trip, and returns its lateness: how much slower it was than the fastest recent trip,
+// which it may itself become.
+pub fn Baseline.measure(edit self, trip: Duration, arrived: Duration) -> Duration {
+  spec before = (old self).as_of(arrived)
 
-// Takes note of an arrival, and allows for drift in the silence before it.
-pub fn Baseline.allow_for_drift(edit self, arrived: Duration) {
-  claim self == (old self).as_of(arrived)
+  claim @fastest == min(before.fastest, trip) and result == trip - @fastest
+  claim @follows(before, trip, false)
 
-  drift = @drift_by(arrived)
-  @fastest += drift
-  @fastest_in_block += drift
-  @last_arrival = arrived
-}
-
-// Returns how much slower this trip was than the fastest, which it may itself become.
-pub fn Baseline.measure(edit self, trip: Duration) -> Duration {
-  claim @fastest == min(old @fastest, trip) and result == trip - @fastest
-  claim @follows(old self, trip, false)
-
+  @allow_for_drift(arrived)
   @fastest = min(@fastest, trip)
   @fastest_in_block = min(@fastest_in_block, trip)
   trip - @fastest
+}
+
+// Makes the recent trips slower, if this arrival ends a long silence.
+fn Baseline.allow_for_drift(edit self, arrived: Duration) {
+  claim self == (old self).as_of(arrived)
+
+  silence = arrived - (@last_arrival else arrived)
+  @last_arrival = arrived
+  if silence > long_silence {
+    drift = silence / drift_parts
+    @fastest += drift
+    @fastest_in_block += drift
+  }
 }
 
 // Counts the item that was just measured, and returns how far the baseline rose, if that ended a

@@ -4,6 +4,7 @@ import ../config { Settings, ValidSettings }
 import ./baseline { Baseline }
 import ./histogram { Histogram }
 import ./loss { Heard, delay_at }
+import ./reading { Reading }
 import ./spikes { Sample, SpikeFilter }
 
 pub type Estimator {
@@ -44,10 +45,6 @@ pub data Outage {
   onset: Duration? = none,
 }
 
-// An item's lateness counts from `fastest_trip`, the fastest recent trip, which may be its own.
-// It's judged by `lasting_delay`, which is from just before it was learned from.
-pub data Reading { fastest_trip: Duration, lateness: Duration, lasting_delay: Duration }
-
 pub fn Estimator.new(settings: ValidSettings) -> Estimator {
   claim identical(result.settings, settings)
   claim result.baseline == Baseline(settings.memory) and result.outage is none
@@ -79,21 +76,15 @@ pub fn Estimator.lasting_delay(self) -> Duration {
 
 pub fn Estimator.is_in_spike(self, now: Duration) -> Bool { @filter.is_in_spike(now, @settings) }
 
-pub fn Estimator.lateness_of(self, created: Duration, arrived: Duration) -> Duration {
-  claim result == max(arrived - created - @fastest_trip_at(arrived), 0s)
-
-  max(arrived - created - (@baseline.fastest + @baseline.drift_by(arrived)), 0s)
-}
-
 // Takes in an item's times, and says how late it was. `is_expiring` says that the last item to
 // leave the buffer had passed the maximum delay.
 pub fn Estimator.observe(
   edit self,
   created: Duration,
   arrived: Duration,
-  is_expiring: Bool = false,
+  is_expiring: Bool,
 ) -> Reading {
-  claim result.lateness >= 0s and identical(@settings, old @settings)
+  claim result.arrived == arrived and result.lateness >= 0s and identical(@settings, old @settings)
   claim result.fastest_trip == (old self).fastest_trip_with(created, arrived, is_expiring)
   claim result.fastest_trip <= @fastest_trip()
   claim result.lateness == arrived - created - result.fastest_trip
@@ -112,39 +103,30 @@ pub fn Estimator.observe(
       or @filter.suspects.last() == Sample { lateness: result.lateness, arrived }
   }
 
-  if @has_lost_track(created, arrived, is_expiring) { self = Estimator(@settings) }
-  @baseline.allow_for_drift(arrived)
-  lateness = @baseline.measure(arrived - created)
-  fastest_trip = @baseline.fastest
-  lasting_delay = @lasting_delay()
-  is_outlier = spikes.is_outlier(lateness, lasting_delay, @settings)
+  var reading = @measure(created, arrived)
+  if @has_lost_track(reading, is_expiring) {
+    self = Estimator(@settings)
+    reading = @measure(created, arrived)
+  }
+
   was_in_spike = @is_in_spike(arrived)
-  lessons = @filter.sift(Sample { lateness, arrived }, lasting_delay, @settings)
-  if lateness > @playable_lateness(is_expiring) {
-    @note_unplayable(arrived, is_outlier, was_in_spike)
+  lessons = @filter.sift(reading, @settings)
+  if reading.lateness > @playable_lateness(is_expiring) {
+    @note_unplayable(arrived, reading.is_outlier(@settings), was_in_spike)
   } else {
     @outage = none
   }
 
-  spec sifted = self
-  for at, lesson in lessons {
-    invariant if at == 0 { identical(self, sifted) }
-    invariant every step: Size {
-      ceiling = delay_at(step, @settings)
-      if lasting_delay.micros() <= ceiling and lessons.all(each => each.micros() <= ceiling) {
-        @lasting_delay().micros() <= ceiling
-      }
-    }
-
-    invariant identical(self, Estimator { ..sifted, histogram: @histogram, heard: @heard })
-    invariant if at > 0 { @heard.items.last() == lessons[at - 1].micros() }
-
-    @learn(lesson)
-  }
+  @learn_each(lessons)
 
   // A spike mustn't raise the baseline either, since every item would be held that much longer.
   if not @is_in_spike(arrived) { @advance_baseline() }
-  Reading { fastest_trip, lateness, lasting_delay }
+  reading
+}
+
+fn Estimator.measure(edit self, created: Duration, arrived: Duration) -> Reading {
+  lateness = @baseline.measure(arrived - created, arrived)
+  Reading { arrived, fastest_trip: @baseline.fastest, lateness, lasting_delay: @lasting_delay() }
 }
 
 // An item that's within an interval of the maximum delay may pass it before the next tick. Once
@@ -155,18 +137,17 @@ fn Estimator.playable_lateness(self, is_expiring: Bool) -> Duration {
 
 // If nothing has been playable for longer than a spike lasts, the sender's clock has jumped or the
 // route has changed. Waiting for the baseline to catch up would lose many seconds of items.
-fn Estimator.has_lost_track(self, created: Duration, arrived: Duration, is_expiring: Bool) -> Bool {
-  claim result == @starts_afresh(created, arrived, is_expiring)
-
+fn Estimator.has_lost_track(self, reading: Reading, is_expiring: Bool) -> Bool {
   outage = @outage else return false
-  lateness = @lateness_of(created, arrived)
+  Reading { arrived, lateness, .. } = reading
   if lateness <= @playable_lateness(is_expiring) or @is_in_spike(arrived) { return false }
   if arrived - outage.since <= @settings.spike_length { return false }
 
   // If no spike can begin, an outlier has none to wait for. And with no spike to hold the lasting
   // delay down, these items may have raised it themselves, so the one before them counts too.
-  is_outlier = spikes.is_outlier(lateness, @lasting_delay(), @settings)
-  was_outlier = outage.delay_before is some(delay) and spikes.is_outlier(lateness, delay, @settings)
+  is_outlier = reading.is_outlier(@settings)
+  was_outlier = outage.delay_before is some(delay)
+    and Reading { ..reading, lasting_delay: delay }.is_outlier(@settings)
   if (is_outlier or was_outlier) and @filter.needs_calm_run() { return true }
 
   // What could be mere jitter has to go on by itself, or a spike before it would raise the delay.
@@ -196,6 +177,28 @@ fn Estimator.note_unplayable(edit self, arrived: Duration, is_outlier: Bool, was
   }
 
   @outage = outage
+}
+
+fn Estimator.learn_each(edit self, lessons: [Duration]) {
+  spec before = old self
+
+  claim identical(self, Estimator { ..before, histogram: @histogram, heard: @heard })
+  claim if lessons.last() is some(last) {
+    @heard.items.last() == last.micros()
+  } else {
+    identical(self, before)
+  }
+
+  claim @stays_within(before, lessons)
+
+  for at, lesson in lessons {
+    invariant identical(self, Estimator { ..before, histogram: @histogram, heard: @heard })
+    invariant if at == 0 { identical(self, before) }
+    invariant if at > 0 { @heard.items.last() == lessons[at - 1].micros() }
+    invariant @stays_within(before, lessons)
+
+    @learn(lesson)
+  }
 }
 
 fn Estimator.learn(edit self, lateness: Duration) {
@@ -264,6 +267,11 @@ pub spec fn Estimator.fastest_trip(self) -> Duration { @baseline.fastest }
 // The same, once it has allowed for drift until an item arrives at this time.
 spec fn Estimator.fastest_trip_at(self, arrived: Duration) -> Duration {
   @baseline.as_of(arrived).fastest
+}
+
+// How much longer an item with these times took than that.
+pub spec fn Estimator.lateness_of(self, created: Duration, arrived: Duration) -> Duration {
+  max(arrived - created - @fastest_trip_at(arrived), 0s)
 }
 
 // The fastest recent trip, once an item with these times has arrived.
@@ -359,6 +367,17 @@ spec fn Estimator.has_extended_outage(
 
   is_first = was.onset is none and arrived - was.since > @settings.spike_length
   outage.spikes == was.spikes and outage.onset == if is_first { some(arrived) } else { was.onset }
+}
+
+// The lasting delay is within each step that allows for the one before, and for all these lessons.
+spec fn Estimator.stays_within(self, before: Estimator, lessons: [Duration]) -> Bool {
+  every step: Size {
+    ceiling = delay_at(step, @settings)
+    if before.lasting_delay().micros() <= ceiling
+        and lessons.all(each => each.micros() <= ceiling) {
+      @lasting_delay().micros() <= ceiling
+    }
+  }
 }
 
 // The lasting delay and the suspects are within this step, but for a spike's onset since `start`.

@@ -10,7 +10,7 @@ fn Link.new(settings: ValidSettings = Settings {}) -> Link {
 // Sends items for a length of time, taking their trip times from the list in turn.
 fn Link.send(edit self, length: Duration, trips: [Duration]) {
   for n in 0..length / 20ms {
-    _ = @estimator.observe(@created, @created + trips[n % trips.size])
+    _ = @estimator.observe(@created, @created + trips[n % trips.size], is_expiring: false)
     @created += 20ms
   }
 }

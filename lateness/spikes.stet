@@ -1,15 +1,20 @@
 // Keeps isolated spikes out of the histogram.
 //
-// An outlier is an item that's later than the lasting delay by more than the spike threshold. One
-// that comes in a calm time begins a spike, and everything around it is set aside. That's only
-// learned from if another outlier shows that the spike wasn't brief, or wasn't isolated.
+// An outlier that comes in a calm time begins a spike, and everything around it is set aside.
+// That's only learned from if another outlier shows that the spike wasn't brief, or wasn't
+// isolated.
 //
 // Pauses alone may keep two spikes apart, but a third needs a calm run of items before it.
 // Otherwise each short burst's jitter would pass for another spike, and never be learned.
 
 import ../config { ValidSettings }
+import ./reading { Reading }
 
 pub data Sample { lateness: Duration, arrived: Duration }
+
+fn Sample.of(reading: Reading) -> Sample {
+  Sample { lateness: reading.lateness, arrived: reading.arrived }
+}
 
 pub type SpikeFilter {
   // Recent items that were later than the lasting delay. They may yet prove to be a spike's onset.
@@ -27,10 +32,6 @@ pub type SpikeFilter {
 
 pub fn SpikeFilter.new() -> SpikeFilter { SpikeFilter {} }
 
-pub fn is_outlier(lateness: Duration, lasting_delay: Duration, settings: ValidSettings) -> Bool {
-  lateness - lasting_delay > settings.spike_threshold
-}
-
 pub fn SpikeFilter.is_in_spike(self, now: Duration, settings: ValidSettings) -> Bool {
   @began is some(time) and now - time <= settings.spike_length
 }
@@ -43,76 +44,74 @@ pub fn SpikeFilter.is_calm(self, now: Duration, settings: ValidSettings) -> Bool
 pub fn SpikeFilter.needs_calm_run(self) -> Bool { @recent_spikes >= 2 }
 
 // Takes in an item, and returns each lateness that the histogram should now learn.
-pub fn SpikeFilter.sift(
-  edit self,
-  sample: Sample,
-  lasting_delay: Duration,
-  settings: ValidSettings,
-) -> List<Duration> {
+pub fn SpikeFilter.sift(edit self, reading: Reading, settings: ValidSettings) -> List<Duration> {
   spec before = old self
-  spec is_high = sample.lateness - lasting_delay > settings.spike_threshold
+  spec is_high = reading.lateness - reading.lasting_delay > settings.spike_threshold
 
-  claim @last_outlier == if is_high { some(sample.arrived) } else { before.last_outlier }
-  claim @has_counted(before, is_high, sample.arrived, settings)
-  claim if before.is_in_spike(sample.arrived, settings) {
+  claim @last_outlier == if is_high { some(reading.arrived) } else { before.last_outlier }
+  claim @has_counted(before, is_high, reading.arrived, settings)
+  claim if before.is_in_spike(reading.arrived, settings) {
     result.size == 0 and @began == before.began and identical(@suspects, before.suspects)
-  } else if is_high and before.may_begin_spike(sample.arrived, settings) {
-    result.size == 0 and @began == sample.arrived and @suspects.size == 0
+  } else if is_high and before.may_begin_spike(reading.arrived, settings) {
+    result.size == 0 and @began == reading.arrived and @suspects.size == 0
   } else {
     @began == before.began
   }
 
-  claim if not @is_in_spike(sample.arrived, settings) {
-    result.last() == sample.lateness or @suspects.last() == sample
+  claim if not @is_in_spike(reading.arrived, settings) {
+    result.last() == reading.lateness or @suspects.last() == Sample.of(reading)
   }
 
   // Unless an outlier comes or a suspect is cleared, nothing above the lasting delay is learned.
   claim if not is_high
-      and not before.is_in_spike(sample.arrived, settings)
-      and not before.can_clear_suspect(sample.arrived, settings) {
-    if sample.lateness > lasting_delay and settings.spike_onset > 0s {
-      result.size == 0 and @suspects.items() == before.suspects.items() + [sample]
+      and not before.is_in_spike(reading.arrived, settings)
+      and not before.can_clear_suspect(reading.arrived, settings) {
+    if reading.lateness > reading.lasting_delay and settings.spike_onset > 0s {
+      result.size == 0 and @suspects.items() == before.suspects.items() + [Sample.of(reading)]
     } else {
-      result == [sample.lateness] and identical(@suspects, before.suspects)
+      result == [reading.lateness] and identical(@suspects, before.suspects)
     }
   }
 
   // Only an outlier brings back what was set aside.
   claim if not is_high {
     every lesson in result {
-      before.may_clear(lesson, sample.arrived, settings)
-        or (lesson == sample.lateness and (lesson <= lasting_delay or settings.spike_onset == 0s))
+      before.may_clear(lesson, reading.arrived, settings)
+        or (lesson == reading.lateness
+          and (lesson <= reading.lasting_delay or settings.spike_onset == 0s))
     }
   }
 
-  claim every suspect in @suspects { suspect == sample or before.suspects.items().has(suspect) }
+  claim every suspect in @suspects {
+    suspect == Sample.of(reading) or before.suspects.items().has(suspect)
+  }
 
-  was_calm = @is_calm(sample.arrived, settings)
-  is_far_out = is_outlier(sample.lateness, lasting_delay, settings)
+  was_calm = @is_calm(reading.arrived, settings)
+  is_far_out = reading.is_outlier(settings)
   if is_far_out {
-    @last_outlier = sample.arrived
+    @last_outlier = reading.arrived
     @calm_items = 0
   } else {
     @calm_items += 1
     if @calm_items >= settings.spike_spacing / settings.interval { @recent_spikes = 0 }
   }
 
-  if @is_in_spike(sample.arrived, settings) {
-    if @set_aside.size < settings.capacity { @set_aside.push(sample.lateness) }
+  if @is_in_spike(reading.arrived, settings) {
+    if @set_aside.size < settings.capacity { @set_aside.push(reading.lateness) }
     return []
   }
 
   if is_far_out and was_calm and not @needs_calm_run() {
-    @begin_spike(sample)
+    @begin_spike(reading)
     return []
   }
 
-  var lessons = @clear_suspects(sample.arrived, settings)
+  var lessons = @clear_suspects(reading.arrived, settings)
   if is_far_out { lessons += replace(edit @set_aside, []) }
-  if sample.lateness > lasting_delay and settings.spike_onset > 0s {
-    @suspects.push_back(sample)
+  if reading.lateness > reading.lasting_delay and settings.spike_onset > 0s {
+    @suspects.push_back(Sample.of(reading))
   } else {
-    lessons.push(sample.lateness)
+    lessons.push(reading.lateness)
   }
 
   lessons
@@ -127,7 +126,7 @@ pub fn SpikeFilter.shift_down(edit self, rise: Duration) {
   for edit lateness in @set_aside { lateness -= rise }
 }
 
-fn SpikeFilter.begin_spike(edit self, outlier: Sample) {
+fn SpikeFilter.begin_spike(edit self, outlier: Reading) {
   @began = outlier.arrived
   @recent_spikes += 1
   @set_aside = @suspects.map(suspect => suspect.lateness) + [outlier.lateness]
