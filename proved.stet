@@ -133,12 +133,12 @@ pub fn remember_trip(
   is_first_over = is_unplayable(buffer, first, start)
   if buffer.receive(first, start) is not :waiting { return true }
   var age = 0
-  var over_since = if is_first_over { buffer.estimator.outage?.since } else { none }
+  var over_since = if is_first_over { buffer.estimator.outage()?.since } else { none }
   for call in calls {
     invariant identical(buffer.settings(), settings) and 0 <= age < settings.memory
     invariant buffer.estimator.baseline.remembers(trip, age)
     invariant buffer.estimator.baseline.last_arrival == last_arrival
-    invariant buffer.estimator.outage?.since == over_since
+    invariant buffer.estimator.outage()?.since == over_since
 
     match call {
       :receive(item, arrived) => {
@@ -270,9 +270,9 @@ pub fn ride_out_spike(
   after: [Call],
 ) -> Bool {
   proved require buffer.estimator.is_under(step, none)
-  proved require if buffer.estimator.outage is some(outage) {
+  proved require if buffer.estimator.outage() is some(outage) {
     outage.spikes < 2
-      and outage.onset is none
+      and outage.overtime_since is none
       and (outage.delay_before is none or not buffer.estimator.filter.needs_calm_run())
   }
 
@@ -289,16 +289,16 @@ pub fn ride_out_spike(
   var at_peak: Duration? = none
   for call in spike {
     invariant identical(buffer.settings(), settings) and buffer.lasting_delay().micros() <= ceiling
-    invariant if at_peak is none and buffer.estimator.outage is some(outage) {
+    invariant if at_peak is none and buffer.estimator.outage() is some(outage) {
       outage.spikes < 2
-        and (outage.onset else start) >= start
+        and (outage.overtime_since else start) >= start
         and (outage.delay_before is none or not buffer.estimator.filter.needs_calm_run())
     }
 
     invariant if at_peak is some(delay) {
       buffer.lasting_delay() == delay
         and buffer.estimator.filter.has_peaked(start)
-        and buffer.estimator.outage?.delay_before is none
+        and buffer.estimator.outage()?.delay_before is none
     } else {
       buffer.estimator.is_under(step, start)
         and buffer.estimator.filter.is_calm(start, settings)
@@ -338,7 +338,7 @@ pub fn ride_out_spike(
   if at_peak is none { return true }
   for call in after {
     invariant identical(buffer.settings(), settings) and buffer.estimator.is_under(step, none)
-    invariant buffer.estimator.outage?.delay_before is none
+    invariant buffer.estimator.outage()?.delay_before is none
 
     match call {
       :receive(item, arrived) => {
@@ -351,8 +351,8 @@ pub fn ride_out_spike(
         if not is_jitter and not buffer.is_in_spike(arrived) { break }
 
         // Jitter that has been unplayable for this long, outside spikes, is a slower route.
-        onset = if buffer.estimator.outage is some(outage) {
-          outage.onset else arrived
+        onset = if buffer.estimator.outage() is some(outage) {
+          outage.overtime_since else arrived
         } else {
           arrived
         }

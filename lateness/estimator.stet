@@ -4,6 +4,7 @@ import ../config { Settings, ValidSettings }
 import ./baseline { Baseline }
 import ./histogram { Histogram }
 import ./loss { Heard, delay_at }
+import ./outage { Outage, OutageWatch }
 import ./reading { Reading }
 import ./spikes { Sample, SpikeFilter }
 
@@ -12,7 +13,7 @@ pub type Estimator {
   pub readonly baseline: Baseline,
   histogram: Histogram,
   pub readonly filter: SpikeFilter,
-  pub readonly outage: Outage? = none,
+  watch: OutageWatch,
 
   // Each lateness that the histogram has learned.
   pub readonly heard: ProofOnly<Heard>,
@@ -30,24 +31,9 @@ pub type Estimator {
     weight == loss.lost_weight(@heard.items, delay_at(steps, @settings), @settings.memory)
   }
 
-// A run of items that were all too late to play, up to the last one that arrived.
-pub data Outage {
-  since: Duration,
-
-  // The lasting delay from before it, if it began with an outlier and has been in no spike.
-  delay_before: Duration?,
-
-  // How many spikes its items have been in.
-  spikes: Int = 0,
-
-  // The first arrival since it outlasted a spike's length, and since its last spike. That item may
-  // be jitter, or the onset of another.
-  onset: Duration? = none,
-}
-
 pub fn Estimator.new(settings: ValidSettings) -> Estimator {
   claim identical(result.settings, settings)
-  claim result.baseline == Baseline(settings.memory) and result.outage is none
+  claim result.baseline == Baseline(settings.memory) and result.outage() is none
   claim identical(result.filter, SpikeFilter())
   claim result.heard.items == [settings.initial_lateness.micros()]
 
@@ -58,6 +44,7 @@ pub fn Estimator.new(settings: ValidSettings) -> Estimator {
     baseline: Baseline(settings.memory),
     histogram: Histogram(steps_in(settings.max_delay, settings), settings.memory, target_loss),
     filter: SpikeFilter(),
+    watch: OutageWatch(),
     heard: proof_only(Heard { items: [] }),
   }
 
@@ -73,6 +60,8 @@ pub fn Estimator.lasting_delay(self) -> Duration {
 
   min(@settings.min_delay + @settings.resolution * @histogram.steps_needed(), @settings.max_delay)
 }
+
+pub fn Estimator.outage(self) -> Outage? { @watch.current }
 
 pub fn Estimator.is_in_spike(self, now: Duration) -> Bool { @filter.is_in_spike(now, @settings) }
 
@@ -104,79 +93,24 @@ pub fn Estimator.observe(
   }
 
   var reading = @measure(created, arrived)
-  if @has_lost_track(reading, is_expiring) {
+  if @watch.has_lost_track(reading, is_expiring, @filter, @settings) {
     self = Estimator(@settings)
     reading = @measure(created, arrived)
   }
 
-  was_in_spike = @is_in_spike(arrived)
+  phase = @filter.phase_of(reading, @settings)
+  @watch.note(reading, is_expiring, phase, @settings)
   lessons = @filter.sift(reading, @settings)
-  if reading.lateness > @playable_lateness(is_expiring) {
-    @note_unplayable(arrived, reading.is_outlier(@settings), was_in_spike)
-  } else {
-    @outage = none
-  }
-
   @learn_each(lessons)
 
   // A spike mustn't raise the baseline either, since every item would be held that much longer.
-  if not @is_in_spike(arrived) { @advance_baseline() }
+  if phase is :outside { @advance_baseline() }
   reading
 }
 
 fn Estimator.measure(edit self, created: Duration, arrived: Duration) -> Reading {
   lateness = @baseline.measure(arrived - created, arrived)
   Reading { arrived, fastest_trip: @baseline.fastest, lateness, lasting_delay: @lasting_delay() }
-}
-
-// An item that's within an interval of the maximum delay may pass it before the next tick. Once
-// that's happening, such items are no more playable than later ones.
-fn Estimator.playable_lateness(self, is_expiring: Bool) -> Duration {
-  if is_expiring { @settings.max_delay - @settings.interval } else { @settings.max_delay }
-}
-
-// If nothing has been playable for longer than a spike lasts, the sender's clock has jumped or the
-// route has changed. Waiting for the baseline to catch up would lose many seconds of items.
-fn Estimator.has_lost_track(self, reading: Reading, is_expiring: Bool) -> Bool {
-  outage = @outage else return false
-  Reading { arrived, lateness, .. } = reading
-  if lateness <= @playable_lateness(is_expiring) or @is_in_spike(arrived) { return false }
-  if arrived - outage.since <= @settings.spike_length { return false }
-
-  // If no spike can begin, an outlier has none to wait for. And with no spike to hold the lasting
-  // delay down, these items may have raised it themselves, so the one before them counts too.
-  is_outlier = reading.is_outlier(@settings)
-  was_outlier = outage.delay_before is some(delay)
-    and Reading { ..reading, lasting_delay: delay }.is_outlier(@settings)
-  if (is_outlier or was_outlier) and @filter.needs_calm_run() { return true }
-
-  // What could be mere jitter has to go on by itself, or a spike before it would raise the delay.
-  // It gets the threshold's time as well, since a gap's first items lose their turns anyway.
-  overtime = arrived - (outage.onset else arrived)
-  may_be_jitter = not is_outlier and lateness <= @settings.max_delay
-  if may_be_jitter and overtime <= @settings.spike_length + @settings.spike_threshold {
-    return false
-  }
-
-  // Two spikes may have only a pause between them. If more could, each short burst of a stream
-  // would pass for another, and it would never play again.
-  if outage.spikes >= 2 or not @filter.is_calm(arrived, @settings) { return true }
-  not is_outlier and overtime >= @settings.spike_onset
-}
-
-// Adds an item that has just been sifted to the outage.
-fn Estimator.note_unplayable(edit self, arrived: Duration, is_outlier: Bool, was_in_spike: Bool) {
-  delay_before = if is_outlier { some(@lasting_delay()) } else { none }
-  var outage = @outage else Outage { since: arrived, delay_before }
-  if @is_in_spike(arrived) {
-    outage.delay_before = none
-    outage.onset = none
-    if not was_in_spike or @outage is none { outage.spikes += 1 }
-  } else if arrived - outage.since > @settings.spike_length {
-    outage.onset = outage.onset else arrived
-  }
-
-  @outage = outage
 }
 
 fn Estimator.learn_each(edit self, lessons: [Duration]) {
@@ -217,7 +151,7 @@ fn Estimator.learn(edit self, lateness: Duration) {
 
 fn Estimator.advance_baseline(edit self) {
   claim @lasting_delay() <= (old self).lasting_delay()
-  claim identical(@settings, old @settings) and @outage == old @outage
+  claim identical(@settings, old @settings) and @watch == old @watch
   claim @filter.is_no_later_than(old @filter)
   claim @baseline.has_advanced(old @baseline)
   claim @fastest_trip() >= (old self).fastest_trip()
@@ -305,10 +239,10 @@ pub spec fn Estimator.starts_afresh(
   is_expiring: Bool,
 ) -> Bool {
   Settings { spike_threshold, spike_onset, spike_length, spike_spacing, .. } = @settings
-  outage = @outage else return false
+  outage = @outage() else return false
   lateness = arrived - created - @fastest_trip_at(arrived)
   is_soon_after_outlier = @filter.last_outlier is some(time) and arrived - time <= spike_spacing
-  overtime = arrived - (outage.onset else arrived)
+  overtime = arrived - (outage.overtime_since else arrived)
   may_be_spike = lateness - @lasting_delay() > spike_threshold or overtime < spike_onset
   may_be_jitter = lateness - @lasting_delay() <= spike_threshold
     and lateness <= @settings.max_delay
@@ -336,12 +270,12 @@ pub spec fn Estimator.has_measured(
     return @fastest_trip() == trip
       and @baseline.remembers(trip, 0)
       and @baseline.last_arrival == arrived
-      and @outage is none
+      and @outage() is none
   }
 
   is_lost = is_unplayable(trip - before.fastest_trip_at(arrived), is_expiring, @settings)
   @baseline.follows(before.baseline.as_of(arrived), trip, not @is_in_spike(arrived))
-    and if is_lost { @has_extended_outage(before, trip, arrived) } else { @outage is none }
+    and if is_lost { @has_extended_outage(before, trip, arrived) } else { @outage() is none }
 }
 
 spec fn Estimator.has_extended_outage(
@@ -350,23 +284,24 @@ spec fn Estimator.has_extended_outage(
   trip: Duration,
   arrived: Duration,
 ) -> Bool {
-  outage = @outage else return false
+  outage = @outage() else return false
   delay = before.lasting_delay()
   is_outlier = trip - before.fastest_trip_at(arrived) - delay > @settings.spike_threshold
   delay_before = if is_outlier { some(delay) } else { none }
-  was = before.outage else Outage { since: arrived, delay_before }
+  was = before.outage() else Outage { since: arrived, delay_before }
   if outage.since != was.since { return false }
   if outage.delay_before != (if @is_in_spike(arrived) { none } else { was.delay_before }) {
     return false
   }
 
   if @is_in_spike(arrived) {
-    is_counted = before.outage is not none and before.is_in_spike(arrived)
-    return outage.onset is none and outage.spikes == was.spikes + Int(not is_counted)
+    is_counted = before.outage() is not none and before.is_in_spike(arrived)
+    return outage.overtime_since is none and outage.spikes == was.spikes + Int(not is_counted)
   }
 
-  is_first = was.onset is none and arrived - was.since > @settings.spike_length
-  outage.spikes == was.spikes and outage.onset == if is_first { some(arrived) } else { was.onset }
+  is_first = was.overtime_since is none and arrived - was.since > @settings.spike_length
+  outage.spikes == was.spikes
+    and outage.overtime_since == if is_first { some(arrived) } else { was.overtime_since }
 }
 
 // The lasting delay is within each step that allows for the one before, and for all these lessons.

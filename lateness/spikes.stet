@@ -16,6 +16,9 @@ fn Sample.of(reading: Reading) -> Sample {
   Sample { lateness: reading.lateness, arrived: reading.arrived }
 }
 
+// Where an item falls: outside any spike, or as the first of one or a later one.
+pub type Phase = outside | first | later
+
 pub type SpikeFilter {
   // Recent items that were later than the lasting delay. They may yet prove to be a spike's onset.
   pub readonly suspects: Deque<Sample> = Deque(),
@@ -42,6 +45,14 @@ pub fn SpikeFilter.is_calm(self, now: Duration, settings: ValidSettings) -> Bool
 
 // Whether no spike may begin, however long it's been since the last outlier.
 pub fn SpikeFilter.needs_calm_run(self) -> Bool { @recent_spikes >= 2 }
+
+// Where an item that hasn't been sifted yet falls.
+pub fn SpikeFilter.phase_of(self, reading: Reading, settings: ValidSettings) -> Phase {
+  if @is_in_spike(reading.arrived, settings) { return :later }
+  begins_spike =
+    reading.is_outlier(settings) and @is_calm(reading.arrived, settings) and not @needs_calm_run()
+  if begins_spike { :first } else { :outside }
+}
 
 // Takes in an item, and returns each lateness that the histogram should now learn.
 pub fn SpikeFilter.sift(edit self, reading: Reading, settings: ValidSettings) -> List<Duration> {
@@ -86,35 +97,15 @@ pub fn SpikeFilter.sift(edit self, reading: Reading, settings: ValidSettings) ->
     suspect == Sample.of(reading) or before.suspects.items().has(suspect)
   }
 
-  was_calm = @is_calm(reading.arrived, settings)
-  is_far_out = reading.is_outlier(settings)
-  if is_far_out {
-    @last_outlier = reading.arrived
-    @calm_items = 0
-  } else {
-    @calm_items += 1
-    if @calm_items >= settings.spike_spacing / settings.interval { @recent_spikes = 0 }
+  phase = @phase_of(reading, settings)
+  @count(reading, settings)
+  match phase {
+    :outside => return @lessons_from(reading, settings)
+    :first => @begin_spike(reading)
+    :later => if @set_aside.size < settings.capacity { @set_aside.push(reading.lateness) }
   }
 
-  if @is_in_spike(reading.arrived, settings) {
-    if @set_aside.size < settings.capacity { @set_aside.push(reading.lateness) }
-    return []
-  }
-
-  if is_far_out and was_calm and not @needs_calm_run() {
-    @begin_spike(reading)
-    return []
-  }
-
-  var lessons = @clear_suspects(reading.arrived, settings)
-  if is_far_out { lessons += replace(edit @set_aside, []) }
-  if reading.lateness > reading.lasting_delay and settings.spike_onset > 0s {
-    @suspects.push_back(Sample.of(reading))
-  } else {
-    lessons.push(reading.lateness)
-  }
-
-  lessons
+  []
 }
 
 // Makes the items that it's holding less late, because the baseline has risen since they came.
@@ -124,6 +115,34 @@ pub fn SpikeFilter.shift_down(edit self, rise: Duration) {
 
   for at in 0..@suspects.size { @suspects[at].lateness -= rise }
   for edit lateness in @set_aside { lateness -= rise }
+}
+
+// An outlier ends the run of calm items, and any other item adds to it.
+fn SpikeFilter.count(edit self, reading: Reading, settings: ValidSettings) {
+  if reading.is_outlier(settings) {
+    @last_outlier = reading.arrived
+    @calm_items = 0
+  } else {
+    @calm_items += 1
+    if @calm_items >= settings.spike_spacing / settings.interval { @recent_spikes = 0 }
+  }
+}
+
+// What can be learned, now that an item has come outside a spike.
+fn SpikeFilter.lessons_from(
+  edit self,
+  reading: Reading,
+  settings: ValidSettings,
+) -> List<Duration> {
+  var lessons = @clear_suspects(reading.arrived, settings)
+  if reading.is_outlier(settings) { lessons += replace(edit @set_aside, []) }
+  if reading.lateness > reading.lasting_delay and settings.spike_onset > 0s {
+    @suspects.push_back(Sample.of(reading))
+  } else {
+    lessons.push(reading.lateness)
+  }
+
+  lessons
 }
 
 fn SpikeFilter.begin_spike(edit self, outlier: Reading) {
