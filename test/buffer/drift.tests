@@ -2,9 +2,9 @@
 
 import playout { Buffer, Counts, Item, Settings }
 import random
-import ./player { Times, play }
-import ./script { Script, spurt }
-import ./traffic { pick }
+import ../support/player { Times, play }
+import ../support/script { Script, spurt }
+import ../support/traffic { pick }
 
 test "a long silence makes the recent trips slower, and one of a second doesn't" {
   (created, plays, delay) = each((599_980, 600_100, 60ms), (980, 1080, 100ms))

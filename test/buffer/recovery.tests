@@ -2,8 +2,8 @@
 
 import playout { Buffer, Counts, Item, Settings }
 import random { Rng }
-import ./script { Arrival, Script, spurt }
-import ./traffic { pick }
+import ../support/script { Arrival, Script, spurt }
+import ../support/traffic { pick }
 
 test "a cursor that moves now and then is seen again after its clock jumps back" {
   // Each move has 10 items, and is 15 seconds after the one before.

@@ -2,8 +2,8 @@
 
 import playout { Buffer, Gap, Item, Receipt, Settings }
 import random
-import ./meter { Meter, Trip }
-import ./traffic
+import ../support/meter { Meter, Trip }
+import ../support/traffic
 
 data Waiter { sequence: Int, created: Duration, fastest: Duration }
 

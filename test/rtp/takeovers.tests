@@ -2,7 +2,7 @@
 
 import playout { Counts, Settings }
 import playout/rtp { Packet, Receiver }
-import ./wire { Wire, on_time, packet, packets }
+import ../support/wire { Wire, on_time, packet, packets }
 
 type Change = source | numbers | timestamps
 

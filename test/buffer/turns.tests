@@ -1,8 +1,8 @@
 // Items that arrive after a tick has covered their turn.
 
 import playout { Counts, Settings }
-import ./player { Times, play }
-import ./script { Script, spurt }
+import ../support/player { Times, play }
+import ../support/script { Script, spurt }
 
 test "ticks that come a little fast lose nothing that the lasting delay covers" {
   items = List.filled_by(6000, n => {

@@ -1,5 +1,5 @@
 import playout { Counts, Settings }
-import ./script { Arrival, Script, spurt }
+import ../support/script { Arrival, Script, spurt }
 
 const hour = 3_600_000
 

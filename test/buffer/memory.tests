@@ -2,7 +2,7 @@
 
 import playout { Buffer, InvalidSettings, Settings }
 import playout/rtp { Receiver }
-import ./player { Times, play }
+import ../support/player { Times, play }
 
 test "a memory of 1 is refused, and one of 2 is accepted" {
   expect Buffer<Int>.new(Settings { memory: 1 }) fails InvalidSettings.memory

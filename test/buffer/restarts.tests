@@ -1,7 +1,7 @@
 // Examples of what a restart forgets, and what it keeps.
 
 import playout { Buffer, Counts, Item, Settings }
-import ./script { Arrival, Script, spurt }
+import ../support/script { Arrival, Script, spurt }
 
 // Item n is made at 20n ms, and takes this long to arrive.
 fn steady(from: Int, to: Int, trip: Int = 0) -> List<Arrival> {

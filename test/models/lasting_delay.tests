@@ -2,8 +2,8 @@
 
 import playout { Buffer, Item, Settings }
 import random
-import ./meter { Meter, Trip }
-import ./traffic
+import ../support/meter { Meter, Trip }
+import ../support/traffic
 
 // The lateness that's been heard since the last fresh start or restart.
 type Record {

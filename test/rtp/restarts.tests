@@ -2,7 +2,7 @@
 
 import playout { Counts }
 import playout/rtp { Packet }
-import ./wire { Wire, on_time, packet, packets }
+import ../support/wire { Wire, on_time, packet, packets }
 
 test "a restart before the first packet changes nothing" {
   var wire = Wire(packets(0, 19))

@@ -2,7 +2,7 @@
 
 import playout { Buffer, Counts, Item, Settings }
 import random
-import ./traffic
+import ../support/traffic
 
 // A user who keeps their own books, from nothing but the buffer's answers.
 type Auditor {

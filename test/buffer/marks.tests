@@ -2,8 +2,8 @@
 
 import playout { Buffer, Item, Settings }
 import random
-import ./script { Script, spurt }
-import ./traffic { pick }
+import ../support/script { Script, spurt }
+import ../support/traffic { pick }
 
 test "a stall's delay is taken back, though the sender marks every item or every second one" {
   step = each(1, 2)

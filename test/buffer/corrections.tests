@@ -1,7 +1,7 @@
 // With no pause to change it in, the delay has to be corrected while items flow.
 
 import playout { Settings }
-import ./script { Arrival, Script, spurt }
+import ../support/script { Arrival, Script, spurt }
 
 const eager = Settings { patience: 100ms, correction_spacing: 60ms, spike_onset: 0s }
 

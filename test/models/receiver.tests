@@ -4,8 +4,8 @@
 import playout { Buffer, Counts, Item, Receipt, Settings }
 import random { Rng }
 import playout/rtp { Action, Packet, Receiver }
-import ./traffic { pick }
-import ./wire { as_packets }
+import ../support/traffic { pick }
+import ../support/wire { as_packets }
 
 data Unwrapped { source: u32, number: Int, timestamp: Int, created: Duration, trip: Duration }
 

@@ -2,7 +2,7 @@
 
 import playout { Counts, Gap }
 import playout/rtp { InvalidRtpSettings, Packet, Receiver }
-import ./wire { Wire, on_time, packet, packets }
+import ../support/wire { Wire, on_time, packet, packets }
 
 // Twenty packets, with a pause of a second before packet 10.
 fn two_phrases() -> List<Packet<Int>> {

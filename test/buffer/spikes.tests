@@ -1,5 +1,5 @@
 import playout { Counts, Settings }
-import ./script { Script, spurt }
+import ../support/script { Script, spurt }
 
 const prompt = Settings { initial_lateness: 0s }
 

@@ -1,7 +1,7 @@
 // Items that are already waiting when a faster trip shows how late they were.
 
 import playout { Counts, Settings }
-import ./script { Arrival, Script, spurt }
+import ../support/script { Arrival, Script, spurt }
 
 // Items 0 to 299, none of which gets through before this time.
 fn backlog(until: Int) -> List<Arrival> {

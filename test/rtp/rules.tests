@@ -3,8 +3,8 @@
 import playout { Buffer, Counts, Item, Settings }
 import random { Rng }
 import playout/rtp { Action, Packet, Receiver }
-import ./traffic { pick }
-import ./wire { Wire, as_packets, packet, packets }
+import ../support/traffic { pick }
+import ../support/wire { Wire, as_packets, packet, packets }
 
 // Puts a plain stream's items in packets, with numbers and timestamps that start anywhere.
 data Sender { rate: Int, first_number: Int, first_timestamp: Int }

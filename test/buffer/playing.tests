@@ -1,5 +1,5 @@
 import playout { Buffer, Counts, Settings }
-import ./script { Script, spurt }
+import ../support/script { Script, spurt }
 
 expect Buffer<Int>.new(Settings { interval: 0s }) fails :interval
 

@@ -2,7 +2,7 @@
 
 import playout { Counts, InvalidSettings, Settings }
 import playout/rtp { InvalidRtpSettings, Packet, Receiver }
-import ./wire { Wire, on_time, packet, packets }
+import ../support/wire { Wire, on_time, packet, packets }
 
 test "packets play in order and as they came, though their numbers and timestamps wrap" {
   var sent = packets(0, 39).map(each => Packet {

@@ -2,8 +2,8 @@
 
 import playout { Buffer, Item, Settings }
 import random
-import ./script { Arrival, Script }
-import ./traffic { pick }
+import ../support/script { Arrival, Script }
+import ../support/traffic { pick }
 
 // Item n is made at 20n plus the pauses before it, and `arrival` is given n and that time.
 fn stream(count: Size, pauses: fn(Int) -> Int, arrival: fn(Int, Int) -> Int) -> List<Arrival> {

@@ -1,7 +1,7 @@
 import playout { Buffer, Item, Settings }
 import random
-import ./script { Script, spurt }
-import ./traffic { Call }
+import ../support/script { Script, spurt }
+import ../support/traffic { Call }
 
 test "a marked pause is covered as one, and keeps its length" {
   var script = Script(spurt([0, 0]) + spurt([0, 0], 2, 160))

@@ -2,7 +2,7 @@
 
 import playout { Buffer, Item, Settings }
 import random { Rng }
-import ./traffic
+import ../support/traffic
 
 // Two buffers whose items arrive together, and differ only in how late they are in the spike.
 type Twins {
