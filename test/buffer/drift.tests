@@ -2,36 +2,38 @@
 
 import playout { Buffer, Counts, Item, Settings }
 import random
-import ../support/player { Times, play }
-import ../support/script { Script, spurt }
+import ../support/arrivals { Arrival, spurt }
+import ../support/player { Player }
 import ../support/traffic { pick }
 
 test "a long silence makes the recent trips slower, and one of a second doesn't" {
-  (created, plays, delay) = each((599_980, 600_100, 60ms), (980, 1080, 100ms))
-  var script = Script(spurt([0; 5]) + spurt([100], 5, created))
-  script.run_to(plays - 20)
-  expect script.ticks(1) == "5" and script.buffer.delay() == delay
+  (created, plays, delay) = each((599_980, 600_100ms, 60ms), (980, 1080ms, 100ms))
+  var player = Player(spurt([0; 5]) + spurt([100], 5, created))
+  player.run_to(plays - 20ms)
+  expect player.ticks(1) == "5" and player.buffer.delay() == delay
 }
 
 // A burst each minute, whose odd items take longer. The receiver's clock gains parts in a million.
-fn bursts(count: Size, size: Size, jitter: Duration, gain: Int) -> List<Times> {
+fn bursts(count: Size, size: Size, jitter: Duration, gain: Int) -> List<Arrival> {
   List.filled_by(count * size, n => {
     created = 1m * (n / size) + 20ms * (n % size)
     arrived = created + jitter * (n % size % 2)
-    Times { created, arrived: arrived + arrived * gain / 1_000_000 }
+    Arrival { sequence: n, created, arrived: arrived + arrived * gain / 1_000_000 }
   })
 }
 
 test "five items a minute lose no more to drift than they do with true clocks" {
-  outcome = play(bursts(300, 5, jitter: 200ms, gain: 50))
-  expect outcome.counts.late <= 6 and outcome.counts.skipped == 0
-  expect outcome.longest_lasting_delay <= 210ms
+  var player = Player(bursts(300, 5, jitter: 200ms, gain: 50))
+  player.run_to_end()
+  expect player.buffer.counts().late <= 6 and player.buffer.counts().skipped == 0
+  expect player.longest_lasting_delay <= 210ms
 }
 
 test "a drift of 100 parts in a million costs a cursor nothing" {
-  outcome = play(bursts(240, 25, jitter: 40ms, gain: 100))
-  expect outcome.counts == Counts { received: 6000, played: 6000 }
-  expect outcome.longest_lasting_delay == 60ms
+  var player = Player(bursts(240, 25, jitter: 40ms, gain: 100))
+  player.run_to_end()
+  expect player.buffer.counts() == Counts { received: 6000, played: 6000 }
+  expect player.longest_lasting_delay == 60ms
 }
 
 test "neither drift over silences nor one stall raises the lasting delay" (seed: Int) {
@@ -85,16 +87,16 @@ test "a silence leaves alone the lateness that's been heard, and the items that 
 test "a stall after a long silence is only a spike if it passes the threshold by what's seen" {
   (stall, is_spike, lasting_delay) = each((140, true, 0ms), (120, false, 40ms))
   trips = List.filled_by(30, n => some(max(stall - 20 * n, 0)))
-  var script = Script(spurt([0; 100]) + spurt(trips, 100, 601_980))
-  script.run_to(602_800)
-  expect script.buffer.is_in_spike(602_800ms) == is_spike
-  expect script.buffer.lasting_delay() == lasting_delay
+  var player = Player(spurt([0; 100]) + spurt(trips, 100, 601_980))
+  player.run_to(602_800ms)
+  expect player.buffer.is_in_spike(602_800ms) == is_spike
+  expect player.buffer.lasting_delay() == lasting_delay
 }
 
 test "a late item ends a silence" {
   (trip, late, delay) = each<(Int?, Int, Duration)>((599_460, 1, 60_058us), (none, 0, 60ms))
-  var script = Script(spurt([0, 0, trip, 0, 0]) + spurt([100], 5, 599_980))
-  script.run_to(600_080)
-  expect script.buffer.counts().late == late
-  expect script.ticks(1) == "5" and script.buffer.delay() == delay
+  var player = Player(spurt([0, 0, trip, 0, 0]) + spurt([100], 5, 599_980))
+  player.run_to(600_080ms)
+  expect player.buffer.counts().late == late
+  expect player.ticks(1) == "5" and player.buffer.delay() == delay
 }

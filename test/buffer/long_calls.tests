@@ -1,7 +1,9 @@
 // Long calls over the demo's network, judged by what a listener would get.
 
-import playout { Buffer, Counts, Item, Settings }
-import /demo/network { Frame, Packet, Scene, simulate_call }
+import playout { Action, Counts, Item, Settings }
+import /demo/network { Packet, Scene, simulate_call }
+import ../support/arrivals { Arrival }
+import ../support/player { Player }
 
 data Report {
   counts: Counts = Counts {},
@@ -11,11 +13,17 @@ data Report {
   latencies: List<Duration> = [],
   changes_in_pauses: Int = 0,
   changes_in_phrases: Int = 0,
+  last_played: Item<Int>? = none,
 }
 
-fn Report.note_played(edit self, item: Item<Frame>, previous: Item<Frame>?, now: Duration) {
+fn Report.note(edit self, action: Action<Int>, now: Duration) {
+  if action is :stretch { @stretches += 1 }
+  if action is :play(item) | :skip(_, some(item)) { @note_played(item, now) }
+}
+
+fn Report.note_played(edit self, item: Item<Int>, now: Duration) {
   latency = now - item.created
-  if previous is some(last) and @latencies.last() != latency {
+  if @last_played is some(last) and @latencies.last() != latency {
     if item.created - last.created > 20ms * (item.sequence - last.sequence) {
       @changes_in_pauses += 1
     } else {
@@ -24,38 +32,26 @@ fn Report.note_played(edit self, item: Item<Frame>, previous: Item<Frame>?, now:
   }
 
   @latencies.push(latency)
+  @last_played = item
 }
 
 fn Report.loss(self) -> F64 { F64(@counts.late + @counts.skipped) / F64(@counts.received) }
 
 fn Report.median_latency(self) -> Duration { @latencies.sorted()[@latencies.size / 2] }
 
-// Plays a whole call, taking the times between ticks from the list in turn.
-fn listen(packets: [Packet], settings: Settings, ticks: [Duration] = [20ms]) -> Report {
-  var buffer = Buffer<Frame>.new(settings), report = Report {}
-  var next = 0, tick = 0, now = 0s
-  var previous: Item<Frame>? = none
-  while next < packets.size or buffer.counts().waiting > 0 {
-    while packets.get(next) is some(packet) and packet.arrived <= now {
-      buffer.receive(packet.item, packet.arrived)
-      if packet.ends_phrase { buffer.mark_pause(after: packet.item.sequence) }
-      next += 1
-    }
+fn arrival_of(packet: Packet) -> Arrival {
+  Arrival { sequence: packet.item.sequence, created: packet.item.created, arrived: packet.arrived }
+}
 
-    match buffer.tick(now) {
-      :play(item) | :skip(_, some(item)) => {
-        report.note_played(item, previous, now)
-        previous = item
-      }
-      :stretch => report.stretches += 1
-      :skip(_, none) | :cover(_) => {}
-    }
-
-    now += ticks[tick % ticks.size]
-    tick += 1
+fn listen(call: [Packet], settings: Settings, steps: [Duration] = []) -> Report {
+  marked = call.filter(packet => packet.ends_phrase).map(arrival_of)
+  var player = Player(call.map(arrival_of), settings, marked, steps), report = Report {}
+  while not player.is_over() {
+    now = player.now
+    report.note(player.tick(), now)
   }
 
-  Report { ..report, counts: buffer.counts() }
+  Report { ..report, counts: player.buffer.counts() }
 }
 
 test "a call meets its target loss, within a tick of the best fixed delay" {
@@ -102,7 +98,7 @@ test "a player that runs fast stretches just enough" {
 }
 
 test "uneven ticks don't cause stretches or skips over and over" {
-  ticks: List<Duration> = each([17ms, 24ms, 19ms], [0ms, 40ms])
-  report = listen(simulate_call([music], 5), Settings { min_delay: 60ms }, ticks)
+  steps: List<Duration> = each([17ms, 24ms, 19ms], [0ms, 40ms])
+  report = listen(simulate_call([music], 5), Settings { min_delay: 60ms }, steps)
   expect report.stretches <= 1 and report.counts.played == 10_000
 }

@@ -1,28 +1,25 @@
 // Marks that have no pause behind them.
 
-import playout { Buffer, Item, Settings }
+import playout { Settings }
 import random
-import ../support/script { Script, spurt }
+import ../support/arrivals { Arrival, spurt }
+import ../support/player { Player }
 import ../support/traffic { pick }
 
 test "a stall's delay is taken back, though the sender marks every item or every second one" {
   step = each(1, 2)
   var arrivals = spurt([0; 1000])
-  for at in 500..515 { arrivals[at].arrived = 10_300 }
-  var script = Script(arrivals), skips = List<Int>()
-  while not script.is_over() {
-    now = script.now
-    for next in script.arrivals {
-      if next.arrived > now { break }
-      if next.sequence % step == 0 { script.buffer.mark_pause(after: next.sequence) }
-    }
-
-    if script.tick() is :skip(_, _) { skips.push(now) }
-    if now >= 16_000 { expect script.buffer.delay() == 20ms }
+  for at in 500..515 { arrivals[at].arrived = 10_300ms }
+  marked = arrivals.filter(each => each.sequence % step == 0)
+  var player = Player(arrivals, marked: marked), skips = List<Duration>()
+  while not player.is_over() {
+    now = player.now
+    if player.tick() is :skip(_, _) { skips.push(now) }
+    if now >= 16s { expect player.buffer.delay() == 20ms }
   }
 
   // The first two take back the initial delay. The rest begin `patience` after item 499 played.
-  expect skips == [2900, 3100] + List.filled_by(14, n => 12_000 + 200 * n)
+  expect skips == [2900ms, 3100ms] + List.filled_by(14, n => 12s + 200ms * n)
 }
 
 test "marks with no pause never keep a delay too long, even with losses and uneven times" (
@@ -42,17 +39,24 @@ test "marks with no pause never keep a delay too long, even with losses and unev
   // Each skip takes back a tick, and a lost item can put one off by three.
   deadline = max_delay + patience + (correction_spacing + interval * 4) * (start + 1)
   too_long = min_delay + interval / 2 + interval * ticks_at_once + wobble
-  var buffer = Buffer<Int>.new(settings)
-  for sequence in 0..400 {
-    now = interval * sequence
-    created = now - wobble * rng.below(2)
-    if (sequence + 1) % loss_step != 0 {
-      buffer.receive(Item { sequence, created, value: 0 }, created)
-    }
+  sent = List.filled_by(400, sequence => {
+    created = interval * sequence - wobble * rng.below(2)
+    Arrival { sequence, created, arrived: created }
+  })
 
-    if sequence % mark_step == 0 { buffer.mark_pause(after: sequence) }
-    if sequence < start or sequence % ticks_at_once != 0 { continue }
-    for _ in 0..ticks_at_once { _ = buffer.tick(now) }
-    if now > deadline { expect buffer.delay() is some(delay) and delay < too_long }
+  var player = Player(
+    sent.filter(each => (each.sequence + 1) % loss_step != 0),
+    settings,
+    marked: sent.filter(each => each.sequence % mark_step == 0),
+    steps: List.filled(ticks_at_once - 1, 0s) + [interval * ticks_at_once],
+  )
+
+  player.now = interval * start.round_up(ticks_at_once)
+  while player.now < interval * 400 {
+    now = player.now
+    player.run_to(now)
+    if now > deadline {
+      expect player.buffer.delay() is some(delay) and delay < too_long
+    }
   }
 }

@@ -2,7 +2,8 @@
 
 import playout { Buffer, InvalidSettings, Settings }
 import playout/rtp { Receiver }
-import ../support/player { Times, play }
+import ../support/arrivals { spurt }
+import ../support/player { Player }
 
 test "a memory of 1 is refused, and one of 2 is accepted" {
   expect Buffer<Int>.new(Settings { memory: 1 }) fails InvalidSettings.memory
@@ -18,10 +19,8 @@ type Jitter = Int where 1 <= it <= 60
 test "any memory that's accepted learns jitter" (period: Period, jitter: Jitter) {
   settings = Settings { memory: each(0, 1, 2, 3, 10, 100_000), initial_lateness: 0s }
   _ = Buffer<Int>.new(settings) catch :memory { return }
-  items = List.filled_by(200, n => {
-    trip = if n % period == period - 1 { 1ms * jitter } else { 0s }
-    Times { created: 20ms * n, arrived: 20ms * n + trip }
-  })
-
-  expect play(items, settings).longest_lasting_delay >= 1ms * jitter
+  trips = List.filled_by(200, n => some(if n % period == period - 1 { Int(jitter) } else { 0 }))
+  var player = Player(spurt(trips), settings)
+  player.run_to_end()
+  expect player.longest_lasting_delay >= 1ms * jitter
 }

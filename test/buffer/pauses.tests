@@ -1,99 +1,101 @@
 import playout { Buffer, Item, Settings }
 import random
-import ../support/script { Script, spurt }
-import ../support/traffic { Call }
+import ../support/arrivals { spurt }
+import ../support/calls { Call }
+import ../support/player { Player }
+import ../support/traffic
 
 test "a marked pause is covered as one, and keeps its length" {
-  var script = Script(spurt([0, 0]) + spurt([0, 0], 2, 160))
-  script.buffer.mark_pause(after: 1)
-  expect script.ticks(13) == ". . . 0 1 . . . . . . 2 3"
+  var player = Player(spurt([0, 0]) + spurt([0, 0], 2, 160))
+  player.buffer.mark_pause(after: 1)
+  expect player.ticks(13) == ". . . 0 1 . . . . . . 2 3"
 }
 
 test "a pause whose mark was lost shows when the next item arrives, and costs no item" {
-  var script = Script(spurt([0, 0]) + spurt([0, 0], 2, 160))
-  expect script.ticks(13) == ". . . 0 1 ? ? ? . . . 2 3"
+  var player = Player(spurt([0, 0]) + spurt([0, 0], 2, 160))
+  expect player.ticks(13) == ". . . 0 1 ? ? ? . . . 2 3"
 }
 
 test "a lost item just before a pause is concealed first" {
-  var script = Script(spurt([0, none]) + spurt([0, 0], 2, 160))
-  script.buffer.mark_pause(after: 1)
-  expect script.ticks(13) == ". . . 0 ? . . . . . . 2 3"
+  var player = Player(spurt([0, none]) + spurt([0, 0], 2, 160))
+  player.buffer.mark_pause(after: 1)
+  expect player.ticks(13) == ". . . 0 ? . . . . . . 2 3"
 }
 
 test "the numbers may run on through a pause" {
-  var script = Script(spurt([0, 0, none, none, 0, none, 0]))
-  script.buffer.mark_pause(after: 1)
-  expect script.ticks(10) == ". . . 0 1 . . 4 ? 6"
+  var player = Player(spurt([0, 0, none, none, 0, none, 0]))
+  player.buffer.mark_pause(after: 1)
+  expect player.ticks(10) == ". . . 0 1 . . 4 ? 6"
 }
 
 test "the delay shrinks in a pause, and not before" {
-  var script = Script(spurt([0; 8]) + spurt([0, 0], 8, 280), Settings { target_loss: 0.15 })
-  script.buffer.mark_pause(after: 7)
-  expect script.ticks(11) == ". . . 0 1 2 3 4 5 6 7"
-  expect script.buffer.lasting_delay() == 0ms and script.buffer.delay() == 60ms
-  expect script.ticks(5) == ". . . 8 9"
-  expect script.buffer.delay() == 0ms
+  var player = Player(spurt([0; 8]) + spurt([0, 0], 8, 280), Settings { target_loss: 0.15 })
+  player.buffer.mark_pause(after: 7)
+  expect player.ticks(11) == ". . . 0 1 2 3 4 5 6 7"
+  expect player.buffer.lasting_delay() == 0ms and player.buffer.delay() == 60ms
+  expect player.ticks(5) == ". . . 8 9"
+  expect player.buffer.delay() == 0ms
 }
 
 test "a pause gives up at most half its length" {
-  var script = Script(spurt([0; 8]) + spurt([0, 0], 8, 220), Settings { target_loss: 0.15 })
-  script.buffer.mark_pause(after: 7)
-  expect script.ticks(15) == ". . . 0 1 2 3 4 5 6 7 . . 8 9"
-  expect script.buffer.lasting_delay() == 0ms and script.buffer.delay() == 40ms
+  var player = Player(spurt([0; 8]) + spurt([0, 0], 8, 220), Settings { target_loss: 0.15 })
+  player.buffer.mark_pause(after: 7)
+  expect player.ticks(15) == ". . . 0 1 2 3 4 5 6 7 . . 8 9"
+  expect player.buffer.lasting_delay() == 0ms and player.buffer.delay() == 40ms
 }
 
 test "the delay grows at a mark, even if the pause has no length" {
   // Item 1 is too late to play, which raises the lasting delay.
-  var script = Script(spurt([0, 80, 0, 0, 0, 0, 0]), Settings { spike_onset: 0s })
-  script.buffer.mark_pause(after: 4)
-  expect script.ticks(11) == ". . . 0 ? 2 3 4 . 5 6"
-  expect script.buffer.delay() == 80ms
+  var player = Player(spurt([0, 80, 0, 0, 0, 0, 0]), Settings { spike_onset: 0s })
+  player.buffer.mark_pause(after: 4)
+  expect player.ticks(11) == ". . . 0 ? 2 3 4 . 5 6"
+  expect player.buffer.delay() == 80ms
 }
 
 test "a mark doesn't add to a delay that's already too long" {
-  var script = Script(spurt([0; 8]) + spurt([0, 0], 8, 161), Settings { target_loss: 0.15 })
-  script.buffer.mark_pause(after: 7)
-  expect script.ticks(13) == ". . . 0 1 2 3 4 5 6 7 8 9"
+  var player = Player(spurt([0; 8]) + spurt([0, 0], 8, 161), Settings { target_loss: 0.15 })
+  player.buffer.mark_pause(after: 7)
+  expect player.ticks(13) == ". . . 0 1 2 3 4 5 6 7 8 9"
 }
 
 test "pauses with no length don't put off a skip forever" {
-  var script = Script(spurt([0; 500]))
-  for after in 0..500 by 25 { script.buffer.mark_pause(after) }
-  _ = script.ticks(500)
-  expect script.buffer.delay() == 20ms and script.buffer.counts().skipped == 2
+  var player = Player(spurt([0; 500]))
+  for after in 0..500 by 25 { player.buffer.mark_pause(after) }
+  _ = player.ticks(500)
+  expect player.buffer.delay() == 20ms and player.buffer.counts().skipped == 2
 }
 
 test "a slow item after a pause makes the pause longer" {
-  var script =
-    Script(spurt([0, 0]) + spurt([80, 60], 2, 80), Settings { min_delay: 60ms, target_loss: 0.5 })
-  script.buffer.mark_pause(after: 1)
-  expect script.ticks(10) == ". . . 0 1 . . . 2 3"
+  var player =
+    Player(spurt([0, 0]) + spurt([80, 60], 2, 80), Settings { min_delay: 60ms, target_loss: 0.5 })
+  player.buffer.mark_pause(after: 1)
+  expect player.ticks(10) == ". . . 0 1 . . . 2 3"
 }
 
 test "a mark that comes after its pause changes nothing" {
-  var script = Script(spurt([0, 0, none, 0]))
-  expect script.ticks(5) == ". . . 0 1"
-  script.buffer.mark_pause(after: 0)
-  expect script.ticks(2) == "? 3"
+  var player = Player(spurt([0, 0, none, 0]))
+  expect player.ticks(5) == ". . . 0 1"
+  player.buffer.mark_pause(after: 0)
+  expect player.ticks(2) == "? 3"
 }
 
 test "a mark that comes just after its item has played still counts" {
-  var script = Script(spurt([0]))
-  expect script.ticks(4) == ". . . 0"
-  script.buffer.mark_pause(after: 0)
-  expect script.ticks(1) == "."
+  var player = Player(spurt([0]))
+  expect player.ticks(4) == ". . . 0"
+  player.buffer.mark_pause(after: 0)
+  expect player.ticks(1) == "."
 }
 
 test "as many marks as the capacity are all kept" {
-  var script = Script(spurt([0, 0]), Settings { capacity: 2 })
-  for after in [0, 1] { script.buffer.mark_pause(after) }
-  expect script.ticks(6) == ". . . 0 1 ."
+  var player = Player(spurt([0, 0]), Settings { capacity: 2 })
+  for after in [0, 1] { player.buffer.mark_pause(after) }
+  expect player.ticks(6) == ". . . 0 1 ."
 }
 
 test "of too many marks, the nearest are kept" {
-  var script = Script(spurt([0]), Settings { capacity: 2 })
-  for after in [50, 60, 0, 70] { script.buffer.mark_pause(after) }
-  expect script.ticks(5) == ". . . 0 ."
+  var player = Player(spurt([0]), Settings { capacity: 2 })
+  for after in [50, 60, 0, 70] { player.buffer.mark_pause(after) }
+  expect player.ticks(5) == ". . . 0 ."
 }
 
 // The items after which the creation times leave a whole interval unaccounted for.

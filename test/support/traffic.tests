@@ -2,8 +2,7 @@
 
 import playout { Item, Settings }
 import random { Rng }
-
-pub type Call = receive(Item<Int>, Duration) | mark_pause(Int) | tick(Duration)
+import ./calls { Call, Timed }
 
 // Every time is a few of one unit, so that ties with a limit are common. The limits are small
 // enough for a few hundred items to reach them.
@@ -35,8 +34,6 @@ pub fn pick<T: Copy>(edit rng: Rng, choices: [T]) -> T { choices[rng.below(choic
 pub fn restart_chance(edit rng: Rng, restarts: Bool) -> F64 {
   if restarts { pick(edit rng, [0.005, 0.02, 0.3]) } else { 0.0 }
 }
-
-data Timed { time: Duration, call: Call }
 
 // Items meet jitter, loss, copying, stalls and changes of route, and their clock jumps. The sender
 // marks most of its pauses, not always in time. Some players miss ticks or tick unevenly.
