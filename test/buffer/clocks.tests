@@ -1,3 +1,5 @@
+// What it costs when the sender's clock jumps.
+
 import playout { Counts, Settings }
 import ../support/arrivals { Arrival, spurt }
 import ../support/player { Player }

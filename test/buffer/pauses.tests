@@ -1,4 +1,6 @@
-import playout { Buffer, Item, Settings }
+// How long a pause lasts, marked or not, and how the delay changes in it.
+
+import playout { Buffer, Settings }
 import random
 import ../support/arrivals { spurt }
 import ../support/calls { Call }
@@ -121,16 +123,10 @@ test "marking the pauses that the creation times show never changes when an item
   var marked = Buffer<Int>.new(settings), unmarked = Buffer<Int>.new(settings)
   for after in ends_of_phrases(calls, settings.interval) { marked.mark_pause(after) }
   for call in calls {
-    match call {
-      :receive(item, arrived) =>
-        expect marked.receive(item, arrived) == unmarked.receive(item, arrived)
-      :mark_pause(_) => {}
-      :tick(now) => {
-        with_marks = marked.tick(now)
-        without = unmarked.tick(now)
-        expect with_marks == without
-          or (with_marks is :cover(:pause) and without is :cover(:missing))
-      }
-    }
+    if call is :mark_pause(_) { continue }
+    with_marks = call.make(edit marked)
+    without = call.make(edit unmarked)
+    expect with_marks == without
+      or (with_marks is :action(:cover(:pause)) and without is :action(:cover(:missing)))
   }
 }

@@ -1,3 +1,5 @@
+// The order in which items play, what becomes of each, and the bounds on their delay.
+
 import playout { Buffer, Counts, Settings }
 import ../support/arrivals { spurt }
 import ../support/player { Player }

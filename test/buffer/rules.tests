@@ -2,6 +2,9 @@
 
 import playout { Buffer, Counts, Item, Settings }
 import random
+import ../support/arrivals { Arrival }
+import ../support/calls { Call }
+import ../support/player { Player }
 import ../support/traffic
 
 // A user who keeps their own books, from nothing but the buffer's answers.
@@ -116,14 +119,23 @@ test "the rules hold on a rough network, with any settings" (seed: Int) {
   var rng = random.new(seed)
   settings = traffic.draw_settings(edit rng)
   var auditor = Auditor { buffer: Buffer.new(settings) }
-  restart_chance = traffic.restart_chance(edit rng, each(false, true))
-  for call in traffic.draw_calls(edit rng, settings) {
-    if rng.chance(restart_chance) { auditor.restart() }
+  calls = traffic.draw_calls(edit rng, settings)
+  for call in traffic.with_restarts(edit rng, calls, each(false, true)) {
     match call {
       :receive(item, arrived) => auditor.receive(item.sequence, item.created, arrived)
       :mark_pause(after) => auditor.buffer.mark_pause(after)
       :tick(now) => auditor.tick(now)
+      :restart => auditor.restart()
     }
+  }
+}
+
+fn renumbered(call: Call, higher_by: Int) -> Call {
+  match call {
+    :receive(item, arrived) =>
+      :receive(Item { ..item, sequence: item.sequence + higher_by }, arrived)
+    :mark_pause(after) => :mark_pause(after + higher_by)
+    :tick(_) | :restart => call
   }
 }
 
@@ -133,30 +145,16 @@ test "after a restart, a buffer does just what a new one does with higher number
   var used = Buffer<Int>.new(settings), fresh = copy used
   earlier = traffic.draw_calls(edit rng, settings)
   for call in earlier[..rng.below(earlier.size)] {
-    match call {
-      :receive(item, arrived) => used.receive(item, arrived)
-      :mark_pause(after) => used.mark_pause(after + 1000 * rng.below(2))
-      :tick(now) => _ = used.tick(now)
-    }
+    is_mark_ahead = call is :mark_pause(_) and rng.chance(0.5)
+    _ = renumbered(call, if is_mark_ahead { 1000 } else { 0 }).make(edit used)
   }
 
   delay = used.delay()
   used.restart()
   for call in traffic.draw_calls(edit rng, settings) {
-    match call {
-      :receive(item, arrived) => {
-        higher = Item { ..item, sequence: item.sequence + 1000 }
-        expect used.receive(higher, arrived) == fresh.receive(higher, arrived)
-      }
-      :mark_pause(after) => {
-        used.mark_pause(after + 1000)
-        fresh.mark_pause(after + 1000)
-      }
-      :tick(now) => {
-        expect used.tick(now) == fresh.tick(now) and used.is_in_spike(now) == fresh.is_in_spike(now)
-      }
-    }
-
+    higher = renumbered(call, 1000)
+    expect higher.make(edit used) == higher.make(edit fresh)
+    if call is :tick(now) { expect used.is_in_spike(now) == fresh.is_in_spike(now) }
     expect used.lasting_delay() == fresh.lasting_delay()
     expect used.delay() == (fresh.delay() else delay)
   }
@@ -183,13 +181,13 @@ type Height = Int where 61 <= it <= 100_000
 type Extra = Int where 0 <= it <= 100_000
 
 test "a spike of any shape leaves the lasting delay alone" (peak: Height, rest: [Extra; 8]) {
-  var buffer =
-    Buffer<Int>.new(Settings { target_loss: 0.0, initial_lateness: 0s, memory: each(3, 500) })
-  for sequence in 0..100 {
+  arrivals = List.filled_by(100, sequence => {
     extra = if sequence == 10 { peak } else { rest.get(sequence - 11) else 0 }
-    arrived = 20ms * sequence
-    buffer.receive(Item { sequence, created: arrived - 1ms * extra, value: 0 }, arrived)
-    _ = buffer.tick(arrived)
-    expect buffer.lasting_delay() == 0s
-  }
+    Arrival { sequence, created: 20ms * sequence - 1ms * extra, arrived: 20ms * sequence }
+  })
+
+  settings = Settings { target_loss: 0.0, initial_lateness: 0s, memory: each(3, 500) }
+  var player = Player(arrivals, settings)
+  player.run_to_end()
+  expect player.longest_lasting_delay == 0s
 }

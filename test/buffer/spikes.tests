@@ -1,3 +1,5 @@
+// Examples of what one spike does to the items and the delay.
+
 import playout { Counts, Settings }
 import ../support/arrivals { spurt }
 import ../support/player { Player }

@@ -2,7 +2,10 @@
 
 import playout { Buffer, Gap, Item, Receipt, Settings }
 import random
+import ../support/arrivals { Arrival }
+import ../support/calls { Call }
 import ../support/meter { Meter, Trip }
+import ../support/player { Player }
 import ../support/traffic
 
 data Waiter { sequence: Int, created: Duration, fastest: Duration }
@@ -46,6 +49,15 @@ type Model {
 
 fn Model.new(settings: Settings) -> Model {
   Model { settings, buffer: Buffer.new(settings), meter: Meter { settings } }
+}
+
+fn Model.make(edit self, call: Call) {
+  match call {
+    :receive(item, arrived) => @receive(item.sequence, item.created, arrived)
+    :mark_pause(after) => @mark_pause(after)
+    :tick(now) => @tick(now)
+    :restart => @restart()
+  }
 }
 
 fn Model.receive(edit self, sequence: Int, created: Duration, arrived: Duration) {
@@ -286,38 +298,24 @@ test "the buffer agrees with the model, for any calls" (steps: List<Step>) {
 
 test "the buffer agrees with the model, on a route that keeps changing" (seed: Int) {
   var rng = random.new(seed), model = Model(without_spikes(each(3, 500), 200ms))
-  var arrivals = List<(Duration, Int)>(), route = 0s
+  var arrivals = List<Arrival>(), route = 0s
   for sequence in 0..200 {
     if sequence == 0 or rng.chance(0.05) { route = 1ms * rng.below(400) }
     for _ in 0..if rng.chance(0.1) { rng.below(3) } else { 1 } {
-      arrivals.push((20ms * sequence + route + 1ms * rng.below(50), sequence))
+      created = 20ms * sequence
+      arrivals.push(Arrival { sequence, created, arrived: created + route + 1ms * rng.below(50) })
     }
   }
 
-  var now = 0s
-  for (arrived, sequence) in arrivals.sorted() {
-    while now < arrived {
-      model.tick(now)
-      now += 20ms
-    }
-
-    model.receive(sequence, 20ms * sequence, arrived)
-  }
+  var player = Player(arrivals)
+  while not player.pending.is_empty() { model.make(player.next_call()) }
 }
 
 test "the buffer agrees with the model, through spikes and fresh starts" (seed: Int) {
   var rng = random.new(seed)
   settings = traffic.draw_settings(edit rng)
-  restart_chance = traffic.restart_chance(edit rng, each(false, true))
   var model = Model(settings)
   var calls = traffic.draw_calls(edit rng, settings)
   if each(false, true) { calls = traffic.with_silences(edit rng, settings, calls) }
-  for call in calls {
-    if rng.chance(restart_chance) { model.restart() }
-    match call {
-      :receive(item, arrived) => model.receive(item.sequence, item.created, arrived)
-      :mark_pause(after) => model.mark_pause(after)
-      :tick(now) => model.tick(now)
-    }
-  }
+  for call in traffic.with_restarts(edit rng, calls, each(false, true)) { model.make(call) }
 }

@@ -93,16 +93,9 @@ test "the lasting delay is the shortest that meets the target loss, with any set
   var rng = random.new(seed)
   settings = traffic.draw_settings(edit rng)
   var buffer = Buffer<Int>.new(settings), meter = Meter { settings }, record = Record(settings)
-  restart_chance = traffic.restart_chance(edit rng, each(false, true))
   var calls = traffic.draw_calls(edit rng, settings)
   if each(false, true) { calls = traffic.with_silences(edit rng, settings, calls) }
-  for call in calls {
-    if rng.chance(restart_chance) {
-      buffer.restart()
-      meter = Meter { settings }
-      record = Record(settings)
-    }
-
+  for call in traffic.with_restarts(edit rng, calls, each(false, true)) {
     before = buffer.lasting_delay()
     match call {
       :receive(item, arrived) => if buffer.receive(item, arrived) is not :duplicate {
@@ -114,6 +107,11 @@ test "the lasting delay is the shortest that meets the target loss, with any set
       }
       :mark_pause(after) => buffer.mark_pause(after)
       :tick(now) => meter.watch(buffer.tick(now))
+      :restart => {
+        buffer.restart()
+        meter = Meter { settings }
+        record = Record(settings)
+      }
     }
 
     record.check(buffer.lasting_delay())

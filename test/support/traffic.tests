@@ -30,7 +30,7 @@ pub fn draw_settings(edit rng: Rng) -> Settings {
 
 pub fn pick<T: Copy>(edit rng: Rng, choices: [T]) -> T { choices[rng.below(choices.size)] }
 
-// The chance of a restart after each call. A test runs once with none, and once with some.
+// The chance of a restart before each call. A test runs once with none, and once with some.
 pub fn restart_chance(edit rng: Rng, restarts: Bool) -> F64 {
   if restarts { pick(edit rng, [0.005, 0.02, 0.3]) } else { 0.0 }
 }
@@ -59,12 +59,24 @@ pub fn with_silences(edit rng: Rng, settings: Settings, calls: [Call]) -> List<C
     stretched.push(match call {
       :receive(item, arrived) =>
         :receive(Item { ..item, created: item.created + on_sender }, arrived + on_player)
-      :mark_pause(_) => call
+      :mark_pause(_) | :restart => call
       :tick(now) => :tick(now + on_player)
     })
   }
 
   stretched
+}
+
+// The same calls, with restarts among them if you ask for those.
+pub fn with_restarts(edit rng: Rng, calls: [Call], restarts: Bool) -> List<Call> {
+  chance = restart_chance(edit rng, restarts)
+  var mixed = List<Call>()
+  for call in calls {
+    if rng.chance(chance) { mixed.push(:restart) }
+    mixed.push(call)
+  }
+
+  mixed
 }
 
 fn draw_arrivals(edit rng: Rng, settings: Settings, can_go_back: Bool) -> List<Timed> {
