@@ -35,7 +35,7 @@ Of the whole package:
 - A silence is the time between two arrivals that aren't duplicates, whether they're kept, late or skipped. In an RTP receiver, each stream has its own. Slowing the recent trips for one comes before all else that the item does, a fresh start included. It leaves the lateness that's been heard, and when trips are forgotten, alone.
 - A faster trip changes the delay of the waiting items without moving them, so it isn't a change that waits for a pause. The next gap or pause may then be cut short by as much as the trip was faster, even past half its length, since it goes by the delay that was reported for the last item played.
 - An item is late if it's later than the maximum delay, if a higher number has been played or skipped by a tick, or if a tick has covered its turn. Each tick that's covered after an item plays is the turn of the next number.
-- A covered turn is forgiven, so long as the order and the maximum allow, for an item that's past the spike threshold, is no later than the lasting delay as that stood just before it arrived, is no later than the last item's delay, follows a pause, has an earlier item waiting, or is more than the spike threshold into a gap and not its first. The delay grows to fit it.
+- A covered turn is forgiven, so long as the order and the maximum allow, for an item that's an outlier, is no later than the lasting delay as that stood just before it arrived, is no later than the last item's delay, follows a pause, has an earlier item waiting, or is more than the spike threshold into a gap and not its first. The delay grows to fit it.
 - A copy is a duplicate if the original is waiting, is among the `capacity` highest numbers received, or is among the `capacity` highest that restarts have handed back. An older copy is treated as a new arrival, and so is late if the original has played. Duplicates don't affect the delay.
 - A full buffer skips the item that's arriving. Of more than `capacity` pause marks, the nearest are kept.
 - Creation times that leave a whole interval unaccounted for show a pause, even with no mark. A forward jump of the clock is taken for a pause, at a mark too. Until the next item arrives, an unmarked pause is covered as `:missing`, and so is the end of a stream.
@@ -48,13 +48,13 @@ Of the whole package:
 - The bounds come before patience: a tick stretches at once for the minimum, and skips at once for the maximum.
 - An item that's over the maximum delay, behind one that can still play, is skipped in its turn.
 - An item that's later than the lasting delay only counts once another arrives `spike_onset` or more after it, or to make room for another. There's room for `capacity` of them, or for as many as are made in `spike_onset + max_delay + spike_threshold` if that's more. If that arrival begins a spike, the item is set aside with the spike, however long ago it came. If a spike does count, only about its first `capacity` items do.
-- A calm run is `spike_spacing / interval` arrivals, rounded down, so that in a steady stream it takes no longer than `spike_spacing`. Items in a spike count in it, as do late ones, unless they're past the threshold.
+- A calm run is `spike_spacing / interval` arrivals, rounded down, so that in a steady stream it takes no longer than `spike_spacing`. Items in a spike count in it, as do late ones, unless they're outliers.
 - When the fastest recent trip is forgotten for a slower one, the lateness that's been heard is lessened to match: by whole steps of `resolution` for what already counts, and exactly for what's set aside or waiting to count. Lateness over the maximum delay is first cut to the first step that reaches that, so the lasting delay may be too short until such items come again.
 - An item is unplayable if it's later than the maximum delay. From a tick that skips and plays nothing, until one plays, so is an item that's less than an interval under the maximum, though it's still kept.
 - A slower route that leaves some items playable doesn't start measuring afresh, since the maximum counts from a trip that's still recent.
 - If every item has been unplayable for longer than a spike lasts, measuring starts afresh, from `initial_lateness`. That waits out a spike, and in a calm time waits `spike_onset` to see whether one begins, unless those items have been in two already. An item that's within both the maximum and the threshold may be jitter, so it waits a further `spike_length + spike_threshold`. A route that's slower by less than that moves out of the delay, and into the baseline, within twice `memory` items.
-- While no spike can begin for want of a calm run, an item past the threshold has neither of those two further waits. If the unplayable items began with such an item, and none was in a spike, it's enough to be past the threshold of the lasting delay from before them, since they may have raised it.
-- If spikes that count have already taken the lasting delay to within the threshold of a jump back, the items after the jump aren't past the threshold, so even short bursts wait as jitter does.
+- While no spike can begin for want of a calm run, an outlier has neither of those two further waits. If the unplayable items began with such an item, and none was in a spike, it's enough to be past the threshold of the lasting delay from before them, since they may have raised it.
+- If spikes that count have already taken the lasting delay to within the threshold of a jump back, the items after the jump aren't outliers, so even short bursts wait as jitter does.
 
 ### Restarts
 - A restart keeps the order, since rule 1 outranks starting over: an item is still late if a tick has played or skipped a higher number. A copy is still a duplicate, whatever became of the original.

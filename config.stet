@@ -26,10 +26,10 @@ pub data Settings {
   // It's from 2 to 100,000.
   memory: Int = 500,
 
-  // A spike begins when an item is later than the lasting delay by more than `spike_threshold`. It
-  // takes in what arrives from `spike_onset` before that item to `spike_length` after it. It's
-  // isolated if no other item that late arrives within `spike_spacing` of its own. After two
-  // spikes, a third needs a calm run first, of as many items as are made in `spike_spacing`.
+  // An outlier is an item that's later than the lasting delay by more than `spike_threshold`. A
+  // spike begins with one, and takes in what arrives from `spike_onset` before it to `spike_length`
+  // after it. It's isolated if no other outlier arrives within `spike_spacing` of its own. After
+  // two spikes, a third needs a calm run first, of as many items as are made in `spike_spacing`.
   spike_threshold: Duration = 60ms,
   spike_onset: Duration = 200ms,
   spike_length: Duration = 1s,

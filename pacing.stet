@@ -188,7 +188,7 @@ fn Pacer.note_played(
       or (is_marked and not @has_had_empty_mark)
 
     // A pause with no length can't shorten the delay, so it's no reason to wait for another.
-    is_pause and silence(last, played, settings) >= settings.interval
+    is_pause and pause_length(last, played, settings) >= settings.interval
   } else {
     true
   }
@@ -247,7 +247,7 @@ fn Pacer.resuming_delay(
   if @has_pause(last, first.sequence, first.created, settings) {
     // A pause keeps half its length, so that phrases don't run together. It can always give up one
     // tick, or waiting for the next tick would add to the delay at every short pause.
-    spare = max(silence(last, first, settings) / 2, settings.interval)
+    spare = max(pause_length(last, first, settings) / 2, settings.interval)
     return max(outlook.lasting_delay, kept - spare)
   }
 
@@ -336,7 +336,7 @@ fn within_reach(delay: Duration, settings: ValidSettings) -> Duration {
 }
 
 // The time from the end of one item to the start of another, as they were made.
-fn silence(from: Timing, to: Timing, settings: ValidSettings) -> Duration {
+fn pause_length(from: Timing, to: Timing, settings: ValidSettings) -> Duration {
   to.created - from.created - settings.interval
 }
 

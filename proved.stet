@@ -205,7 +205,7 @@ pub fn forget_trips(edit buffer: Buffer<Text>, fastest: Duration, calls: [Call])
   age < 2 * memory or buffer.estimator.baseline.fastest >= fastest
 }
 
-// Whatever calls are made, an item past the threshold begins a spike just when no other has come
+// Whatever calls are made, an outlier begins a spike just when no other has come
 // within `spike_spacing`, and fewer than two spikes have begun since a calm run or a fresh start.
 // A restart is such a start.
 pub fn count_spikes(settings: Settings, calls: [Call]) -> ProofOnly<Bool> fails InvalidSettings {
@@ -225,16 +225,16 @@ pub fn count_spikes(settings: Settings, calls: [Call]) -> ProofOnly<Bool> fails 
     match call {
       :receive(item, arrived) => {
         spec is_fresh = buffer.estimator.starts_afresh(item.created, arrived, buffer.is_expiring())
-        lateness = lateness_of(buffer, item, arrived)
-        is_outlier = lateness - buffer.lasting_delay() > settings.spike_threshold
+        spec lateness = buffer.estimator.lateness_of(item.created, arrived)
+        spec is_outlier =
+          not is_fresh and lateness - buffer.lasting_delay() > settings.spike_threshold
         was_in_spike = buffer.is_in_spike(arrived)
         if buffer.receive(item, arrived) is :duplicate { continue }
 
-        spec is_high = is_outlier and not is_fresh
         spec is_soon = last_outlier is some(time) and arrived - time <= settings.spike_spacing
-        spec begins = is_high and not was_in_spike and not is_soon and spikes < 2
+        spec begins = is_outlier and not was_in_spike and not is_soon and spikes < 2
         spec is_right = is_right and buffer.is_in_spike(arrived) == (was_in_spike or begins)
-        spec last_outlier = if is_high {
+        spec last_outlier = if is_outlier {
           some(arrived)
         } else if is_fresh {
           none
@@ -242,7 +242,7 @@ pub fn count_spikes(settings: Settings, calls: [Call]) -> ProofOnly<Bool> fails 
           last_outlier
         }
 
-        spec run = if is_high { 0 } else if is_fresh { 1 } else { run + 1 }
+        spec run = if is_outlier { 0 } else if is_fresh { 1 } else { run + 1 }
         spec is_calm_run = run >= settings.spike_spacing / settings.interval
         spec spikes = if is_fresh or is_calm_run { 0 } else { spikes + Int(begins) }
       }

@@ -50,8 +50,8 @@ pub type Receiver<T: Owned> {
   takeover_count: Int = 0,
   last_delay: Duration? = none,
 
-  // What the ticks in a row that have neither played nor stretched add up to.
-  silence: Duration = 0s,
+  // How long the gap has lasted: an interval for each tick in a row that didn't play or stretch.
+  gap_length: Duration = 0s,
 }
   claim if @newcomer is some(newcomer) { newcomer.stream.is_set_like(@current) }
   claim if @floor is some(floor) {
@@ -75,7 +75,7 @@ pub fn Receiver.new(
     identical(result.settings(), settings)
       and result.current.rate == clock_rate
       and result.concealment_limit == concealment_limit
-      and result.silence == 0s
+      and result.gap_length == 0s
   }
 
   valid = config.validate(settings)
@@ -161,14 +161,14 @@ pub fn Receiver.tick(edit self, now: Duration) -> Action<T> {
   claim @delay() == if played(result) is none { before.delay() } else { @current.buffer.delay() }
 
   // No gap is concealed past the limit.
-  claim @silence
+  claim @gap_length
     == if played(result) is none and result is not :stretch {
-      before.silence + @settings().interval
+      before.gap_length + @settings().interval
     } else {
       0s
     }
 
-  claim if result is :cover(:missing) { before.silence < @concealment_limit }
+  claim if result is :cover(:missing) { before.gap_length < @concealment_limit }
 
   if @is_takeover_due() { @take_over() }
   interval = @settings().interval
@@ -177,8 +177,8 @@ pub fn Receiver.tick(edit self, now: Duration) -> Action<T> {
   @tally.release(Int(has_played), if action is :skip(packets, _) { packets.size } else { 0 })
   if has_played { @last_delay = @current.buffer.delay() }
 
-  is_past_limit = @silence >= @concealment_limit
-  @silence = if has_played or action is :stretch { 0s } else { @silence + interval }
+  is_past_limit = @gap_length >= @concealment_limit
+  @gap_length = if has_played or action is :stretch { 0s } else { @gap_length + interval }
   if action is :cover(_) and is_past_limit { :cover(:pause) } else { action }
 }
 
@@ -314,7 +314,7 @@ internal spec fn Receiver.only_adds_strangers_to(self, alone: Receiver<T>) -> Bo
     and @floor == alone.floor
     and @concealment_limit == alone.concealment_limit
     and @last_delay == alone.last_delay
-    and @silence == alone.silence
+    and @gap_length == alone.gap_length
 }
 
 // This is the plain action with each item's packet in its place, except that a gap may be a pause.

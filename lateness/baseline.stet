@@ -3,8 +3,9 @@
 
 const longest = Duration.from_seconds(Int.max_value())
 
-// A sparse stream's trips stay recent for hours, so after a silence that's longer than this, they
-// allow for clocks that have drifted by one part in this many.
+// A silence is the time between two arrivals. A sparse stream's trips stay recent for hours, so
+// after a silence that's longer than this, they allow for clocks that have drifted by one part in
+// this many.
 const long_silence = 1s
 const drift_parts = 10_000
 

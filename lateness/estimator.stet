@@ -231,7 +231,7 @@ pub spec fn is_unplayable(lateness: Duration, is_expiring: Bool, settings: Valid
 
 // With this item, every one has been unplayable for longer than a spike lasts.
 // It isn't in a spike, and can't be jitter, or the onset or the start of their first or second.
-// While a calm run is needed, an item past the threshold is taken for none of those.
+// While a calm run is needed, an outlier is taken for none of those.
 pub spec fn Estimator.starts_afresh(
   self,
   created: Duration,

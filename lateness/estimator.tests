@@ -114,13 +114,13 @@ test "a second spike soon after makes both count" {
   expect link.delay() == 300ms
 }
 
-test "one stray item within the spacing, before or after a stall, makes the stall count" {
+test "one outlier within the spacing, before or after a stall, makes the stall count" {
   (between, expected) = each((500ms, 10ms), (2s, 300ms), (9s, 300ms), (11s, 10ms))
-  is_stray_first = each(true, false)
+  is_outlier_first = each(true, false)
   var link = strict_link()
-  if is_stray_first { link.send(20ms, [71ms]) } else { link.stall(300ms) }
+  if is_outlier_first { link.send(20ms, [71ms]) } else { link.stall(300ms) }
   link.send(between, [0ms, 10ms])
-  if is_stray_first { link.stall(300ms) } else { link.send(20ms, [71ms]) }
+  if is_outlier_first { link.stall(300ms) } else { link.send(20ms, [71ms]) }
   link.send(1s, [0ms, 10ms])
   expect link.delay() == expected
 }

@@ -57,13 +57,13 @@ pub fn SpikeFilter.phase_of(self, reading: Reading, settings: ValidSettings) -> 
 // Takes in an item, and returns each lateness that the histogram should now learn.
 pub fn SpikeFilter.sift(edit self, reading: Reading, settings: ValidSettings) -> List<Duration> {
   spec before = old self
-  spec is_high = reading.lateness - reading.lasting_delay > settings.spike_threshold
+  spec is_outlier = reading.lateness - reading.lasting_delay > settings.spike_threshold
 
-  claim @last_outlier == if is_high { some(reading.arrived) } else { before.last_outlier }
-  claim @has_counted(before, is_high, reading.arrived, settings)
+  claim @last_outlier == if is_outlier { some(reading.arrived) } else { before.last_outlier }
+  claim @has_counted(before, is_outlier, reading.arrived, settings)
   claim if before.is_in_spike(reading.arrived, settings) {
     result.size == 0 and @began == before.began and identical(@suspects, before.suspects)
-  } else if is_high and before.may_begin_spike(reading.arrived, settings) {
+  } else if is_outlier and before.may_begin_spike(reading.arrived, settings) {
     result.size == 0 and @began == reading.arrived and @suspects.size == 0
   } else {
     @began == before.began
@@ -74,7 +74,7 @@ pub fn SpikeFilter.sift(edit self, reading: Reading, settings: ValidSettings) ->
   }
 
   // Unless an outlier comes or a suspect is cleared, nothing above the lasting delay is learned.
-  claim if not is_high
+  claim if not is_outlier
       and not before.is_in_spike(reading.arrived, settings)
       and not before.can_clear_suspect(reading.arrived, settings) {
     if reading.lateness > reading.lasting_delay and settings.spike_onset > 0s {
@@ -85,7 +85,7 @@ pub fn SpikeFilter.sift(edit self, reading: Reading, settings: ValidSettings) ->
   }
 
   // Only an outlier brings back what was set aside.
-  claim if not is_high {
+  claim if not is_outlier {
     every lesson in result {
       before.may_clear(lesson, reading.arrived, settings)
         or (lesson == reading.lateness
@@ -196,11 +196,11 @@ pub spec fn SpikeFilter.may_begin_spike(self, now: Duration, settings: ValidSett
 pub spec fn SpikeFilter.has_counted(
   self,
   before: SpikeFilter,
-  is_high: Bool,
+  is_outlier: Bool,
   arrived: Duration,
   settings: ValidSettings,
 ) -> Bool {
-  if is_high {
+  if is_outlier {
     return @calm_items == 0
       and @recent_spikes == before.recent_spikes + Int(before.may_begin_spike(arrived, settings))
   }

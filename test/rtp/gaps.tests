@@ -16,7 +16,7 @@ fn two_phrases() -> List<Packet<Int>> {
 
 fn stranger(n: Int, arrived: Duration) -> Packet<Int> { Packet { ..packet(n), source: 2, arrived } }
 
-test "a silence is only concealed up to the limit" {
+test "a gap is only concealed up to the limit" {
   sent = two_phrases()
   var wire = Wire(sent)
   wire.run_to(2s)

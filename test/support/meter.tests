@@ -114,11 +114,11 @@ fn Meter.starts_afresh(self, next: Trip) -> Bool {
   if next.arrived <= deadline { return false }
 
   spikes = Int(run[0].is_in_spike) + run[1..].count(trip => trip.begins_spike)
-  is_past_threshold = next.is_outlier
+  is_or_was_outlier = next.is_outlier
     or (spikes == 0
       and run[0].is_outlier
       and next.lateness > run[0].lasting_delay + @settings.spike_threshold)
-  if is_past_threshold and @has_had_two_spikes() { return true }
+  if is_or_was_outlier and @has_had_two_spikes() { return true }
 
   last_in_spike = run.find_last_where(trip => trip.is_in_spike) else -1
   first = run[last_in_spike + 1..].first_where(trip => trip.arrived > deadline) else next
