@@ -36,24 +36,24 @@ pub type Action<T: Owned> =
 
 // One stream's items, whose values are of type T.
 pub type Buffer<T: Owned> {
-  internal readonly estimator: Estimator,
+  // These run on across restarts.
   queue: Queue<T>,
+  last_delay: Duration? = none,
+
+  // These begin again at each one.
+  internal readonly estimator: Estimator,
   pacer: Pacer,
 
-  // The last restart left these, and they stand in for the pacer's last item until one plays.
-  delay_at_restart: Duration? = none,
-  position_at_restart: Int? = none,
+  // Whether a tick has only skipped items that were over the maximum delay, with none played since.
+  internal readonly is_expiring: Bool = false,
 }
   claim @queue.fastest_trip <= @estimator.fastest_trip()
   claim @queue.capacity == @estimator.settings.capacity
-  claim if @pacer.last_played is some(last) { not waiting.is_after(last.sequence, @queue.position) }
-
   claim if @pacer.last_played is some(last) {
-    @estimator.settings.min_delay <= last.delay <= @estimator.settings.max_delay
+    not waiting.is_after(last.sequence, @queue.position) and @last_delay == last.delay
   }
 
-  claim waiting.has_not_gone_back(@position_at_restart, @queue.position)
-  claim if @delay_at_restart is some(delay) {
+  claim if @last_delay is some(delay) {
     @estimator.settings.min_delay <= delay <= @estimator.settings.max_delay
   }
 
@@ -65,7 +65,7 @@ pub fn Buffer.new(settings: Settings = Settings {}) -> Buffer<T> fails InvalidSe
   claim if succeeds {
     result.position() is none
       and result.delay() is none
-      and not result.is_expiring()
+      and not result.is_expiring
       and identical(result.estimator.filter, SpikeFilter())
       and every time: Duration { not result.is_patient(time) }
   }
@@ -79,7 +79,7 @@ internal fn Buffer.empty(settings: ValidSettings) -> Buffer<T> {
 
 // Takes in an item, and says how it was counted. It's only skipped here if the buffer is full.
 pub fn Buffer.receive(edit self, take item: Item<T>, arrived: Duration) -> ignorable Receipt {
-  spec was_expiring = (old self).is_expiring()
+  spec was_expiring = old @is_expiring
 
   claim waiting.is_counted(result, (old self).counts(), @counts())
   claim @position() == (old self).position() and identical(@settings(), (old self).settings())
@@ -131,7 +131,7 @@ pub fn Buffer.receive(edit self, take item: Item<T>, arrived: Duration) -> ignor
     return :duplicate
   }
 
-  reading = @estimator.observe(item.created, arrived, @is_expiring())
+  reading = @estimator.observe(item.created, arrived, @is_expiring)
   @queue.set_fastest_trip(reading.fastest_trip)
   prove reading.lateness == (old self).lateness(item.created, arrived)
   prove not @queue.has_seen(item.sequence)
@@ -208,8 +208,7 @@ pub fn Buffer.tick(edit self, now: Duration) -> Action<T> {
     }
 
   // Items are expiring from a tick that only skips, until one plays.
-  claim @is_expiring()
-    == (played(result) is none and (result is :skip(_, _) or before.is_expiring()))
+  claim @is_expiring == (played(result) is none and (result is :skip(_, _) or before.is_expiring))
 
   // The items that are left keep their delays.
   claim @queue.is_rest_of(before.queue)
@@ -254,9 +253,14 @@ pub fn Buffer.tick(edit self, now: Duration) -> Action<T> {
   match choice {
     :play | :skip => {
       item = @queue.release(:played)
+      @last_delay = @pacer.last_played?.delay
+      @is_expiring = false
       if left_out.is_empty() { :play(item) } else { :skip(left_out, item) }
     }
-    _ if not left_out.is_empty() => :skip(left_out, none)
+    _ if not left_out.is_empty() => {
+      @is_expiring = true
+      :skip(left_out, none)
+    }
     :stretch => :stretch
     :cover(gap) => :cover(gap)
   }
@@ -280,14 +284,12 @@ pub fn Buffer.restart(edit self) -> ignorable List<Item<T>> {
 
   // All that measures and paces is as it is in a new buffer.
   claim identical(@estimator, Estimator(before.settings())) and identical(@pacer, Pacer())
-  claim not @is_expiring()
+  claim not @is_expiring
 
-  @delay_at_restart = @delay()
   @estimator = Estimator(@settings())
   @pacer = Pacer()
-  items = @queue.restart()
-  @position_at_restart = @queue.position
-  items
+  @is_expiring = false
+  @queue.restart()
 }
 
 // The shortest delay that meets the target loss, or the nearest bound to it.
@@ -302,7 +304,7 @@ pub fn Buffer.lasting_delay(self) -> Duration {
 pub fn Buffer.delay(self) -> Duration? {
   claim if result is some(delay) { @settings().min_delay <= delay <= @settings().max_delay }
 
-  @pacer.last_played?.delay else @delay_at_restart
+  @last_delay
 }
 
 // Whether a spike began within the last `spike_length`, after a calm time.
@@ -316,12 +318,6 @@ pub fn Buffer.counts(self) -> Counts {
 }
 
 pub fn Buffer.settings(self) -> ValidSettings { @estimator.settings }
-
-// Whether a tick has skipped an item that was over the maximum delay, with no play or restart
-// since.
-internal fn Buffer.is_expiring(self) -> Bool {
-  @queue.position != (@pacer.last_played?.sequence else @position_at_restart)
-}
 
 // Whether an arriving item, which isn't a duplicate, has come too late to play.
 fn Buffer.is_late(self, item: Item<T>, reading: Reading) -> Bool {
@@ -422,7 +418,7 @@ internal spec fn Buffer.is_closed(self, sequence: Int) -> Bool { @queue.is_close
 
 // How much longer an arriving item took than the fastest recent one.
 spec fn Buffer.lateness(self, created: Duration, arrived: Duration) -> Duration {
-  arrived - created - @estimator.fastest_trip_with(created, arrived, @is_expiring())
+  arrived - created - @estimator.fastest_trip_with(created, arrived, @is_expiring)
 }
 
 // How an arriving item has to be counted.

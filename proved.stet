@@ -173,7 +173,7 @@ fn lateness_of(buffer: Buffer<Text>, item: Item<Text>, arrived: Duration) -> Dur
 // An item is over the maximum delay, or within an interval of it while items are expiring.
 fn is_unplayable(buffer: Buffer<Text>, item: Item<Text>, arrived: Duration) -> Bool {
   spare = buffer.settings().max_delay - lateness_of(buffer, item, arrived)
-  spare < if buffer.is_expiring() { buffer.settings().interval } else { 0s }
+  spare < if buffer.is_expiring { buffer.settings().interval } else { 0s }
 }
 
 // Once twice `memory` items have come outside spikes, no trip from before them counts any longer.
@@ -224,7 +224,7 @@ pub fn count_spikes(settings: Settings, calls: [Call]) -> ProofOnly<Bool> fails 
 
     match call {
       :receive(item, arrived) => {
-        spec is_fresh = buffer.estimator.starts_afresh(item.created, arrived, buffer.is_expiring())
+        spec is_fresh = buffer.estimator.starts_afresh(item.created, arrived, buffer.is_expiring)
         spec lateness = buffer.estimator.lateness_of(item.created, arrived)
         spec is_outlier =
           not is_fresh and lateness - buffer.lasting_delay() > settings.spike_threshold
