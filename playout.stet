@@ -14,14 +14,15 @@ import ./lateness/loss
 import ./lateness/reading { Reading }
 import ./lateness/spikes { SpikeFilter }
 import ./pacing { Outlook, Pacer, Timing }
+import ./tally
 import ./waiting { Held, Queue }
 
 pub type Settings = config.Settings
 pub type ValidSettings = config.ValidSettings
 pub type InvalidSettings = config.InvalidSettings
 pub type Item<T: Owned> = waiting.Item<T>
-pub type Receipt = waiting.Receipt
-pub type Counts = waiting.Counts
+pub type Receipt = tally.Receipt
+pub type Counts = tally.Counts
 pub type Gap = pacing.Gap
 
 // What to do for the length of one tick.
@@ -81,7 +82,7 @@ internal fn Buffer.empty(settings: ValidSettings) -> Buffer<T> {
 pub fn Buffer.receive(edit self, take item: Item<T>, arrived: Duration) -> ignorable Receipt {
   spec was_expiring = old @is_expiring
 
-  claim waiting.is_counted(result, (old self).counts(), @counts())
+  claim tally.is_counted(result, (old self).counts(), @counts())
   claim @position() == (old self).position() and identical(@settings(), (old self).settings())
   claim result == (old self).receipt_for(old item.sequence, old item.created, arrived)
 
@@ -159,7 +160,7 @@ pub fn Buffer.tick(edit self, now: Duration) -> Action<T> {
   spec before = old self
 
   claim identical(@estimator, before.estimator)
-  claim waiting.is_released(
+  claim tally.is_released(
     Int(played(result) is not none),
     skipped(result).size,
     before.counts(),
@@ -278,7 +279,7 @@ pub fn Buffer.restart(edit self) -> ignorable List<Item<T>> {
     not before.is_closed(item.sequence) and @is_closed(item.sequence)
   }
 
-  claim waiting.is_released(0, result.size, before.counts(), @counts()) and @counts().waiting == 0
+  claim tally.is_released(0, result.size, before.counts(), @counts()) and @counts().waiting == 0
 
   claim @delay() == before.delay() and @queue.keeps_numbers_of(before.queue)
 
@@ -314,7 +315,7 @@ pub fn Buffer.counts(self) -> Counts {
   claim result.received
     == result.played + result.waiting + result.late + result.skipped + result.duplicate
 
-  @queue.counts
+  @queue.counts()
 }
 
 pub fn Buffer.settings(self) -> ValidSettings { @estimator.settings }
@@ -358,7 +359,7 @@ fn Buffer.is_forgiven(self, item: Item<T>, reading: Reading, last: Timing) -> Bo
 fn Buffer.skip_expired(edit self, now: Duration) -> List<Item<T>> {
   claim identical(self, Buffer { ..old self, queue: @queue })
   claim @queue.is_rest_of(old @queue)
-    and waiting.is_released(0, result.size, old @queue.counts, @queue.counts)
+    and tally.is_released(0, result.size, (old @queue).counts(), @queue.counts())
   claim if @queue.first() is some(first) { now - @queue.earliest(first) <= @settings().max_delay }
   claim every item in result {
     (old @queue).items.get(item.sequence) is some(held)

@@ -16,7 +16,6 @@ import ./playout { Counts, Gap, InvalidSettings, Item, Receipt, Settings, ValidS
 import ./stream { Stream }
 import ./tally { Tally }
 import ./unwrapping { ClockRate, Place }
-import ./waiting
 
 pub type Packet<T: Owned> = stream.Packet<T>
 
@@ -47,6 +46,7 @@ pub type Receiver<T: Owned> {
 
   // These run on across streams.
   tally: Tally,
+  stray_count: Int = 0,
   takeover_count: Int = 0,
   last_delay: Duration? = none,
 
@@ -57,6 +57,7 @@ pub type Receiver<T: Owned> {
   claim if @floor is some(floor) {
     @current.highest is some(highest) and floor <= highest.sequence
   }
+  claim 0 <= @stray_count <= @tally.counts.skipped
   claim @tally.counts.waiting
     == @current.buffer.counts().waiting + (@newcomer?.stream.buffer.counts().waiting else 0)
 
@@ -89,12 +90,13 @@ pub fn Receiver.receive(edit self, take packet: Packet<T>) -> ignorable Receipt 
   spec before = old self
   spec found = before.current.place_of((old packet).header())
 
-  claim @tally.has_added(before.tally, result) and @current.is_set_like(before.current)
+  claim @has_counted(before, result) and @current.is_set_like(before.current)
   claim identical(self, Receiver {
     ..before,
     current: @current,
     newcomer: @newcomer,
     tally: @tally,
+    stray_count: @stray_count,
   })
 
   // A stranger leaves the current stream alone, and joins the newcomer or begins another.
@@ -134,7 +136,7 @@ pub fn Receiver.receive(edit self, take packet: Packet<T>) -> ignorable Receipt 
 pub fn Receiver.tick(edit self, now: Duration) -> Action<T> {
   spec before = old self
 
-  claim waiting.is_released(
+  claim tally.is_released(
     Int(played(result) is not none),
     skipped(result).size,
     before.counts(),
@@ -174,8 +176,11 @@ pub fn Receiver.tick(edit self, now: Duration) -> Action<T> {
   interval = @settings().interval
   action = hand_back(@current.tick(now))
   has_played = action is :play(_) | :skip(_, some(_))
-  @tally.release(Int(has_played), if action is :skip(packets, _) { packets.size } else { 0 })
-  if has_played { @last_delay = @current.buffer.delay() }
+  if action is :skip(packets, _) { @tally.release(:skipped, packets.size) }
+  if has_played {
+    @tally.release(:played, 1)
+    @last_delay = @current.buffer.delay()
+  }
 
   is_past_limit = @gap_length >= @concealment_limit
   @gap_length = if has_played or action is :stretch { 0s } else { @gap_length + interval }
@@ -189,13 +194,13 @@ pub fn Receiver.restart(edit self) -> ignorable List<Packet<T>> {
 
   claim identical(self, Receiver { ..before, current: @current, tally: @tally })
   claim @current.highest == before.current.highest and @current.is_set_like(before.current)
-  claim waiting.is_released(0, result.size, before.counts(), @counts())
+  claim tally.is_released(0, result.size, before.counts(), @counts())
     and @strays() == before.strays()
   claim result.size == before.current.buffer.counts().waiting
   claim identical(@current.buffer.estimator, Estimator(before.settings()))
 
   packets = packets_of(@current.restart())
-  @tally.release(0, packets.size)
+  @tally.release(:skipped, packets.size)
   packets
 }
 
@@ -212,7 +217,7 @@ pub fn Receiver.is_in_spike(self, now: Duration) -> Bool { @current.buffer.is_in
 pub fn Receiver.counts(self) -> Counts { @tally.counts }
 
 // How many packets were waiting in a newcomer when it was dropped. They count as skipped too.
-pub fn Receiver.strays(self) -> Int { @tally.strays }
+pub fn Receiver.strays(self) -> Int { @stray_count }
 
 // How many times a newcomer has become the current stream. If a tick raises this, reset your
 // decoder before you act on what that tick returned.
@@ -238,7 +243,9 @@ fn Receiver.receive_stranger(edit self, take packet: Packet<T>) -> Receipt {
 
 fn Receiver.drop_newcomer(edit self) {
   newcomer = @newcomer.take() else return
-  @tally.release_strays(newcomer.stream.buffer.counts().waiting)
+  strays = newcomer.stream.buffer.counts().waiting
+  @tally.release(:skipped, strays)
+  @stray_count += strays
 }
 
 fn Receiver.is_takeover_due(self) -> Bool {
@@ -280,6 +287,19 @@ fn packets_of<T: Owned>(take items: List<Item<Packet<T>>>) -> List<Packet<T>> {
 }
 
 // The claims above are written in these terms.
+
+// One more packet was counted as its receipt says, and any new strays went from waiting to skipped.
+spec fn Receiver.has_counted(self, before: Receiver<T>, receipt: Receipt) -> Bool {
+  strays = @strays() - before.strays()
+  counts = @counts()
+  was = before.counts()
+  counts.received == was.received + 1
+    and counts.played == was.played
+    and counts.waiting == was.waiting + Int(receipt is :waiting) - strays
+    and counts.late == was.late + Int(receipt is :late)
+    and counts.skipped == was.skipped + Int(receipt is :skipped) + strays
+    and counts.duplicate == was.duplicate + Int(receipt is :duplicate)
+}
 
 // The packets that were waiting in the newcomer have become strays.
 spec fn Receiver.has_dropped(self, before: Receiver<T>) -> Bool {

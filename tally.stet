@@ -1,17 +1,30 @@
-// Counts an RTP receiver's packets, across all of its streams.
+// Counts what becomes of items, for a buffer's queue and for an RTP receiver.
 
-import ./waiting { Counts, Receipt }
+// How an item is counted as it arrives.
+pub type Receipt = waiting | late | skipped | duplicate
 
-pub type Tally { pub readonly counts: Counts = Counts {}, pub readonly strays: Int = 0 }
+// How a waiting item leaves.
+pub type Fate = played | skipped
+
+pub data Counts {
+  received: Int = 0,
+  played: Int = 0,
+  waiting: Int = 0,
+  late: Int = 0,
+  skipped: Int = 0,
+  duplicate: Int = 0,
+}
+
+pub type Tally { pub readonly counts: Counts = Counts {} }
   claim @counts.received
     == @counts.played + @counts.waiting + @counts.late + @counts.skipped + @counts.duplicate
   claim min(min(@counts.played, @counts.waiting), min(@counts.late, @counts.duplicate)) >= 0
-  claim 0 <= @strays <= @counts.skipped
+  claim @counts.skipped >= 0
 
 pub fn Tally.new() -> Tally { Tally {} }
 
 pub fn Tally.add(edit self, receipt: Receipt) {
-  claim waiting.is_counted(receipt, old @counts, @counts) and @strays == old @strays
+  claim is_counted(receipt, old @counts, @counts)
 
   @counts.received += 1
   match receipt {
@@ -22,31 +35,36 @@ pub fn Tally.add(edit self, receipt: Receipt) {
   }
 }
 
-pub fn Tally.release(edit self, played: Int, skipped: Int) {
-  proved require played >= 0 and skipped >= 0 and played + skipped <= @counts.waiting
-  claim waiting.is_released(played, skipped, old @counts, @counts) and @strays == old @strays
+pub fn Tally.release(edit self, fate: Fate, count: Int) {
+  proved require 0 <= count <= @counts.waiting
+  claim match fate {
+    :played => is_released(count, 0, old @counts, @counts)
+    :skipped => is_released(0, count, old @counts, @counts)
+  }
 
-  @counts.waiting -= played + skipped
-  @counts.played += played
-  @counts.skipped += skipped
+  @counts.waiting -= count
+  match fate {
+    :played => @counts.played += count
+    :skipped => @counts.skipped += count
+  }
 }
 
-pub fn Tally.release_strays(edit self, strays: Int) {
-  proved require 0 <= strays <= @counts.waiting
-  claim waiting.is_released(0, strays, old @counts, @counts) and @strays == old @strays + strays
-
-  @release(0, strays)
-  @strays += strays
+// One more item was received, and counted as its receipt says.
+pub spec fn is_counted(receipt: Receipt, before: Counts, after: Counts) -> Bool {
+  after.received == before.received + 1
+    and after.played == before.played
+    and after.waiting == before.waiting + Int(receipt is :waiting)
+    and after.late == before.late + Int(receipt is :late)
+    and after.skipped == before.skipped + Int(receipt is :skipped)
+    and after.duplicate == before.duplicate + Int(receipt is :duplicate)
 }
 
-// One more packet was counted as its receipt says, and any new strays went from waiting to skipped.
-pub spec fn Tally.has_added(self, before: Tally, receipt: Receipt) -> Bool {
-  strays = @strays - before.strays
-  was = before.counts
-  @counts.received == was.received + 1
-    and @counts.played == was.played
-    and @counts.waiting == was.waiting + Int(receipt is :waiting) - strays
-    and @counts.late == was.late + Int(receipt is :late)
-    and @counts.skipped == was.skipped + Int(receipt is :skipped) + strays
-    and @counts.duplicate == was.duplicate + Int(receipt is :duplicate)
+// This many waiting items became played and skipped ones, and no other count changed.
+pub spec fn is_released(played: Int, skipped: Int, before: Counts, after: Counts) -> Bool {
+  after.received == before.received
+    and after.played == before.played + played
+    and after.waiting == before.waiting - played - skipped
+    and after.late == before.late
+    and after.skipped == before.skipped + skipped
+    and after.duplicate == before.duplicate
 }

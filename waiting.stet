@@ -2,6 +2,7 @@
 // so no mistake in the pacing can reorder, repeat or miscount one.
 
 import sorted { Entry, SortedMap }
+import ./tally { Counts, Fate, Receipt, Tally, is_counted, is_released }
 
 pub data Item<T: Owned> {
   // This goes up by one for each item that's made, and never wraps around.
@@ -17,17 +18,6 @@ pub data Held<T: Owned> {
 
   // An item's delay is the time since `Queue.earliest`, which is never after this.
   earliest_at_most: Duration,
-}
-
-pub type Receipt = waiting | late | skipped | duplicate
-
-pub data Counts {
-  received: Int = 0,
-  played: Int = 0,
-  waiting: Int = 0,
-  late: Int = 0,
-  skipped: Int = 0,
-  duplicate: Int = 0,
 }
 
 pub type Queue<T: Owned> {
@@ -48,22 +38,28 @@ pub type Queue<T: Owned> {
   // The sequence number of the last item that was released, or the highest that `handed_back` had
   // no room for, if that's higher.
   pub readonly position: Int? = none,
-  pub readonly counts: Counts = Counts {},
+  tally: Tally,
 }
   claim @items.is_valid() and @seen.is_valid() and @handed_back.is_valid()
-  claim @counts.waiting == @items.size
+  claim @tally.counts.waiting == @items.size
   claim every entry in @items.entries() {
     entry.key == entry.value.item.sequence and not @is_closed(entry.key)
   }
-  claim @counts.received
-    == @counts.played + @counts.waiting + @counts.late + @counts.skipped + @counts.duplicate
 
 pub fn Queue.new(capacity: Int) -> Queue<T> {
-  claim result.counts == Counts {} and result.position is none
+  claim result.counts() == Counts {} and result.position is none
   claim every sequence: Int { not result.has_seen(sequence) }
 
-  Queue { capacity, items: SortedMap.new(), seen: SortedMap.new(), handed_back: SortedMap.new() }
+  Queue {
+    capacity,
+    items: SortedMap.new(),
+    seen: SortedMap.new(),
+    handed_back: SortedMap.new(),
+    tally: Tally(),
+  }
 }
+
+pub fn Queue.counts(self) -> Counts { @tally.counts }
 
 pub fn Queue.has_seen(self, sequence: Int) -> Bool {
   @items.has(sequence) or @seen.has(sequence) or @handed_back.has(sequence)
@@ -135,9 +131,11 @@ pub fn Queue.add(edit self, take item: Item<T>, earliest: Duration) -> Receipt {
   proved require not @has_seen(item.sequence) and is_after(item.sequence, @position)
   spec before = old self
 
-  claim result == if before.counts.waiting >= @capacity { Receipt.skipped } else { Receipt.waiting }
-  claim is_counted(result, before.counts, @counts) and @only_adds_number(before, old item.sequence)
-  claim identical(self, Queue { ..before, items: @items, seen: @seen, counts: @counts })
+  claim result
+    == if before.counts().waiting >= @capacity { Receipt.skipped } else { Receipt.waiting }
+  claim is_counted(result, before.counts(), @counts())
+    and @only_adds_number(before, old item.sequence)
+  claim identical(self, Queue { ..before, items: @items, seen: @seen, tally: @tally })
   claim every other: Int {
     if result is :waiting and other == old item.sequence {
       @items.get(other) is some(held)
@@ -150,41 +148,36 @@ pub fn Queue.add(edit self, take item: Item<T>, earliest: Duration) -> Receipt {
 
   sequence = item.sequence
   @note_seen(sequence)
-  @counts.received += 1
   if @items.size >= @capacity {
-    @counts.skipped += 1
+    @tally.add(:skipped)
     return :skipped
   }
 
   _ = @items.put(sequence, Held { item, earliest_at_most: earliest })
-  @counts.waiting += 1
+  @tally.add(:waiting)
   :waiting
 }
 
 // Counts a late item, and notes its number so that a copy will be a duplicate.
 pub fn Queue.count_late(edit self, sequence: Int) {
-  claim is_counted(:late, old @counts, @counts) and @only_adds_number(old self, sequence)
-  claim identical(self, Queue { ..old self, seen: @seen, counts: @counts })
+  claim is_counted(:late, (old self).counts(), @counts()) and @only_adds_number(old self, sequence)
+  claim identical(self, Queue { ..old self, seen: @seen, tally: @tally })
 
   @note_seen(sequence)
-  @counts.received += 1
-  @counts.late += 1
+  @tally.add(:late)
 }
 
 pub fn Queue.count_duplicate(edit self) {
-  claim is_counted(:duplicate, old @counts, @counts)
-  claim identical(self, Queue { ..old self, counts: @counts })
+  claim is_counted(:duplicate, (old self).counts(), @counts())
+  claim identical(self, Queue { ..old self, tally: @tally })
 
-  @counts.received += 1
-  @counts.duplicate += 1
+  @tally.add(:duplicate)
 }
 
 fn Queue.note_seen(edit self, sequence: Int) {
   _ = @seen.put(sequence, ())
   if @seen.size > @capacity { _ = @seen.pop_first() }
 }
-
-pub type Fate = played | skipped
 
 // Takes out the first item.
 pub fn Queue.release(edit self, fate: Fate) -> Item<T> {
@@ -193,18 +186,13 @@ pub fn Queue.release(edit self, fate: Fate) -> Item<T> {
   claim is_after(result.sequence, old @position) and @position == result.sequence
   claim @is_rest_of(old self) and identical(@first(), (old self).second())
   claim match fate {
-    :played => is_released(1, 0, old @counts, @counts)
-    :skipped => is_released(0, 1, old @counts, @counts)
+    :played => is_released(1, 0, (old self).counts(), @counts())
+    :skipped => is_released(0, 1, (old self).counts(), @counts())
   }
 
   entry = @items.pop_first() else panic("a map that isn't empty has a first entry")
   @position = entry.key
-  @counts.waiting -= 1
-  match fate {
-    :played => @counts.played += 1
-    :skipped => @counts.skipped += 1
-  }
-
+  @tally.release(fate, 1)
   entry.value.item
 }
 
@@ -212,7 +200,7 @@ pub fn Queue.release(edit self, fate: Fate) -> Item<T> {
 pub fn Queue.restart(edit self) -> List<Item<T>> {
   spec before = old self
 
-  claim is_released(0, result.size, before.counts, @counts) and @counts.waiting == 0
+  claim is_released(0, result.size, before.counts(), @counts()) and @counts().waiting == 0
   claim are_items_of(result, before.items.entries())
   claim every at in 1..result.size { result[at - 1].sequence < result[at].sequence }
   claim @keeps_numbers_of(before) and @fastest_trip == 0s
@@ -226,7 +214,7 @@ pub fn Queue.restart(edit self) -> List<Item<T>> {
   var skipped = List<Item<T>>()
   while @items.size > 0 {
     decreases @items.size
-    invariant is_released(0, skipped.size, before.counts, @counts) and @keeps_numbers_of(before)
+    invariant is_released(0, skipped.size, before.counts(), @counts()) and @keeps_numbers_of(before)
     invariant skipped.size <= before.items.entries().size
       and are_items_of(skipped, before.items.entries()[..skipped.size])
       and identical(@items.entries(), before.items.entries()[skipped.size..])
@@ -250,7 +238,7 @@ fn Queue.hand_back_first(edit self) -> Item<T> {
 
   claim before.items.entries().first() is some(first) and identical(result, first.value.item)
   claim identical(@items.entries(), before.items.entries()[1..])
-  claim is_released(0, 1, before.counts, @counts)
+  claim is_released(0, 1, before.counts(), @counts())
   claim @keeps_numbers_of(before) and @is_closed(result.sequence)
   claim @handed_back.size <= before.handed_back.size + 1
   claim if before.handed_back.size < @capacity { @position == before.position }
@@ -261,8 +249,7 @@ fn Queue.hand_back_first(edit self) -> Item<T> {
     @position = max(@position else lowest.key, lowest.key)
   }
 
-  @counts.waiting -= 1
-  @counts.skipped += 1
+  @tally.release(:skipped, 1)
   entry.value.item
 }
 
@@ -325,24 +312,4 @@ pub spec fn Queue.is_rest_of(self, before: Queue<T>) -> Bool {
     and every sequence: Int {
       if @items.has(sequence) { identical(@items.get(sequence), before.items.get(sequence)) }
     }
-}
-
-// One more item was received, and counted as its receipt says.
-pub spec fn is_counted(receipt: Receipt, before: Counts, after: Counts) -> Bool {
-  after.received == before.received + 1
-    and after.played == before.played
-    and after.waiting == before.waiting + Int(receipt is :waiting)
-    and after.late == before.late + Int(receipt is :late)
-    and after.skipped == before.skipped + Int(receipt is :skipped)
-    and after.duplicate == before.duplicate + Int(receipt is :duplicate)
-}
-
-// This many waiting items became played and skipped ones, and no other count changed.
-pub spec fn is_released(played: Int, skipped: Int, before: Counts, after: Counts) -> Bool {
-  after.received == before.received
-    and after.played == before.played + played
-    and after.waiting == before.waiting - played - skipped
-    and after.late == before.late
-    and after.skipped == before.skipped + skipped
-    and after.duplicate == before.duplicate
 }

@@ -17,7 +17,7 @@ test "items leave in order, and the first copy is the one that's kept" {
   expect queue.offer(2, "again") == :duplicate
   expect queue.release(:played).value == "one" and queue.release(:played).value == "two"
   expect queue.offer(1, "again") == :duplicate and queue.offer(0, "zero") == :late
-  expect queue.counts == Counts { received: 5, played: 2, late: 1, duplicate: 2 }
+  expect queue.counts() == Counts { received: 5, played: 2, late: 1, duplicate: 2 }
 }
 
 test "a copy that's too old to recognize is late" {
@@ -61,6 +61,6 @@ test "it agrees with plain lists" (capacity: Few, steps: List<Step>) {
       }
     }
 
-    expect queue.counts.waiting == waiting.size and queue.seen.size <= capacity
+    expect queue.counts().waiting == waiting.size and queue.seen.size <= capacity
   }
 }
