@@ -69,90 +69,19 @@ pub fn Pacer.tick(edit self, outlook: Outlook, settings: ValidSettings) -> Choic
 
   spec before = old self
 
-  claim @last_played == (outlook.played_by(result) else before.last_played)
-  claim if result is :play | :skip {
-    outlook.first is some(first)
-      and outlook.played_by(result) is some(played)
-      and settings.min_delay <= played.delay <= max(first.delay, settings.max_delay)
-  }
+  // Whatever it chooses, the delay is within its bounds, and playing never gets stuck.
+  claim keeps_bounds(result, outlook, settings)
+  claim if result is :stretch | :cover(_) { before.may_hold_back(outlook, settings) }
 
-  claim if result is :stretch | :cover(_) and outlook.first is some(first) {
-    first.delay
-      < max(max(outlook.lasting_delay, settings.min_delay), before.last_played?.delay else 0s)
-  }
+  // When it makes each choice.
+  claim (result is :stretch) == before.is_stretch_due(outlook, settings)
+  claim (result is :skip) == before.is_skip_due(outlook, settings)
+  claim before.only_breaks_flow_at_mark(result, outlook, settings)
 
-  claim @covered == match result {
-    :play | :skip => 0
-    :stretch => before.covered
-    :cover(_) => before.covered + 1
-  }
-
-  // While the delay waits for a pause, only its minimum can disturb the flow.
-  claim if outlook.first is some(first)
-      and before.flows_into(first, settings)
-      and not before.has_mark_before(first.sequence)
-      and before.is_patient(outlook.now) {
-    result is :play or first.delay < settings.min_delay
-  }
-
-  // These say the same without the code's helpers, and what happens once patience runs out.
-  claim if result is :stretch {
-    outlook.first is some(first) and before.is_next_in_flow(first.sequence, first.created, settings)
-  }
-
-  claim if outlook.first is some(first)
-      and before.is_next_in_flow(first.sequence, first.created, settings) {
-    due = if before.is_patient(outlook.now) {
-      settings.min_delay
-    } else {
-      wanted_delay(outlook.lasting_delay, settings)
-    }
-
-    (result is :stretch) == (first.delay < due)
-      and result is not :cover(_)
-      and not (result is :skip and before.is_patient(outlook.now))
-  }
-
-  // A mark with no pause behind it lets the delay grow at once, but has no say in a skip.
-  claim if outlook.first is some(first)
-      and before.runs_on_to(first.sequence, first.created, settings) {
-    (result is :cover(_))
-      == (before.pauses_before(first.sequence, first.created, settings)
-        and first.delay < wanted_delay(outlook.lasting_delay, settings))
-  }
-
-  claim (result is :skip)
-    == (outlook.first is some(first)
-      and outlook.second is some(second)
-      and before.runs_on_to(first.sequence, first.created, settings)
-      and second.sequence == first.sequence + 1
-      and not shows_pause(first, second.sequence, second.created, settings)
-      and is_worth_a_skip(first.delay, second.delay, outlook.lasting_delay, settings)
-      and not outlook.is_in_spike
-      and not before.is_patient(outlook.now))
-
-  // Patience is never taken back, and only a correction, a pause or the right delay adds to it.
-  spec is_renewed = outlook.played_by(result) is some(played)
-    and before.renews_patience(
-      played.sequence,
-      played.created,
-      played.delay,
-      result is :skip,
-      outlook.lasting_delay,
-      settings,
-    )
-  claim every time: Duration {
-    @is_patient(time)
-      == (before.is_patient(time)
-        or (result is :stretch | :skip and time < outlook.now + settings.correction_spacing)
-        or (is_renewed and time < outlook.now + settings.patience))
-  }
-
-  spec passes_empty_mark = outlook.played_by(result) is some(played)
-    and before.last_played is some(last)
-    and played.sequence == last.sequence + 1 + Int(result is :skip)
-    and before.pauses_before(played.sequence, played.created, settings)
-  claim @has_had_empty_mark == (not is_renewed and (before.has_had_empty_mark or passes_empty_mark))
+  // What it keeps for later ticks.
+  claim @has_noted_turn(before, result, outlook)
+  claim @has_kept_patience(before, result, outlook, settings)
+  claim @has_noted_empty_mark(before, result, outlook, settings)
 
   choice = @choose(outlook, settings)
   if choice is :cover(_) { @covered += 1 }

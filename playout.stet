@@ -161,92 +161,30 @@ pub fn Buffer.mark_pause(edit self, after: Int) {
 pub fn Buffer.tick(edit self, now: Duration) -> Action<T> {
   spec before = old self
 
-  claim identical(@estimator, before.estimator)
-  claim tally.is_released(
-    Int(played(result) is not none),
-    skipped(result).size,
-    before.counts(),
-    @counts(),
-  )
-  claim waiting.has_not_gone_back(before.position(), @position())
-
-  // What plays was waiting, comes after all that played before, and has the delay that's reported.
-  claim if played(result) is some(item) {
-    waiting.is_after(item.sequence, before.position()) and @position() == item.sequence
-  }
-
-  claim if played(result) is some(item) {
-    before.queue.items.get(item.sequence) is some(held)
-      and identical(held.item, item)
-      and @delay() == now - before.queue.earliest(held)
-  }
-
-  // Nothing plays later than the maximum delay, counted from the fastest recent trip.
-  claim if played(result) is some(item) {
-    now - (item.created + @estimator.fastest_trip()) <= @settings().max_delay
-  }
-
-  // What's skipped was waiting, and is over the maximum delay, but for one that shortens the delay.
-  claim every item in skipped(result) {
-    before.queue.items.get(item.sequence) is some(held)
-      and identical(held.item, item)
-      and (now - before.queue.earliest(held) > @settings().max_delay
-        or (played(result) is some(next)
-          and next.sequence == item.sequence + 1
-          and before.may_skip_to(next.sequence, now)))
-  }
-
-  // Those items have left, in order, so the counts leave no room for one that vanishes.
-  claim waiting.have_left(skipped(result), @position())
-  claim if played(result) is some(next) {
-    every item in skipped(result) { item.sequence < next.sequence }
-  }
-
-  // These are the turns that an item can be late for.
-  claim @pacer.covered
-    == if played(result) is not none {
-      0
-    } else {
-      before.pacer.covered + Int(result is not :stretch)
-    }
-
-  // Items are expiring from a tick that only skips, until one plays.
-  claim @is_expiring == (played(result) is none and (result is :skip(_, _) or before.is_expiring))
-
-  // The items that are left keep their delays.
+  // What leaves is counted and in order, and the items that stay keep their delays.
+  claim @has_counted(result, before)
+  claim @has_kept_order(result, before)
   claim @queue.is_rest_of(before.queue)
 
-  // Playing never gets stuck.
-  claim if played(result) is none and @queue.first() is some(first) {
-    now - @queue.earliest(first) < max(@lasting_delay(), @pacer.last_played?.delay else 0s)
-  }
+  // What may play, be skipped and be held back.
+  claim if played(result) is some(item) { @has_played(item, before, now) }
+  claim if played(result) is some(item) { @is_within_maximum(item, now) }
+  claim every item in skipped(result) { before.may_skip(item, played(result), now) }
+  claim if played(result) is none { @may_hold_back(now) }
 
-  // While the delay waits for a pause, items that flow play. After that, a short delay stretches.
-  claim if before.next_in_flow(now) is some(next) {
-    if before.is_patient(now) {
-      result is :play(item) and item.sequence == next.sequence
-    } else {
-      (result is :stretch) == (next.delay < pacing.wanted_delay(@lasting_delay(), @settings()))
-    }
-  }
+  // When the delay is corrected.
+  claim before.stretches_when_due(result, now)
+  claim before.skips_when_due(result, now)
+  claim @has_kept_patience(result, before, now)
 
-  // A delay that's too long is then shortened, whatever has been marked.
-  claim if before.queue.first() is some(first)
-      and now - before.queue.earliest(first) <= @settings().max_delay {
-    (result is :skip(_, _)) == before.is_skip_due(first.item, now)
-  }
-
-  // It waits after a pause, after an item that plays at the right delay, and after a correction.
-  claim every time: Duration {
-    @is_patient(time)
-      == (before.is_patient(time)
-        or (before.is_correction(result, now) and time < now + @settings().correction_spacing)
-        or (before.renews_patience(result, now) and time < now + @settings().patience))
-  }
+  // What it leaves for later arrivals.
+  claim identical(@estimator, before.estimator)
+  claim @has_noted_gap(result, before)
 
   var left_out = @skip_expired(now)
   choice = @pacer.tick(@outlook(now), @settings())
   prove if choice is :stretch | :skip { left_out.size == 0 }
+  prove if left_out.size == 0 { (choice is :skip) == before.is_skip_due(now) }
   if choice is :skip { left_out.push(@queue.release(:skipped)) }
   prove if left_out.last() is some(last) {
     before.earliest(last.sequence) is some(from)
@@ -371,6 +309,12 @@ fn Buffer.skip_expired(edit self, now: Duration) -> List<Item<T>> {
 
   claim waiting.have_left(result, @queue.position)
   claim if result.size == 0 { identical(@queue, old @queue) }
+
+  // Once an item has expired, the next doesn't follow on from the last that played.
+  claim if result.size > 0 and @queue.first() is some(first) and @pacer.last_played is some(last) {
+    first.item.sequence > last.sequence + 1
+  }
+
   claim if (old @queue).first() is some(first)
       and now - (old @queue).earliest(first) <= @settings().max_delay {
     result.size == 0
@@ -387,6 +331,8 @@ fn Buffer.skip_expired(edit self, now: Duration) -> List<Item<T>> {
 }
 
 fn Buffer.outlook(self, now: Duration) -> Outlook {
+  claim @pacer.is_skip_due(result, @settings()) == @is_skip_due(now)
+
   Outlook {
     now,
     first: @queue.first().map(held => @timing(held, now)),

@@ -2,6 +2,124 @@
 
 part of pacing
 
+// What a tick promises.
+
+// What plays has at least the minimum delay. It's within the maximum, if the first item is.
+spec fn keeps_bounds(choice: Choice, outlook: Outlook, settings: ValidSettings) -> Bool {
+  if choice is :stretch | :cover(_) { return true }
+  outlook.first is some(first)
+    and outlook.played_by(choice) is some(played)
+    and settings.min_delay <= played.delay <= max(first.delay, settings.max_delay)
+}
+
+// Any first item is still short of the lasting delay, or of the delay of the last item played.
+spec fn Pacer.may_hold_back(self, outlook: Outlook, settings: ValidSettings) -> Bool {
+  first = outlook.first else return true
+  first.delay < max(max(outlook.lasting_delay, settings.min_delay), @last_played?.delay else 0s)
+}
+
+// The next item in the flow has too short a delay. Until patience runs out, only the minimum
+// counts.
+spec fn Pacer.is_stretch_due(self, outlook: Outlook, settings: ValidSettings) -> Bool {
+  first = outlook.first else return false
+  due = if @is_patient(outlook.now) {
+    settings.min_delay
+  } else {
+    wanted_delay(outlook.lasting_delay, settings)
+  }
+
+  @is_next_in_flow(first.sequence, first.created, settings) and first.delay < due
+}
+
+// A skip would help and can't wait, and the times show no pause on either side. Marks have no say.
+pub spec fn Pacer.is_skip_due(self, outlook: Outlook, settings: ValidSettings) -> Bool {
+  outlook.first is some(first)
+    and outlook.second is some(second)
+    and @runs_on_to(first.sequence, first.created, settings)
+    and second.sequence == first.sequence + 1
+    and not shows_pause(first, second.sequence, second.created, settings)
+    and is_worth_a_skip(first.delay, second.delay, outlook.lasting_delay, settings)
+    and not outlook.is_in_spike
+    and not @is_patient(outlook.now)
+}
+
+// Between items that run on, a tick covers just when a mark lets a delay that's too short grow.
+spec fn Pacer.only_breaks_flow_at_mark(
+  self,
+  choice: Choice,
+  outlook: Outlook,
+  settings: ValidSettings,
+) -> Bool {
+  first = outlook.first else return true
+  if not @runs_on_to(first.sequence, first.created, settings) { return true }
+  (choice is :cover(_))
+    == (@pauses_before(first.sequence, first.created, settings)
+      and first.delay < wanted_delay(outlook.lasting_delay, settings))
+}
+
+// It knows the last item played, and how many ticks have been covered since.
+spec fn Pacer.has_noted_turn(self, before: Pacer, choice: Choice, outlook: Outlook) -> Bool {
+  @last_played == (outlook.played_by(choice) else before.last_played)
+    and @covered == match choice {
+      :play | :skip => 0
+      :stretch => before.covered
+      :cover(_) => before.covered + 1
+    }
+}
+
+// Patience is never taken back, and only a correction, a pause or the right delay adds to it.
+spec fn Pacer.has_kept_patience(
+  self,
+  before: Pacer,
+  choice: Choice,
+  outlook: Outlook,
+  settings: ValidSettings,
+) -> Bool {
+  is_renewed = before.is_renewed_by(choice, outlook, settings)
+  every time: Duration {
+    @is_patient(time)
+      == (before.is_patient(time)
+        or (choice is :stretch | :skip and time < outlook.now + settings.correction_spacing)
+        or (is_renewed and time < outlook.now + settings.patience))
+  }
+}
+
+// A mark with no gap behind it is remembered until patience is renewed.
+spec fn Pacer.has_noted_empty_mark(
+  self,
+  before: Pacer,
+  choice: Choice,
+  outlook: Outlook,
+  settings: ValidSettings,
+) -> Bool {
+  passes_empty_mark = outlook.played_by(choice) is some(played)
+    and before.last_played is some(last)
+    and played.sequence == last.sequence + 1 + Int(choice is :skip)
+    and before.pauses_before(played.sequence, played.created, settings)
+  @has_had_empty_mark
+    == (not before.is_renewed_by(choice, outlook, settings)
+      and (before.has_had_empty_mark or passes_empty_mark))
+}
+
+// The terms that those are built from.
+
+spec fn Pacer.is_renewed_by(
+  self,
+  choice: Choice,
+  outlook: Outlook,
+  settings: ValidSettings,
+) -> Bool {
+  outlook.played_by(choice) is some(played)
+    and @renews_patience(
+      played.sequence,
+      played.created,
+      played.delay,
+      choice is :skip,
+      outlook.lasting_delay,
+      settings,
+    )
+}
+
 // The creation times leave a whole interval to spare between these two items.
 spec fn shows_pause(
   from: Timing,
