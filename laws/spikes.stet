@@ -59,6 +59,10 @@ pub fn count_spikes(settings: Settings, calls: [Call]) -> ProofOnly<Bool> fails 
 
 // One isolated spike, of any height and shape, never takes the lasting delay above a step that
 // allows for the jitter before and after it. While it lasts, it doesn't move the delay at all.
+//
+// Besides what it requires, it assumes that you don't restart, that no arrival in `spike` shows
+// that it `is_no_isolated_spike`, and that each in `after` `is_jitter_or_spike`. It holds up to the
+// first call that breaks one of those.
 pub fn ride_out_spike(
   edit buffer: Buffer<Text>,
   step: Size,
@@ -66,32 +70,101 @@ pub fn ride_out_spike(
   spike: [Call],
   after: [Call],
 ) -> Bool {
-  proved require buffer.estimator.is_under(step, none)
-  proved require if buffer.estimator.outage() is some(outage) {
-    outage.spikes < 2
-      and outage.overtime_since is none
-      and (outage.delay_before is none or not buffer.estimator.filter.needs_calm_run())
-  }
-
-  require buffer.estimator.filter.is_calm(start, buffer.settings())
-    and not buffer.is_in_spike(start)
-  require every call in spike {
-    if call is :receive(_, arrived) { 0s <= arrived - start <= buffer.settings().spike_length }
-  }
-
+  proved require is_calm_within(buffer, step, start)
+    and arrive_in_one_spike(spike, start, buffer.settings())
   claim result
 
-  settings = buffer.settings()
-  ceiling = i128(settings.min_delay.micros()) + i128(settings.resolution.micros()) * step
-  var at_peak: Duration? = none
-  for call in spike {
-    invariant identical(buffer.settings(), settings) and buffer.lasting_delay().micros() <= ceiling
-    invariant if at_peak is none and buffer.estimator.outage() is some(outage) {
-      outage.spikes < 2
-        and (outage.overtime_since else start) >= start
-        and (outage.delay_before is none or not buffer.estimator.filter.needs_calm_run())
-    }
+  match play_spike(edit buffer, step, start, spike) {
+    :no_spike => true
+    :raised => false
+    :held => stays_within_step(edit buffer, step, after)
+  }
+}
 
+// What it assumes.
+
+// No outlier or spike is near `start`, and what's been heard is within the step. If items are
+// already too late to play, that can't yet make it start afresh.
+spec fn is_calm_within(buffer: Buffer<Text>, step: Size, start: Duration) -> Bool {
+  estimator = buffer.estimator
+  estimator.filter.is_calm(start, buffer.settings())
+    and not buffer.is_in_spike(start)
+    and estimator.is_under(step, none)
+    and (if estimator.outage() is some(outage) { outage.overtime_since is none })
+    and can_wait_for_spike(buffer)
+}
+
+spec fn can_wait_for_spike(buffer: Buffer<Text>) -> Bool {
+  outage = buffer.estimator.outage() else return true
+  outage.spikes < 2
+    and (outage.delay_before is none or not buffer.estimator.filter.needs_calm_run())
+}
+
+spec fn arrive_in_one_spike(calls: [Call], start: Duration, settings: Settings) -> Bool {
+  every call in calls {
+    if call is :receive(_, arrived) { 0s <= arrived - start <= settings.spike_length }
+  }
+}
+
+// Whether an arrival rules a spike out, when no outlier has come since `start`.
+fn is_no_isolated_spike(
+  buffer: Buffer<Text>,
+  item: Item<Text>,
+  arrived: Duration,
+  start: Duration,
+) -> Bool {
+  // An outlier begins none if two have begun since the last calm run.
+  if would_be_outlier(buffer, item, arrived) { return buffer.estimator.filter.needs_calm_run() }
+
+  // A rise isn't one unless it passes the threshold within the onset. Nor can that have more items
+  // than the capacity, unless they could have been made an interval apart.
+  settings = buffer.settings()
+  count = buffer.estimator.filter.suspects.size
+  span = settings.spike_onset + settings.max_delay + settings.spike_threshold
+  arrived - start >= settings.spike_onset
+    or (count >= settings.capacity and settings.interval * count >= span)
+}
+
+// Once the spike is over, an item is jitter if it's within the step, the maximum delay and the
+// threshold. But what has been unplayable for longer than a spike lasts is a slower route.
+fn is_jitter_or_spike(
+  buffer: Buffer<Text>,
+  item: Item<Text>,
+  arrived: Duration,
+  step: Size,
+) -> Bool {
+  settings = buffer.settings()
+  lateness = lateness_of(buffer, item, arrived)
+  is_jitter = is_within_step(lateness, step, settings)
+    and lateness <= settings.max_delay
+    and not would_be_outlier(buffer, item, arrived)
+  since = if buffer.estimator.outage() is some(outage) {
+    outage.overtime_since else arrived
+  } else {
+    arrived
+  }
+
+  is_slower_route = is_unplayable(buffer, item, arrived) and arrived - since > settings.spike_length
+  (is_jitter or buffer.is_in_spike(arrived)) and not is_slower_route
+}
+
+// What it promises, during the spike and after it.
+
+type Outcome = no_spike | held | raised
+
+// After each call, the lasting delay is within the step. From the first outlier on, it doesn't
+// move.
+fn play_spike(edit buffer: Buffer<Text>, step: Size, start: Duration, calls: [Call]) -> Outcome {
+  proved require is_calm_within(buffer, step, start)
+    and arrive_in_one_spike(calls, start, buffer.settings())
+  claim result is not :raised
+  claim if result is :held { has_set_spike_aside(buffer, step) }
+
+  settings = buffer.settings()
+  var at_peak: Duration? = none
+  for call in calls {
+    invariant identical(buffer.settings(), settings)
+    invariant is_within_step(buffer.lasting_delay(), step, settings)
     invariant if at_peak is some(delay) {
       buffer.lasting_delay() == delay
         and buffer.estimator.filter.has_peaked(start)
@@ -100,73 +173,68 @@ pub fn ride_out_spike(
       buffer.estimator.is_under(step, start)
         and buffer.estimator.filter.is_calm(start, settings)
         and not buffer.is_in_spike(start)
+        and can_wait_for_spike(buffer)
+        and if buffer.estimator.outage() is some(outage) {
+          (outage.overtime_since else start) >= start
+        }
     }
 
-    before = buffer.lasting_delay()
     match call {
       :receive(item, arrived) => {
-        // A rise isn't a spike unless it passes the threshold within the onset. Nor can that
-        // have more items than the capacity, unless they could have been made an interval apart.
-        count = buffer.estimator.filter.suspects.size
-        span = settings.spike_onset + settings.max_delay + settings.spike_threshold
-        is_too_slow = arrived - start >= settings.spike_onset
-          or (count >= settings.capacity and settings.interval * count >= span)
-        is_outlier = lateness_of(buffer, item, arrived) - before > settings.spike_threshold
-        if at_peak is none and not is_outlier and is_too_slow { return true }
-
-        // Nor is it one if two have begun since the last calm run.
-        if at_peak is none and is_outlier and buffer.estimator.filter.needs_calm_run() {
-          return true
+        if at_peak is none and is_no_isolated_spike(buffer, item, arrived, start) {
+          return :no_spike
         }
 
-        if buffer.receive(item, arrived) is not :duplicate and is_outlier {
-          at_peak = at_peak else before
-        }
+        before = buffer.lasting_delay()
+        is_peak = at_peak is none and would_be_outlier(buffer, item, arrived)
+        if buffer.receive(item, arrived) is not :duplicate and is_peak { at_peak = before }
       }
-      :mark_pause(last) => buffer.mark_pause(last)
+      :mark_pause(after) => buffer.mark_pause(after)
       :tick(now) => _ = buffer.tick(now)
-      :restart => return true
+      :restart => return :no_spike
     }
 
-    if buffer.lasting_delay().micros() > ceiling { return false }
-    if at_peak is some(delay) and buffer.lasting_delay() != delay { return false }
+    if not is_within_step(buffer.lasting_delay(), step, settings) { return :raised }
+    if at_peak is some(delay) and buffer.lasting_delay() != delay { return :raised }
   }
 
-  if at_peak is none { return true }
-  for call in after {
-    invariant identical(buffer.settings(), settings) and buffer.estimator.is_under(step, none)
-    invariant buffer.estimator.outage()?.delay_before is none
+  if at_peak is none { :no_spike } else { :held }
+}
+
+// After each call, the lasting delay is still within the step.
+fn stays_within_step(edit buffer: Buffer<Text>, step: Size, calls: [Call]) -> Bool {
+  proved require has_set_spike_aside(buffer, step)
+  claim result
+
+  settings = buffer.settings()
+  for call in calls {
+    invariant identical(buffer.settings(), settings) and has_set_spike_aside(buffer, step)
 
     match call {
       :receive(item, arrived) => {
-        // Once the spike is over, an item is jitter if it's within the step, the maximum delay and
-        // the threshold.
-        lateness = lateness_of(buffer, item, arrived)
-        is_jitter = lateness.micros() <= ceiling
-          and lateness <= settings.max_delay
-          and lateness - buffer.lasting_delay() <= settings.spike_threshold
-        if not is_jitter and not buffer.is_in_spike(arrived) { break }
-
-        // Jitter that has been unplayable for this long, outside spikes, is a slower route.
-        onset = if buffer.estimator.outage() is some(outage) {
-          outage.overtime_since else arrived
-        } else {
-          arrived
-        }
-
-        if is_unplayable(buffer, item, arrived) and arrived - onset > settings.spike_length {
-          break
-        }
-
-        _ = buffer.receive(item, arrived)
+        if not is_jitter_or_spike(buffer, item, arrived, step) { break }
+        buffer.receive(item, arrived)
       }
-      :mark_pause(last) => buffer.mark_pause(last)
+      :mark_pause(after) => buffer.mark_pause(after)
       :tick(now) => _ = buffer.tick(now)
       :restart => break
     }
 
-    if buffer.lasting_delay().micros() > ceiling { return false }
+    if not is_within_step(buffer.lasting_delay(), step, settings) { return false }
   }
 
   true
+}
+
+spec fn has_set_spike_aside(buffer: Buffer<Text>, step: Size) -> Bool {
+  buffer.estimator.is_under(step, none) and buffer.estimator.outage()?.delay_before is none
+}
+
+// Whether a time is no more than this many steps above the minimum delay.
+fn is_within_step(time: Duration, step: Size, settings: Settings) -> Bool {
+  time.micros() <= i128(settings.min_delay.micros()) + i128(settings.resolution.micros()) * step
+}
+
+fn would_be_outlier(buffer: Buffer<Text>, item: Item<Text>, arrived: Duration) -> Bool {
+  lateness_of(buffer, item, arrived) - buffer.lasting_delay() > buffer.settings().spike_threshold
 }
