@@ -176,11 +176,9 @@ pub fn Receiver.tick(edit self, now: Duration) -> Action<T> {
   interval = @settings().interval
   action = hand_back(@current.tick(now))
   has_played = action is :play(_) | :skip(_, some(_))
-  if action is :skip(packets, _) { @tally.release(:skipped, packets.size) }
-  if has_played {
-    @tally.release(:played, 1)
-    @last_delay = @current.buffer.delay()
-  }
+  @tally.release(:played, Int(has_played))
+  @tally.release(:skipped, if action is :skip(packets, _) { packets.size } else { 0 })
+  if has_played { @last_delay = @current.buffer.delay() }
 
   is_past_limit = @gap_length >= @concealment_limit
   @gap_length = if has_played or action is :stretch { 0s } else { @gap_length + interval }
