@@ -34,7 +34,7 @@ README.md explains the terms. The rules that it and its pages in docs/ give aren
 - Of more than `capacity` pause marks, the nearest are kept.
 - While items flow, a mark with no pause in the creation times makes a gap until the delay has grown to the lasting delay, and holds no item back beyond that, even at an early tick.
 - A mark just before missing items counts as a pause, since the numbers may run on through one. But it doesn't renew the wait for a pause if a mark with no gap behind it has come since that was last renewed.
-- Missing items leave the delay as it was, unless patience has run out or it's over an interval too short. Any gap leaves out the part of the last item's delay that a slower route has since taken over.
+- Missing items leave the delay as it was, unless patience has run out or it's over an interval too short. Any gap leaves out the part of the last item's delay by which the fastest recent trip has since got slower.
 - A faster trip changes the delay of the waiting items without moving them, so it isn't a change that waits for a pause. The next gap or pause may then be cut short by as much as the trip was faster, since it goes by the delay that was reported for the last item played.
 - A delay is only too long, and worth a skip, at one and a half intervals over the lasting delay. In a spike, only the maximum delay makes a tick skip.
 - The delay waits `patience` from the last item that was the first, followed a pause of an interval or more, or played at the right delay. So a gap that outlasts that leaves no wait for the delay that it added, and after a long stall, skips may begin as soon as the spike is over.

@@ -9,8 +9,8 @@ An item's delay counts from the fastest recent trip when it arrives, or from any
 while it waits. A duplicate's trip doesn't count. So when a backlog arrives, the next tick skips the items
 that turn out to be over the maximum delay.
 
-Items play on the first tick after their delay is reached. One that's within the lasting delay isn't late
-just because a tick has already covered for it, as one may if your ticks come a little fast. It plays if
+An item plays on the next tick after it has waited long enough. One that's within the lasting delay isn't
+late just because a tick has already covered for it, as one may if your ticks come a little fast. It plays if
 the order allows, and the delay grows to fit it.
 
 ## Pauses
