@@ -282,8 +282,7 @@ fn Buffer.is_forgiven(self, item: Item<T>, reading: Reading, last: Timing) -> Bo
 
   // Only a gap's first items lose their turns. Otherwise a route that got a little slower would go
   // unheard until the histogram caught up.
-  is_far_into_gap =
-    last.turns_until(item.sequence) > max(settings.spike_threshold / settings.interval, 1)
+  is_far_into_gap = last.turns_until(item.sequence) > turns_at_risk(settings)
 
   // A stall's gap has been covered already, and dropping its items would lose whole words as well.
   is_outlier = reading.is_outlier(settings)
@@ -294,6 +293,12 @@ fn Buffer.is_forgiven(self, item: Item<T>, reading: Reading, last: Timing) -> Bo
   prove if @queue.first() is some(first) { @queue.items.has(first.item.sequence) }
 
   is_within_delay or is_far_into_gap or is_outlier or follows_pause or follows_waiting_item
+}
+
+// How many of a gap's first turns can be lost. The division is kept out of generic code, whose
+// guards a user's release has to prove again.
+fn turns_at_risk(settings: ValidSettings) -> Int {
+  max(settings.spike_threshold / settings.interval, 1)
 }
 
 fn Buffer.skip_expired(edit self, now: Duration) -> List<Item<T>> {

@@ -35,6 +35,20 @@ InvalidRtpSettings is Shown {
   fn text(self) -> Text { @message }
 }
 
+// The packets of every stream, and how many of the skipped ones were strays. This isn't part of
+// the generic code, where a user's release would have to prove its sum again.
+type Totals { tally: Tally, strays: Int = 0 }
+  claim 0 <= @strays <= @tally.counts.skipped
+
+fn Totals.add_strays(edit self, count: Int) {
+  proved require 0 <= count <= @tally.counts.waiting
+  claim tally.is_released(0, count, old @tally.counts, @tally.counts)
+  claim @strays == old @strays + count
+
+  @tally.release(:skipped, count)
+  @strays += count
+}
+
 // One call's packets, whose values are of type T.
 pub type Receiver<T: Owned> {
   concealment_limit: Duration,
@@ -45,8 +59,7 @@ pub type Receiver<T: Owned> {
   newcomer: Newcomer<T>? = none,
 
   // These run on across streams.
-  tally: Tally,
-  stray_count: Int = 0,
+  totals: Totals,
   takeover_count: Int = 0,
   last_delay: Duration? = none,
 
@@ -57,8 +70,7 @@ pub type Receiver<T: Owned> {
   claim if @floor is some(floor) {
     @current.highest is some(highest) and floor <= highest.sequence
   }
-  claim 0 <= @stray_count <= @tally.counts.skipped
-  claim @tally.counts.waiting
+  claim @totals.tally.counts.waiting
     == @current.buffer.counts().waiting + (@newcomer?.stream.buffer.counts().waiting else 0)
 
 // `clock_rate` is how many timestamp units make a second. RTP only marks a pause at its end, so
@@ -82,7 +94,11 @@ pub fn Receiver.new(
   valid = config.validate(settings)
   rate = ClockRate.of(clock_rate) else fail InvalidRtpSettings.clock_rate
   if concealment_limit < 0s { fail InvalidRtpSettings.concealment_limit }
-  Receiver { concealment_limit, current: Stream.new(valid, rate), tally: Tally() }
+  Receiver {
+    concealment_limit,
+    current: Stream.new(valid, rate),
+    totals: Totals { tally: Tally() },
+  }
 }
 
 // Takes in a packet, and says how it was counted. A stranger may be `:waiting` and never play.
@@ -95,8 +111,7 @@ pub fn Receiver.receive(edit self, take packet: Packet<T>) -> ignorable Receipt 
     ..before,
     current: @current,
     newcomer: @newcomer,
-    tally: @tally,
-    stray_count: @stray_count,
+    totals: @totals,
   })
 
   // A stranger leaves the current stream alone, and joins the newcomer or begins another.
@@ -128,7 +143,7 @@ pub fn Receiver.receive(edit self, take packet: Packet<T>) -> ignorable Receipt 
   if @current.is_raised_by(place) { @drop_newcomer() }
   is_below_floor = @floor is some(floor) and place.sequence < floor
   receipt = if is_below_floor { Receipt.late } else { @current.receive(packet, place) }
-  @tally.add(receipt)
+  @totals.tally.add(receipt)
   receipt
 }
 
@@ -176,8 +191,8 @@ pub fn Receiver.tick(edit self, now: Duration) -> Action<T> {
   interval = @settings().interval
   action = hand_back(@current.tick(now))
   has_played = action is :play(_) | :skip(_, some(_))
-  @tally.release(:played, Int(has_played))
-  @tally.release(:skipped, if action is :skip(packets, _) { packets.size } else { 0 })
+  @totals.tally.release(:played, Int(has_played))
+  @totals.tally.release(:skipped, if action is :skip(packets, _) { packets.size } else { 0 })
   if has_played { @last_delay = @current.buffer.delay() }
 
   is_past_limit = @gap_length >= @concealment_limit
@@ -190,7 +205,7 @@ pub fn Receiver.tick(edit self, now: Duration) -> Action<T> {
 pub fn Receiver.restart(edit self) -> ignorable List<Packet<T>> {
   spec before = old self
 
-  claim identical(self, Receiver { ..before, current: @current, tally: @tally })
+  claim identical(self, Receiver { ..before, current: @current, totals: @totals })
   claim @current.highest == before.current.highest and @current.is_set_like(before.current)
   claim tally.is_released(0, result.size, before.counts(), @counts())
     and @strays() == before.strays()
@@ -198,7 +213,7 @@ pub fn Receiver.restart(edit self) -> ignorable List<Packet<T>> {
   claim identical(@current.buffer.estimator, Estimator(before.settings()))
 
   packets = packets_of(@current.restart())
-  @tally.release(:skipped, packets.size)
+  @totals.tally.release(:skipped, packets.size)
   packets
 }
 
@@ -212,10 +227,10 @@ pub fn Receiver.delay(self) -> Duration? { @last_delay }
 pub fn Receiver.is_in_spike(self, now: Duration) -> Bool { @current.buffer.is_in_spike(now) }
 
 // What has become of every packet, in any stream.
-pub fn Receiver.counts(self) -> Counts { @tally.counts }
+pub fn Receiver.counts(self) -> Counts { @totals.tally.counts }
 
 // How many packets were waiting in a newcomer when it was dropped. They count as skipped too.
-pub fn Receiver.strays(self) -> Int { @stray_count }
+pub fn Receiver.strays(self) -> Int { @totals.strays }
 
 // How many times a newcomer has become the current stream. If a tick raises this, reset your
 // decoder before you act on what that tick returned.
@@ -227,7 +242,7 @@ fn Receiver.receive_stranger(edit self, take packet: Packet<T>) -> Receipt {
   header = packet.header()
   if edit @newcomer is some(newcomer) and newcomer.stream.place_of(header) is some(place) {
     receipt = newcomer.receive(packet, place)
-    @tally.add(receipt)
+    @totals.tally.add(receipt)
     return receipt
   }
 
@@ -235,15 +250,13 @@ fn Receiver.receive_stranger(edit self, take packet: Packet<T>) -> Receipt {
   var newcomer = Newcomer<T>.new(@settings(), @current.rate)
   receipt = newcomer.receive(packet, Place.first(header))
   @newcomer = newcomer
-  @tally.add(receipt)
+  @totals.tally.add(receipt)
   receipt
 }
 
 fn Receiver.drop_newcomer(edit self) {
   newcomer = @newcomer.take() else return
-  strays = newcomer.stream.buffer.counts().waiting
-  @tally.release(:skipped, strays)
-  @stray_count += strays
+  @totals.add_strays(newcomer.stream.buffer.counts().waiting)
 }
 
 fn Receiver.is_takeover_due(self) -> Bool {

@@ -179,9 +179,10 @@ fn Queue.note_seen(edit self, sequence: Int) {
   if @seen.size > @capacity { _ = @seen.pop_first() }
 }
 
-// Takes out the first item.
+// Takes out the first item. A plain `require` would be a guard in generic code, which a user's
+// release may fail to prove.
 pub fn Queue.release(edit self, fate: Fate) -> Item<T> {
-  require @items.size > 0
+  proved require @items.size > 0
   claim (old self).first() is some(held) and identical(result, held.item)
   claim is_after(result.sequence, old @position) and @position == result.sequence
   claim @is_rest_of(old self) and identical(@first(), (old self).second())
@@ -233,7 +234,7 @@ pub fn Queue.restart(edit self) -> List<Item<T>> {
 }
 
 fn Queue.hand_back_first(edit self) -> Item<T> {
-  require @items.size > 0
+  proved require @items.size > 0
   spec before = old self
 
   claim before.items.entries().first() is some(first) and identical(result, first.value.item)
