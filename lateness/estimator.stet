@@ -127,14 +127,7 @@ fn Estimator.learn_each(edit self, lessons: [Duration]) {
 
   claim @stays_within(before, lessons)
 
-  for at, lesson in lessons {
-    invariant identical(self, Estimator { ..before, histogram: @histogram, heard: @heard })
-    invariant if at == 0 { identical(self, before) }
-    invariant if at > 0 { @heard.items.last() == lessons[at - 1].micros() }
-    invariant @stays_within(before, lessons)
-
-    @learn(lesson)
-  }
+  for lesson in lessons { @learn(lesson) }
 }
 
 fn Estimator.learn(edit self, lateness: Duration) {

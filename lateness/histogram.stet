@@ -59,6 +59,7 @@ pub fn Histogram.record(edit self, steps: Int) {
 
   // A delay that allows for the new item, and met the target before it, still does.
   prove if needed < @later_than.size { @later_than[needed] * million <= @total * @target_loss } by {
+    // Fading shrinks the lost weight and the total alike.
     fading_keeps_share(before.later_than[needed], before.total, @memory, @target_loss)
   }
 }
